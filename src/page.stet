@@ -1,0 +1,32 @@
+// What a page is made of. Positions and sizes are in printer dots, from the top left corner.
+
+pub const max_dots = 65_535
+
+pub type Position = Int where 0 <= it <= max_dots
+pub type Length = Int where 1 <= it <= max_dots
+
+pub data Paper { width: Length, height: Length }
+
+// A row of dots is packed into whole bytes, with the leftmost dot in the highest bit.
+pub fn Paper.row_bytes(self) -> Size { (@width + 7) / 8 }
+
+// A horizontal strip of the paper.
+pub data Band { top: Position, rows: Length }
+
+pub fn Band.bottom(self) -> Int { @top + @rows }
+
+// How many dots in each square of 16 are black.
+pub type Shade = Int where 0 <= it <= 16
+
+pub type Ink =
+  | fill(Shade)  // This hides what's under it.
+
+// Something to draw, and the box that it stays in.
+pub data Mark { x: Position, y: Position, width: Length, height: Length, ink: Ink }
+
+pub fn Mark.right(self) -> Int { @x + @width }
+pub fn Mark.bottom(self) -> Int { @y + @height }
+
+pub fn Mark.touches(self, band: Band) -> Bool { @y < band.bottom() and band.top < @bottom() }
+
+pub fn Paper.holds(self, mark: Mark) -> Bool { mark.right() <= @width and mark.bottom() <= @height }

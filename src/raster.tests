@@ -1,0 +1,33 @@
+import random
+import ./reference
+
+// Draws each band in turn in one buffer, which starts out black, and joins them.
+fn draw_by_bands(paper: Paper, band_rows: Int, marks: [Mark]) -> List<u8> {
+  var buffer = List.filled(band_rows * paper.row_bytes(), u8(0xff)), dots = List<u8>()
+  for top in 0..paper.height by band_rows {
+    band = Band { top, rows: min(band_rows, paper.height - top) }
+    chosen = List<Size>.filled_by(marks.size, i => i).filter(i => marks[i].touches(band))
+    draw(edit buffer, paper, band, marks, chosen)
+    dots.extend(buffer[..band.rows * paper.row_bytes()])
+  }
+
+  dots
+}
+
+test "a later fill hides an earlier one" {
+  paper = Paper { width: 12, height: 4 }
+  marks = [
+    Mark { x: 1, y: 0, width: 10, height: 3, ink: :fill(16) },
+    Mark { x: 2, y: 1, width: 2, height: 1, ink: :fill(0) },
+    Mark { x: 6, y: 1, width: 6, height: 3, ink: :fill(8) },
+  ]
+  expect reference.picture(paper, draw_by_bands(paper, 3, marks))
+    == [".##########.", ".#..##.#.#.#", ".######.#.#.", ".......#.#.#"]
+}
+
+test "the bands of a random page match a rendering of all of it" (seed: u32) {
+  var rng = random.new(seed)
+  paper = Paper { width: 1 + rng.below(200), height: 1 + rng.below(130) }
+  marks = reference.random_marks(edit rng, paper, 6)
+  expect draw_by_bands(paper, 1 + rng.below(20), marks) == reference.render(paper, marks)
+}
