@@ -18,8 +18,15 @@ pub fn Band.bottom(self) -> Int { @top + @rows }
 // How many dots in each square of 16 are black.
 pub type Shade = Int where 0 <= it <= 16
 
+// A picture in black and white. Each item of `digits` is four of its dots, row after row.
+pub data Image { digits_per_row: Length, digits: List<u8> }
+
+// A fill hides what's under it, while text and images only add black. Each of their dots is drawn
+// as a square whose side is `scale`.
 pub type Ink =
-  | fill(Shade)  // This hides what's under it.
+  | fill(Shade)
+  | text(scale: Length, characters: Text)
+  | image(scale: Length, picture: Image)
 
 // Something to draw, and the box that it stays in.
 pub data Mark { x: Position, y: Position, width: Length, height: Length, ink: Ink }

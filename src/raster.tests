@@ -1,4 +1,5 @@
 import random
+import ./page { Image }
 import ./reference
 
 // Draws each band in turn in one buffer, which starts out black, and joins them.
@@ -23,6 +24,34 @@ test "a later fill hides an earlier one" {
   ]
   expect reference.picture(paper, draw_by_bands(paper, 3, marks))
     == [".##########.", ".#..##.#.#.#", ".######.#.#.", ".......#.#.#"]
+}
+
+test "text and an image, across the edges of bands" {
+  paper = Paper { width: 20, height: 9 }
+  corner = Image { digits_per_row: 1, digits: [0xf, 0x8] }
+  marks = [
+    Mark { x: 0, y: 0, width: 11, height: 9, ink: :text(1, "Ty") },
+    Mark { x: 12, y: 1, width: 8, height: 4, ink: :image(2, corner) },
+  ]
+  expect reference.picture(paper, draw_by_bands(paper, 2, marks)) == [
+    "#####...............",
+    "..#.........########",
+    "..#...#...#.########",
+    "..#...#...#.##......",
+    "..#...#...#.##......",
+    "..#...#...#.........",
+    "..#....####.........",
+    "..........#.........",
+    ".......###..........",
+  ]
+}
+
+test "each way of scaling, at each place in a byte, up to the edge of the widest paper" {
+  scale = each(1, 11, 12)
+  paper = Paper { width: max_dots - each(0..8), height: 9 * scale }
+  width = 11 * scale
+  marks = [Mark { x: paper.width - width, y: 0, width, height: 9 * scale, ink: :text(scale, "gW") }]
+  expect draw_by_bands(paper, 7, marks) == reference.render(paper, marks)
 }
 
 test "the bands of a random page match a rendering of all of it" (seed: u32) {

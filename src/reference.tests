@@ -1,7 +1,10 @@
 // A plain renderer that draws a whole page one dot at a time, and random pages to try it on. It
 // knows nothing of bands, and calls none of the code that it's compared with.
 import random
-import ./page { Mark, Paper }
+import ./page { Image, Mark, Paper }
+
+const font_drawing: [u8] = embed "font.txt"
+const font_lines = font_drawing.split('\n').map(line => copy line)
 
 // Returns the page's rows, packed as in a PBM file.
 pub fn render(paper: Paper, marks: [Mark]) -> List<u8> {
@@ -25,6 +28,17 @@ pub fn render(paper: Paper, marks: [Mark]) -> List<u8> {
 fn color_at(mark: Mark, x: Int, y: Int) -> Bool? {
   match mark.ink {
     :fill(shade) => 4 * bayer(x % 2, y % 2) + bayer(x / 2 % 2, y / 2 % 2) < shade
+    :text(scale, characters) => {
+      (column, row) = ((x - mark.x) / scale, (y - mark.y) / scale)
+      place = Int(characters[column / 6]) - 32
+      line = font_lines[place / 16 * 10 + 1 + row]
+      if line.get(place % 16 * 6 + column % 6) == '#' { true } else { none }
+    }
+    :image(scale, picture) => {
+      (column, row) = ((x - mark.x) / scale, (y - mark.y) / scale)
+      digit = picture.digits[row * picture.digits_per_row + column / 4]
+      if (digit >> (3 - column % 4)) & 1 == 1 { true } else { none }
+    }
   }
 }
 
@@ -44,8 +58,32 @@ pub fn picture(paper: Paper, dots: [u8]) -> List<Text> {
 
 pub fn random_marks(edit rng: random.Rng, paper: Paper, count: Int) -> List<Mark> {
   var marks = List<Mark>()
-  for _ in 0..count { marks.push(random_fill(edit rng, paper)) }
+  for _ in 0..count {
+    stamp = if rng.chance(0.6) { random_stamp(edit rng, paper) } else { none }
+    marks.push(stamp else random_fill(edit rng, paper))
+  }
+
   marks
+}
+
+// Returns text or an image, or none if the one that it picks is too large for the paper.
+fn random_stamp(edit rng: random.Rng, paper: Paper) -> Mark? {
+  scale = 1 + rng.below(if rng.chance(0.7) { 2 } else { 14 })
+  count = 1 + rng.below(3)
+  is_text = rng.chance(0.5)
+  (columns, rows) = if is_text { (6 * count - 1, 9) } else { (4 * count, 1 + rng.below(5)) }
+  (width, height) = (columns * scale, rows * scale)
+  if width > paper.width or height > paper.height { return none }
+  x = if rng.chance(0.2) { paper.width - width } else { rng.below(paper.width - width + 1) }
+  y = rng.below(paper.height - height + 1)
+  if is_text {
+    var characters = ""
+    for _ in 0..count { characters.push_char(Char(u8(33 + rng.below(94)))) }
+    return Mark { x, y, width, height, ink: :text(scale, characters) }
+  }
+
+  digits = rng.bytes(count * rows).map(byte => byte % 16)
+  Mark { x, y, width, height, ink: :image(scale, Image { digits_per_row: count, digits }) }
 }
 
 fn random_fill(edit rng: random.Rng, paper: Paper) -> Mark {
