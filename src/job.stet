@@ -1,0 +1,202 @@
+// Reads a job a line at a time, so that only one notice is in memory. README.md has the format.
+import ./font
+import ./page { Image, Ink, Length, Mark, Paper, Position, Shade }
+
+// `form` counts the job's forms from 0. Its marks are drawn before the page's own.
+pub data Page { form: Size?, marks: List<Mark> }
+pub data Notice { id: Text, pages: List<Page> }
+
+// A finished part of a job. The paper always comes first.
+pub type Part = paper(Paper) | form(List<Mark>) | notice(Notice)
+
+pub table Problem | message: LogLine {
+  unknown_word    | "expected paper, form, notice, page, fill, text, image or end"
+  no_paper        | "a job begins with: paper WIDTH HEIGHT"
+  second_paper    | "a job has only one paper size"
+  bad_paper       | "expected: paper WIDTH HEIGHT, each from 1 to 65535"
+  bad_name        | "expected one name, in printable ASCII"
+  extra_words     | "there's more on this line than expected"
+  repeated_form   | "there's already a form with this name"
+  unknown_form    | "no form with this name has been defined"
+  missing_end     | "the form or notice before this has no end"
+  stray_end       | "there's no form or notice to end"
+  stray_page      | "a page has to be in a notice"
+  stray_mark      | "a mark has to be in a form or a page"
+  no_pages        | "a notice needs at least one page"
+  bad_fill        | "expected: fill X Y WIDTH HEIGHT, and perhaps a shade from 0 to 16"
+  bad_text        | "expected: text X Y SCALE WORDS"
+  not_in_font     | "the font has only the printable ASCII characters"
+  bad_image       | "expected: image X Y SCALE, and rows of hex digits that are equally long"
+  off_paper       | "this mark doesn't fit on the paper"
+  cut_short       | "the job stops in the middle of a form or a notice"
+}
+
+type Open = nothing | form(List<Mark>) | notice(Notice)
+
+pub type Reader { paper: Paper? = none, forms: Map<Text, Size> = Map(), open: Open = :nothing }
+
+pub fn Reader.new() -> Reader { Reader {} }
+
+// Returns the part that this line finishes, if there is one.
+pub fn Reader.read(edit self, line: [u8]) -> Part? {
+  var words = Words { rest: line }
+  keyword = try words.next()
+  if keyword[0] == '#' { return none }
+  if keyword == "paper" { return :paper(@set_paper(edit words)) }
+
+  paper = @paper else fail Problem.no_paper
+  match keyword {
+    "fill" => @add(read_fill(edit words, paper))
+    "text" => @add(read_text(edit words, paper))
+    "image" => @add(read_image(edit words, paper))
+    "form" => @open_form(words.last_name())
+    "notice" => @begin(:notice(Notice { id: words.last_name(), pages: [] }))
+    "page" => @open_page(if words.is_done() { none } else { words.last_name() })
+    "end" => {
+      if not words.is_done() { fail Problem.extra_words }
+      return @close()
+    }
+    else => fail Problem.unknown_word
+  }
+
+  none
+}
+
+// Call this at the end of the input.
+pub fn Reader.finish(self) {
+  if @paper is none { fail Problem.no_paper }
+  if @open is not :nothing { fail Problem.cut_short }
+}
+
+fn Reader.set_paper(edit self, edit words: Words) -> Paper {
+  if @paper is not none { fail Problem.second_paper }
+  paper = Paper { width: words.length(:bad_paper), height: words.length(:bad_paper) }
+  if not words.is_done() { fail Problem.extra_words }
+  @paper = paper
+  paper
+}
+
+fn Reader.begin(edit self, take open: Open) {
+  if @open is not :nothing { fail Problem.missing_end }
+  @open = open
+}
+
+fn Reader.open_form(edit self, name: Str) {
+  if @forms.has(name) { fail Problem.repeated_form }
+  @begin(:form([]))
+  @forms[name] = @forms.size
+}
+
+fn Reader.open_page(edit self, form_name: Text?) {
+  var form: Size? = none
+  if form_name is some(name) { form = @forms.get(name) else fail Problem.unknown_form }
+  if edit @open is :notice(notice) {
+    notice.pages.push(Page { form, marks: [] })
+  } else {
+    fail Problem.stray_page
+  }
+}
+
+fn Reader.add(edit self, take mark: Mark) {
+  match edit @open {
+    :nothing => fail Problem.stray_mark
+    :form(marks) => marks.push(mark)
+    :notice(notice) => {
+      edit last_page = notice.pages.last() else fail Problem.stray_mark
+      last_page.marks.push(mark)
+    }
+  }
+}
+
+fn Reader.close(edit self) -> Part {
+  match replace(edit @open, :nothing) {
+    :nothing => fail Problem.stray_end
+    :form(marks) => :form(marks)
+    :notice(notice) => if notice.pages.is_empty() { fail Problem.no_pages } else { :notice(notice) }
+  }
+}
+
+fn read_fill(edit words: Words, paper: Paper) -> Mark {
+  (x, y) = (words.position(:bad_fill), words.position(:bad_fill))
+  (width, height) = (words.length(:bad_fill), words.length(:bad_fill))
+  number = if words.is_done() { 16 } else { words.number(:bad_fill) }
+  shade = Shade.of(number) else fail Problem.bad_fill
+  if not words.is_done() { fail Problem.extra_words }
+  place(paper, x, y, width, height, :fill(shade))
+}
+
+fn read_text(edit words: Words, paper: Paper) -> Mark {
+  (x, y) = (words.position(:bad_text), words.position(:bad_text))
+  scale = words.length(:bad_text)
+  characters = in_font(words.rest.trim()) else fail Problem.not_in_font
+  if characters.is_empty() { fail Problem.bad_text }
+  columns = Length.of((characters.size - 1) * font.pitch + font.width) else fail Problem.off_paper
+  place(paper, x, y, columns * scale, font.height * scale, :text(scale, characters))
+}
+
+fn read_image(edit words: Words, paper: Paper) -> Mark {
+  (x, y) = (words.position(:bad_image), words.position(:bad_image))
+  scale = words.length(:bad_image)
+  rows = words.rest.words().list()
+  first_row = rows.first() else fail Problem.bad_image
+  digits_per_row = Length.of(first_row.size) else fail Problem.off_paper
+  row_count = Length.of(rows.size) else fail Problem.off_paper
+
+  var digits = List<u8>()
+  for row in rows {
+    if row.size != digits_per_row { fail Problem.bad_image }
+    for digit in row {
+      digits.push(u8(digit.to_digit(16) else fail Problem.bad_image))
+    }
+  }
+
+  ink = Ink.image(scale, Image { digits_per_row, digits })
+  place(paper, x, y, 4 * digits_per_row * scale, row_count * scale, ink)
+}
+
+// A mark that overhangs the paper is refused and not cut, since that could drop a digit of an
+// amount.
+fn place(paper: Paper, x: Position, y: Position, width: Int, height: Int, take ink: Ink) -> Mark {
+  claim if succeeds { paper.holds(result) }
+
+  if width > paper.width - x or height > paper.height - y { fail Problem.off_paper }
+  Mark { x, y, width, height, ink }
+}
+
+fn in_font(bytes: [u8]) -> Str? {
+  if bytes.all(font.has) { bytes.utf8() } else { none }
+}
+
+// The part of a line that hasn't been read.
+type Words { rest: [u8] }
+
+const blanks = ascii_set(" \t")
+
+fn Words.is_done(self) -> Bool { @rest.skip(0, blanks) == @rest.size }
+
+fn Words.next(edit self) -> [u8]? {
+  from_word = @rest[@rest.skip(0, blanks)..]
+  end = from_word.find_in(blanks) else from_word.size
+  @rest = from_word[end..]
+  if end == 0 { none } else { from_word[..end] }
+}
+
+fn Words.number(edit self, problem: Problem) -> Int {
+  word = @next() else fail problem
+  word.parse_digits(10) else fail problem
+}
+
+fn Words.position(edit self, problem: Problem) -> Position {
+  Position.of(@number(problem)) else fail problem
+}
+
+fn Words.length(edit self, problem: Problem) -> Length {
+  Length.of(@number(problem)) else fail problem
+}
+
+fn Words.last_name(edit self) -> Text {
+  word = @next() else fail Problem.bad_name
+  name: Text = in_font(word) else fail Problem.bad_name
+  if not @is_done() { fail Problem.bad_name }
+  name
+}

@@ -1,0 +1,98 @@
+fn read_all(text: [u8]) -> List<Part> {
+  var reader = Reader.new(), parts = List<Part>()
+  for line in text.split('\n') {
+    if reader.read(line) is some(part) { parts.push(part) }
+  }
+
+  reader.finish()
+  parts
+}
+
+const sample = """
+  # A comment
+  paper 100 50
+
+  form letter
+    fill 0 0 100 2
+    fill 1 2 3 4 8
+  end
+  notice A-1
+  page letter
+    text 5 6 2  Pay #4
+  page
+    image 92 48 1 f0 0A
+  end
+  """
+
+test "a job with every kind of line" {
+  rule = Mark { x: 0, y: 0, width: 100, height: 2, ink: :fill(16) }
+  gray = Mark { x: 1, y: 2, width: 3, height: 4, ink: :fill(8) }
+  words = Mark { x: 5, y: 6, width: 70, height: 18, ink: :text(2, "Pay #4") }
+  picture = Image { digits_per_row: 2, digits: [15, 0, 0, 10] }
+  logo = Mark { x: 92, y: 48, width: 8, height: 2, ink: :image(1, picture) }
+  pages: List<Page> = [Page { form: 0, marks: [words] }, Page { form: none, marks: [logo] }]
+  expect read_all(sample) == [
+    :paper(Paper { width: 100, height: 50 }),
+    :form([rule, gray]),
+    :notice(Notice { id: "A-1", pages }),
+  ]
+}
+
+expect read_all("") fails Problem.no_paper
+expect read_all("notice a") fails Problem.no_paper
+expect read_all("paper 0 5") fails Problem.bad_paper
+expect read_all("paper 5 65536") fails Problem.bad_paper
+expect read_all("paper 5 5 5") fails Problem.extra_words
+
+fn problem_with(lines: Str) -> Problem? {
+  _ = read_all("paper 100 50\n{lines}") catch problem { return problem }
+  none
+}
+
+test "lines that are out of place" {
+  expect problem_with("paper 100 50") == :second_paper
+  expect problem_with("circle 1 2 3") == :unknown_word
+  expect problem_with("form") == :bad_name
+  expect problem_with("notice a b") == :bad_name
+  expect problem_with("notice \u{1b}[2J") == :bad_name
+  expect problem_with("form a\nend\nform a") == :repeated_form
+  expect problem_with("notice a\npage b") == :unknown_form
+  expect problem_with("notice a\npage\nnotice b") == :missing_end
+  expect problem_with("end") == :stray_end
+  expect problem_with("form a\nend a") == :extra_words
+  expect problem_with("form a\npage") == :stray_page
+  expect problem_with("fill 0 0 1 1") == :stray_mark
+  expect problem_with("notice a\nfill 0 0 1 1") == :stray_mark
+  expect problem_with("notice a\nend") == :no_pages
+  expect problem_with("notice a\npage") == :cut_short
+}
+
+fn problem_with_mark(line: Str) -> Problem? { problem_with("form a\n{line}\nend") }
+
+test "marks that can't be drawn" {
+  expect problem_with_mark("fill 0 0 0 1") == :bad_fill
+  expect problem_with_mark("fill -1 0 1 1") == :bad_fill
+  expect problem_with_mark("fill 0 0 1 1 17") == :bad_fill
+  expect problem_with_mark("fill 0 0 1 99999999999999999999") == :bad_fill
+  expect problem_with_mark("fill 0 0 1 1 1 1") == :extra_words
+  expect problem_with_mark("text 0 0 1") == :bad_text
+  expect problem_with_mark("text 0 0 1 Müller") == :not_in_font
+  expect problem_with_mark("image 0 0 1") == :bad_image
+  expect problem_with_mark("image 0 0 1 ff f") == :bad_image
+  expect problem_with_mark("image 0 0 1 fg") == :bad_image
+}
+
+test "a mark may reach the edge of the paper, but not cross it" {
+  expect problem_with_mark("text 89 41 1 ab") is none
+  expect problem_with_mark("text 90 41 1 ab") == :off_paper
+  expect problem_with_mark("text 89 42 1 ab") == :off_paper
+  expect problem_with_mark("fill 65535 0 65535 1") == :off_paper
+  expect problem_with_mark("image 0 0 65535 f") == :off_paper
+}
+
+test "a damaged job is read or refused, and never panics" (position: u16, new_byte: u8?) {
+  var text = copy sample.bytes
+  index = Int(position) % text.size
+  if new_byte is some(byte) { text[index] = byte } else { text.truncate(index) }
+  _ = read_all(text) catch _ { return }
+}
