@@ -7,18 +7,21 @@ import ./page { Band, Length, Mark, Paper, Shade, max_dots }
 const thresholds = [[0, 8, 2, 10], [12, 4, 14, 6], [3, 11, 1, 9], [15, 7, 13, 5]]
 pub const pattern_rows = 4
 
-// Replaces all that's in the buffer with one band of a page. `chosen` lists the marks that touch
-// the band, by their positions in `marks`.
-pub fn draw(edit buffer: [u8], paper: Paper, band: Band, marks: [Mark], chosen: [Size]) {
+// The marks that touch one band. `chosen` has their positions in `marks`, in drawing order.
+pub data Selection { marks: [Mark], chosen: [Size] }
+
+// Replaces all that's in the buffer with one band of a form, and a page's own marks on top.
+pub fn draw(edit buffer: [u8], paper: Paper, band: Band, form: Selection, own: Selection) {
   buffer.fill(0)
-  paint(edit buffer, paper, band, marks, chosen)
+  paint(edit buffer, paper, band, form)
+  paint(edit buffer, paper, band, own)
 }
 
-simd fn paint(edit buffer: [u8], paper: Paper, band: Band, marks: [Mark], chosen: [Size]) {
+simd fn paint(edit buffer: [u8], paper: Paper, band: Band, selection: Selection) {
   row_bytes = paper.row_bytes()
   var line = [u8(0); line_bytes]
-  for index in chosen {
-    mark = marks[index]
+  for index in selection.chosen {
+    mark = selection.marks[index]
     match mark.ink {
       :fill(shade) => for y in max(mark.y, band.top)..min(mark.bottom(), band.bottom()) {
         row_start = (y - band.top) * row_bytes

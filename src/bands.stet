@@ -1,0 +1,122 @@
+// Cuts pages into bands, estimates the work in each, and finds those that can be shared.
+import ./costs { Costs }
+import ./job { Page }
+import ./page { Band, Ink, Length, Mark, Paper }
+import ./raster { Selection }
+
+// How the paper is cut. The last band may be shorter than the others.
+pub data Grid { paper: Paper, band_rows: Length }
+
+pub fn Grid.band_count(self) -> Size { @paper.height.ceil_div(@band_rows) }
+pub fn Grid.buffer_bytes(self) -> Size { @paper.row_bytes() * @band_rows }
+
+pub fn Grid.band(self, index: Size) -> Band {
+  top = index * @band_rows
+  Band { top, rows: min(@band_rows, @paper.height - top) }
+}
+
+// Names the dots of a form's band. Bands that have the same strip look the same.
+pub type Strip = Size
+
+pub type Source =
+  | blank        // Nothing is drawn, so it needs no buffer.
+  | form(Strip)  // It has only a form's marks, so any notice may use it.
+  | own          // It has marks of this page's, and is printed just once.
+
+pub data Work { source: Source, cost: Int }
+
+// A page that's ready to be planned and drawn.
+pub type Sheet { pub readonly bands: List<Work>, form: Size?, own: Layer }
+
+// Marks, and for each band, which of them touch it and what they cost there.
+type Layer { marks: List<Mark>, by_band: List<List<Size>>, costs: List<Int> }
+
+fn Layer.new(take marks: List<Mark>, grid: Grid, costs: Costs) -> Layer {
+  var by_band = List.filled(grid.band_count(), List<Size>())
+  var totals = List.filled(grid.band_count(), 0)
+  for index, mark in marks {
+    for band in mark.y / grid.band_rows..mark.bottom().ceil_div(grid.band_rows) {
+      by_band[band].push(index)
+      totals[band] += costs.mark(mark, grid.band(band))
+    }
+  }
+
+  Layer { marks, by_band, costs: totals }
+}
+
+fn Layer.select(self, band: Size) -> Selection {
+  Selection { marks: @marks, chosen: @by_band[band] }
+}
+
+type Form { layer: Layer, strips: List<Strip?> }
+
+// All that decides what one mark draws in a band, wherever that band is on the paper.
+data Piece { ink: Size, x: Int, width: Int, top: Int, bottom: Int, pattern_row: Int }
+
+// A job's forms.
+pub type Library {
+  pub readonly grid: Grid,
+  costs: Costs,
+  forms: List<Form> = [],
+  inks: Map<Ink, Size> = Map(),
+  strips: Map<List<Piece>, Strip> = Map(),
+}
+
+pub fn Library.new(grid: Grid, costs: Costs) -> Library { Library { grid, costs } }
+
+pub fn Library.add_form(edit self, take marks: List<Mark>) {
+  layer = Layer.new(marks, @grid, @costs)
+  inks = layer.marks.map(mark => @inks.get_or_insert(mark.ink, @inks.size))
+  var strips = List<Strip?>()
+  for band, chosen in layer.by_band {
+    pieces = chosen.map(index => piece(layer.marks[index], inks[index], @grid.band(band)))
+    strips.push(if pieces.is_empty() { none } else { @strips.get_or_insert(pieces, @strips.size) })
+  }
+
+  @forms.push(Form { layer, strips })
+}
+
+fn piece(mark: Mark, ink: Size, band: Band) -> Piece {
+  top = mark.y - band.top
+  bottom = min(mark.bottom() - band.top, band.rows)
+  whole = Piece { ink, x: mark.x, width: mark.width, top, bottom, pattern_row: 0 }
+  match mark.ink {
+    // It doesn't matter how far above the band a fill began, but a gray's pattern has to line up.
+    :fill(0) | :fill(16) => Piece { ..whole, top: max(top, 0) }
+    :fill(_) => Piece { ..whole, top: max(top, 0), pattern_row: band.top % raster.pattern_rows }
+    :text(_, _) | :image(_, _) => whole
+  }
+}
+
+pub fn Library.lay_out(self, take page: Page) -> Sheet {
+  form = page.form
+  own = Layer.new(take page.marks, @grid, @costs)
+  wipe = @costs.wipe(@grid.paper, @grid.band_rows)
+  bands = List.filled_by(@grid.band_count(), band => {
+    (strip, form_cost) = @form_band(form, band)
+    if not own.by_band[band].is_empty() {
+      Work { source: :own, cost: wipe + form_cost + own.costs[band] }
+    } else if strip is some(shared) {
+      Work { source: :form(shared), cost: wipe + form_cost }
+    } else {
+      Work { source: :blank, cost: 0 }
+    }
+  })
+
+  Sheet { bands, form, own }
+}
+
+fn Library.form_band(self, form: Size?, band: Size) -> (Strip?, Int) {
+  index = form else return (none, 0)
+  (@forms[index].strips[band], @forms[index].layer.costs[band])
+}
+
+// Replaces all that's in the buffer with one band of a sheet.
+pub fn Library.draw(self, edit buffer: [u8], sheet: Sheet, band: Size) {
+  nothing = Selection { marks: [], chosen: [] }
+  form = if sheet.form is some(index) { @forms[index].layer.select(band) } else { nothing }
+
+  // A band that other notices may print is never even shown this one's marks.
+  own = if sheet.bands[band].source is :own { sheet.own.select(band) } else { nothing }
+  raster.draw(edit buffer, @grid.paper, @grid.band(band), form, own)
+}

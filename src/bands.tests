@@ -1,0 +1,67 @@
+import random
+import ./reference
+
+const prices = Costs { mark_time: 10, wipe_rate: 100, fill_rate: 4, text_rate: 2, image_rate: 1 }
+
+fn fill(y: Int, height: Int, shade: Int = 16) -> Mark {
+  Mark { x: 0, y, width: 5, height, ink: :fill(shade) }
+}
+
+// The paper has six bands of 10 rows, and one of 4.
+fn library_of(forms: [List<Mark>]) -> Library {
+  var library = Library.new(Grid { paper: Paper { width: 45, height: 64 }, band_rows: 10 }, prices)
+  for marks in forms { library.add_form(marks) }
+  library
+}
+
+fn Library.sources(self, form: Size?, marks: [Mark] = []) -> List<Source> {
+  @lay_out(Page { form, marks }).bands.map(work => work.source)
+}
+
+test "a band costs a wipe, and each mark's part in it" {
+  words = Mark { x: 0, y: 18, width: 11, height: 9, ink: :text(1, "ab") }
+  sheet = library_of([[fill(7, 13)]]).lay_out(Page { form: 0, marks: [words] })
+  expect sheet.bands.map(work => work.cost) == [5 + 14, 5 + 23 + 21, 5 + 49, 0, 0, 0, 0]
+}
+
+test "a band is shared unless the page draws in it" {
+  library = library_of([[fill(10, 54)]])
+  expect library.sources(0, [fill(30, 10)])
+    == [:blank, :form(0), :form(0), :own, :form(0), :form(0), :form(1)]
+  expect library.sources(none, [fill(9, 2)]) == [:own, :own, :blank, :blank, :blank, :blank, :blank]
+}
+
+test "rules that repeat share a strip, even between forms" {
+  library = library_of([[fill(2, 1), fill(13, 1), fill(22, 1)], [fill(53, 1)]])
+  expect library.sources(0)[..3] == [:form(0), :form(1), :form(0)]
+  expect library.sources(1)[5] == :form(1)
+}
+
+test "grays share a strip only where their patterns line up" {
+  expect library_of([[fill(0, 40, 5)]]).sources(0)[..4] == [:form(0), :form(1), :form(0), :form(1)]
+}
+
+test "each band matches the whole page, and so does any band with the same strip" (seed: u32) {
+  var rng = random.new(seed)
+  paper = Paper { width: 1 + rng.below(60), height: 1 + rng.below(60) }
+  grid = Grid { paper, band_rows: 1 + rng.below(9) }
+  var library = Library.new(grid, prices), seen = Map<Strip, List<u8>>()
+  for form in 0..3 {
+    form_marks = reference.random_marks(edit rng, paper, 3)
+    marks = reference.random_marks(edit rng, paper, 1)
+    library.add_form(form_marks)
+    sheet = library.lay_out(Page { form, marks })
+    for band, expected in reference.render(paper, form_marks + marks)
+        .chunks(grid.buffer_bytes())
+        .list() {
+      var buffer = List.filled(grid.buffer_bytes(), u8(0xff))
+      library.draw(edit buffer, sheet, band)
+      expect buffer[..expected.size] == expected
+      match sheet.bands[band].source {
+        :blank => expect expected.all(byte => byte == 0)
+        :form(strip) => expect seen.get_or_insert(strip, buffer) == buffer
+        :own => {}
+      }
+    }
+  }
+}
