@@ -1,0 +1,89 @@
+// A simulated printer. It follows a plan with real buffers and its own clock, and takes nothing on
+// trust: whatever would spoil a sheet on a real machine is a failure here.
+import ./bands { Library, Sheet, Strip }
+import ./machine { Draw, Machine, Plan }
+
+pub table Spoiled | message: LogLine {
+  paper_not_ready | "a sheet started too soon after the one before"
+  processor_busy  | "two bands were drawn at once"
+  buffer_in_use   | "a buffer was drawn in before it had been printed"
+  late_band       | "a band wasn't ready when the paper reached it"
+  wrong_band      | "a band was printed from a buffer that holds something else"
+}
+
+// What a buffer holds. A page's own band matches no band of any other sheet.
+type Label = blank | form(Strip) | own(sheet: Int, band: Size)
+
+type Buffer { dots: List<u8>, label: Label = :blank, drawn_at: Int = 0, read_until: Int = 0 }
+
+pub type Printer {
+  pub readonly sheet_count: Int = 0,
+  pub readonly paper_ready: Int = 0,  // The next sheet can't start before this.
+  machine: Machine,
+  buffers: List<Buffer>,
+  blank: List<u8>,  // This stands for firing no dots, and is never written.
+  processor_free: Int = 0,
+}
+
+pub fn Printer.new(machine: Machine) -> Printer {
+  blank = List.filled(machine.grid.buffer_bytes(), u8(0))
+  Printer { machine, buffers: List.filled(machine.buffers, Buffer { dots: blank }), blank }
+}
+
+// Prints one sheet, and passes each band's rows to `emit` as they reach the paper.
+pub fn Printer.print<E>(
+  edit self,
+  library: Library,
+  sheet: Sheet,
+  plan: Plan,
+  emit: fn([u8]) fails E,
+) {
+  if plan.start < @paper_ready { fail Spoiled.paper_not_ready }
+  @sheet_count += 1
+
+  var next_draw = 0
+  for band in 0..sheet.bands.size {
+    // A draw that begins while this band is being read could damage it, so that one is made too.
+    read_until = plan.start + @machine.printed(band)
+    while plan.draws.get(next_draw) is some(draw) and draw.begin < read_until {
+      @draw(library, sheet, draw)
+      next_draw += 1
+    }
+
+    size = @machine.grid.band(band).rows * @machine.grid.paper.row_bytes()
+    wanted = @label(sheet, band)
+    if plan.feeds[band] is some(index) {
+      edit buffer = @buffers[index]
+      if buffer.label != wanted { fail Spoiled.wrong_band }
+      if buffer.drawn_at > plan.start + @machine.due(band) { fail Spoiled.late_band }
+      buffer.read_until = read_until
+      emit(buffer.dots[..size])
+    } else {
+      if wanted is not :blank { fail Spoiled.wrong_band }
+      emit(@blank[..size])
+    }
+  }
+
+  if next_draw < plan.draws.size { fail Spoiled.late_band }
+  @paper_ready = plan.start + @machine.sheet_time() + @machine.gap
+}
+
+fn Printer.draw(edit self, library: Library, sheet: Sheet, draw: Draw) {
+  if draw.begin < @processor_free { fail Spoiled.processor_busy }
+  @processor_free = draw.begin + sheet.bands[draw.band].cost
+
+  label = @label(sheet, draw.band)
+  edit buffer = @buffers[draw.buffer]
+  if draw.begin < buffer.read_until { fail Spoiled.buffer_in_use }
+  library.draw(edit buffer.dots, sheet, draw.band)
+  buffer.label = label
+  buffer.drawn_at = @processor_free
+}
+
+fn Printer.label(self, sheet: Sheet, band: Size) -> Label {
+  match sheet.bands[band].source {
+    :blank => :blank
+    :form(strip) => :form(strip)
+    :own => :own(@sheet_count, band)
+  }
+}
