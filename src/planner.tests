@@ -1,0 +1,42 @@
+import ./bands { Grid }
+import ./page { Paper }
+
+const blank = Work { source: :blank, cost: 0 }
+
+fn own(cost: Int) -> Work { Work { source: :own, cost } }
+fn form(strip: Size, cost: Int) -> Work { Work { source: :form(strip), cost } }
+
+// Each band takes 10 to print, and the gap between sheets is 5.
+fn machine_of(band_count: Int, buffers: Size) -> Machine {
+  grid = Grid { paper: Paper { width: 8, height: band_count }, band_rows: 1 }
+  Machine { grid, buffers, row_time: 10, gap: 5 }
+}
+
+fn plan_all(buffers: Size, sheets: [List<Work>]) -> List<Plan> {
+  var planner = Planner.new(machine_of(sheets[0].size, buffers))
+  sheets.map(bands => planner.plan(bands) else panic("it should fit"))
+}
+
+fn Plan.order(self) -> List<Size> { @draws.map(draw => draw.band) }
+
+test "light bands go round the ring, and the next sheet follows with no pause" {
+  bands: List<Work> = [own(4), own(4), own(4), own(4)]
+  plans = plan_all(2, [bands, bands])
+  expect plans[0].draws.map(draw => (draw.buffer, draw.begin)) == [(0, 0), (1, 4), (0, 14), (1, 24)]
+  expect plans.map(plan => plan.start) == [4, 49]
+}
+
+test "a heavy first band is drawn while the sheet before is printed" {
+  plans = plan_all(2, [[own(4), own(4)], [own(20), own(4)]])
+  expect plans[1].draws[0].begin == 14 and plans[1].start == 34
+}
+
+test "blank bands need no buffer, and a run of one strip needs one" {
+  plan = plan_all(1, [[blank, form(0, 4), form(0, 4), blank, own(10)]])[0]
+  expect plan.order() == [1, 4] and plan.feeds == [none, 0, 0, none, 0] and plan.start == 0
+}
+
+test "a page that can't be fed is refused" {
+  var planner = Planner.new(machine_of(2, 1))
+  expect planner.plan([own(1), own(1)]) is none
+}
