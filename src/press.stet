@@ -1,0 +1,71 @@
+// Takes each notice through layout, planning and the simulated printer.
+import ./bands { Library, Sheet }
+import ./costs { Costs }
+import ./job { Notice }
+import ./machine { Machine, Plan }
+import ./page { Mark }
+import ./planner { Planner }
+import ./printer { Printer, Spoiled }
+
+// A sheet that was printed. `pause` is how long the paper waited beyond the usual gap, and is none
+// for the job's first sheet.
+pub data Printed { number: Int, pause: Int?, end: Int, sheet: Sheet, plan: Plan }
+
+// A page that needs more buffers. Pages count from 1.
+pub data Shortage { page: Int }
+
+pub type Outcome = printed(List<Printed>) | held(List<Shortage>)
+
+pub type Press {
+  pub readonly machine: Machine,
+  library: Library,
+  planner: Planner,
+  printer: Printer,
+}
+
+pub fn Press.new(machine: Machine, costs: Costs) -> Press {
+  library = Library.new(machine.grid, costs)
+  Press { machine, library, planner: Planner.new(machine), printer: Printer.new(machine) }
+}
+
+pub fn Press.add_form(edit self, take marks: List<Mark>) { @library.add_form(marks) }
+
+// Prints all of a notice's pages, or none of them. `emit` is given each band's rows as they reach
+// the paper, and whether they're the first of a sheet.
+pub fn Press.print<E>(edit self, take notice: Notice, emit: fn([u8], Bool) fails E) -> Outcome {
+  var sheets = List<Sheet>()
+  for page in take notice.pages { sheets.push(@library.lay_out(page)) }
+
+  var trial = copy @planner, shortages = List<Shortage>()
+  for index, sheet in sheets {
+    if trial.plan(sheet.bands) is none { shortages.push(Shortage { page: index + 1 }) }
+  }
+
+  if not shortages.is_empty() { return :held(shortages) }
+
+  var printed = List<Printed>()
+  for sheet in take sheets { printed.push(@print_sheet(sheet, emit)) }
+  :printed(printed)
+}
+
+fn Press.print_sheet<E>(edit self, take sheet: Sheet, emit: fn([u8], Bool) fails E) -> Printed {
+  plan = @planner.plan(sheet.bands) else panic("a page that fits has a plan")
+  pause = if @printer.sheet_count == 0 { none } else { some(plan.start - @printer.paper_ready) }
+  var is_first = true
+  @printer.print(
+    @library,
+    sheet,
+    plan,
+    rows => emit(rows, replace(edit is_first, false)),
+  ) catch Spoiled(reason) {
+    panic("the plan is wrong: {reason.message}")
+  }
+
+  Printed {
+    number: @printer.sheet_count,
+    pause,
+    end: plan.start + @machine.sheet_time(),
+    sheet,
+    plan,
+  }
+}
