@@ -1,0 +1,79 @@
+// Words what happened to each notice, and adds up the job.
+import ./press { Outcome, Printed }
+
+pub const heading = " sheet      start ms    pause ms  drawn  shared  blank  page\n"
+
+pub type Totals {
+  pub readonly held: Int = 0,
+  notices: Int = 0,
+  sheets: Int = 0,
+  pauses: Int = 0,
+  paused_time: Int = 0,
+  end: Int = 0,
+}
+
+pub fn Totals.new() -> Totals { Totals {} }
+
+pub fn Totals.add(edit self, outcome: Outcome) {
+  match outcome {
+    :held(_) => @held += 1
+    :printed(sheets) => {
+      @notices += 1
+      for sheet in sheets {
+        @sheets += 1
+        @end = sheet.end
+        if sheet.pause is some(pause) and pause > 0 {
+          @pauses += 1
+          @paused_time += pause
+        }
+      }
+    }
+  }
+}
+
+pub fn Totals.summary(self) -> Text {
+  notices = @notices.with_noun("notice", "notices")
+  sheets = @sheets.with_noun("sheet", "sheets")
+  pauses = @pauses.with_noun("pause", "pauses")
+  var text = "Printed {notices} on {sheets} in {milliseconds(@end)} ms, with {pauses}"
+  text.add(if @pauses > 0 { " ({milliseconds(@paused_time)} ms).\n" } else { ".\n" })
+  if @held > 0 {
+    text.add("Held back {@held.with_noun("notice", "notices")}.\n")
+  }
+
+  text
+}
+
+pub fn describe(id: Str, outcome: Outcome) -> Text {
+  var text = ""
+  match outcome {
+    :held(shortages) => for shortage in shortages {
+      text.add("  held  {id}: page {shortage.page} needs more buffers\n")
+    }
+    :printed(sheets) => for index, sheet in sheets {
+      text.add("{columns(sheet)}  {id}/{index + 1}\n")
+    }
+  }
+
+  text
+}
+
+fn columns(printed: Printed) -> Text {
+  plan = printed.plan
+  drawn = plan.draws.size
+  blank = plan.feeds.count(feed => feed is none)
+  pause = if printed.pause is some(time) { milliseconds(time) } else { "-" }
+  cells = [
+    "{printed.number}".pad_start(6),
+    milliseconds(plan.start).pad_start(12),
+    pause.pad_start(10),
+    "{drawn}".pad_start(5),
+    "{plan.feeds.size - drawn - blank}".pad_start(6),
+    "{blank}".pad_start(5),
+  ]
+  cells.join("  ")
+}
+
+fn milliseconds(micros: Size) -> Text { "{micros / 1000}.{(micros % 1000).zero_pad(3)}" }
+
+expect milliseconds(12_005) == "12.005" and milliseconds(0) == "0.000"
