@@ -36,6 +36,13 @@ test "blank bands need no buffer, and a run of one strip needs one" {
   expect plan.order() == [1, 4] and plan.feeds == [none, 0, 0, none, 0] and plan.start == 0
 }
 
+test "a heavy band near the bottom is drawn first, and the paper pauses for it" {
+  bands: List<Work> = [own(1), own(1), own(1), own(1), own(1), own(60)]
+  plans = plan_all(3, [bands, bands])
+  expect plans[0].order() == [0, 1, 5, 2, 3, 4] and plans[0].feeds == [0, 1, 0, 1, 0, 2]
+  expect plans.map(plan => plan.start) == [43, 144]
+}
+
 test "a page that can't be fed is refused" {
   var planner = Planner.new(machine_of(2, 1))
   expect planner.plan([own(1), own(1)]) is none
