@@ -1,47 +1,23 @@
 // Plans each sheet in turn: which band is drawn in which buffer, when, and when the paper starts.
-import ./ahead { Task }
-import ./bands { Work }
+import ./bands { Strip, Work }
 import ./machine { Draw, Machine, Plan }
+import ./workload { Saving }
 import ./timing { Step }
 
-// What a sheet needs drawn, in page order, and where each of its bands comes from. A task may be
-// printed in several bands. `releases` has the tasks in the order in which they give up their
-// buffers.
-data Tasks { list: List<Task>, feeds: List<Feed>, releases: List<Release> }
-data Release { task: Size, delay: Int }
-type Feed = blank | task(Size)
+// A form's strip isn't worth a buffer once this many sheets have gone by without it.
+const max_idle_sheets = 32
 
-fn list_tasks(machine: Machine, bands: [Work]) -> Tasks {
-  var list = List<Task>(), feeds = List<Feed>(), releases = List<Release>()
-  for band, work in bands {
-    if work.source is :blank {
-      feeds.push(:blank)
-      continue
-    }
+// About how many choices of strips to keep are tried for a sheet, however many buffers there are.
+const max_trials = 16
 
-    delay = machine.printed(band)
-    if work.source is :form(_) and band > 0 and bands[band - 1].source == work.source {
-      releases[releases.size - 1].delay = delay
-    } else {
-      releases.push(Release { task: list.size, delay })
-      list.push(Task { band, cost: work.cost, due: machine.due(band) })
-    }
-
-    feeds.push(:task(list.size - 1))
-  }
-
-  Tasks { list, feeds, releases }
-}
-
-fn Tasks.order(self, ring: Size) -> List<Size>? {
-  ahead.choose_order(@list, @releases.map(release => release.delay), ring)
-}
-
-type Buffer { free_at: Int = 0 }
+// A strip that's in a buffer, and the last sheet that printed it.
+type Stored { saving: Saving, last_sheet: Int }
+type Buffer { free_at: Int = 0, stored: Stored? = none }
 
 pub type Planner {
   machine: Machine,
   buffers: List<Buffer>,
+  sheet_count: Int = 0,
   processor_free: Int = 0,
   paper_ready: Int = 0,
 }
@@ -52,16 +28,63 @@ pub fn Planner.new(machine: Machine) -> Planner {
 
 // Plans the next sheet, or returns none and changes nothing if it needs more buffers.
 pub fn Planner.plan(edit self, bands: [Work]) -> Plan? {
-  plan = try @propose(bands)
-  @commit(bands, plan)
+  savings = workload.savings(bands)
+  plan = try @best_plan(bands, savings)
+  @commit(bands, savings, plan)
   plan
 }
 
-fn Planner.propose(self, bands: [Work]) -> Plan? {
-  tasks = list_tasks(@machine, bands)
+// Keeping a strip saves drawing it again, but leaves a smaller ring to work ahead in. This tries
+// keeping fewer and fewer, and weighs each start against the delay that later sheets may pay.
+fn Planner.best_plan(self, bands: [Work], savings: Map<Strip, Saving>) -> Plan? {
+  var candidates = Map<Strip, Saving>(), stored_in = Map<Strip, Size>()
+  for index, buffer in @buffers {
+    if buffer.stored is some(stored) and @sheet_count - stored.last_sheet < max_idle_sheets {
+      candidates[stored.saving.strip] = stored.saving
+      stored_in[stored.saving.strip] = index
+    }
+  }
+
+  // The sort is stable, so a new strip doesn't push out a stored one that's worth as much.
+  for strip, saving in savings { candidates[strip] = saving }
+  ranked = candidates.values().sorted_by(saving => -saving.worth())
+
+  var best: Plan? = none, best_score = Int.max_value()
+  most = min(ranked.size, @buffers.size)
+  stride = max(most.ceil_div(max_trials), 1)
+  for trial in reverse 0..=most.ceil_div(stride) {
+    count = min(trial * stride, most)
+
+    // A strip that's drawn faster than a band prints can usually be drawn again with no delay.
+    later_delay = ranked[count..].sum(saving => max(saving.cost - @machine.printed(0), 0))
+    if @paper_ready + later_delay >= best_score { break }
+
+    kept = Set.of(ranked[..count].map(saving => saving.strip))
+    plan = @propose(bands, kept, stored_in) else continue
+    if plan.start + later_delay < best_score {
+      best_score = plan.start + later_delay
+      best = plan
+    }
+  }
+
+  best
+}
+
+// Plans a sheet that leaves the `kept` strips in their buffers. Those in `stored_in` aren't drawn.
+fn Planner.propose(self, bands: [Work], kept: Set<Strip>, stored_in: Map<Strip, Size>) -> Plan? {
+  var reused = Map<Strip, Size>(), is_reserved = List.filled(@buffers.size, false)
+  for strip, index in stored_in {
+    if kept.has(strip) {
+      reused[strip] = index
+      is_reserved[index] = true
+    }
+  }
+
   var ring = List<Size>.filled_by(@buffers.size, index => index)
+  ring.retain(index => not is_reserved[index])
   ring.sort_by(index => @buffers[index].free_at)
 
+  tasks = workload.list_tasks(@machine, bands, kept, reused)
   order = try tasks.order(ring.size)
 
   // Each draw takes the next buffer to come free: first the ring's, and then those of this sheet's
@@ -87,18 +110,27 @@ fn Planner.propose(self, bands: [Work]) -> Plan? {
 
   feeds = tasks.feeds.map(feed => match feed {
     :blank => none
+    :buffer(index) => some(index)
     :task(index) => buffer_of[index]
   })
 
   Plan { start: times.start, draws, feeds }
 }
 
-fn Planner.commit(edit self, bands: [Work], plan: Plan) {
+fn Planner.commit(edit self, bands: [Work], savings: Map<Strip, Saving>, plan: Plan) {
+  @sheet_count += 1
   if plan.draws.last() is some(draw) { @processor_free = draw.begin + bands[draw.band].cost }
+
+  // Each buffer is left with the last band that was printed from it.
   for band, feed in plan.feeds {
-    if feed is some(index) {
-      @buffers[index].free_at = plan.start + @machine.printed(band)
+    index = feed else continue
+    stored = if bands[band].source is :form(strip) {
+      some(Stored { saving: savings[strip], last_sheet: @sheet_count })
+    } else {
+      none
     }
+
+    @buffers[index] = Buffer { free_at: plan.start + @machine.printed(band), stored }
   }
 
   @paper_ready = plan.start + @machine.sheet_time() + @machine.gap

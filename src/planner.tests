@@ -43,6 +43,38 @@ test "a heavy band near the bottom is drawn first, and the paper pauses for it" 
   expect plans.map(plan => plan.start) == [43, 144]
 }
 
+test "a form's strips are drawn for the first sheet alone" {
+  bands: List<Work> = [form(0, 90), own(2), form(1, 3), own(2), form(1, 3)]
+  plans = plan_all(4, [bands, bands, bands])
+  expect plans.map(plan => plan.order()) == [[0, 1, 2, 3], [1, 3], [1, 3]]
+  expect plans.map(plan => plan.start) == [90, 145, 200]
+}
+
+test "the costliest strip is kept when there isn't room for all" {
+  bands: List<Work> = [form(0, 2), own(2), own(2), form(1, 90), form(2, 2), own(2)]
+  expect plan_all(3, [bands, bands])[1].order() == [0, 1, 2, 4, 5]
+}
+
+test "strips are kept while another form is printed" {
+  front: List<Work> = [form(0, 90), own(2), own(2)]
+  back: List<Work> = [own(2), own(2), form(1, 90)]
+  plans = plan_all(4, [front, back, front, back])
+  expect plans[2].order() == [1, 2] and plans[3].order() == [0, 1]
+}
+
+test "a kept strip gives way to a page that needs its buffer" {
+  letter: List<Work> = [form(0, 90), blank, blank]
+  plans = plan_all(2, [letter, [own(2), own(2), own(2)], letter])
+  expect plans[2].order() == [0]
+}
+
+test "a form that's no longer used makes room for a lighter one" {
+  var sheets: List<List<Work>> = [[form(0, 90), blank, blank]]
+  sheets.grow_by(max_idle_sheets + 2, [form(1, 5), own(2), own(2)])
+  plans = plan_all(3, sheets)
+  expect plans[2].order() == [0, 1, 2] and plans[plans.size - 1].order() == [1, 2]
+}
+
 test "a page that can't be fed is refused" {
   var planner = Planner.new(machine_of(2, 1))
   expect planner.plan([own(1), own(1)]) is none
