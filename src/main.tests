@@ -57,7 +57,7 @@ test "one page that doesn't fit holds back its whole notice" with scenarios {
   stdout = """
      sheet      start ms    pause ms  drawn  shared  blank  page
          1         0.150           -      2       1      1  first/1
-      held  second: page 1 needs more buffers
+      held  second: page 1 needs 2 buffers
     Printed 1 notice on 1 sheet in 4.150 ms, with 0 pauses.
     Held back 1 notice.
 

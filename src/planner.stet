@@ -1,6 +1,7 @@
 // Plans each sheet in turn: which band is drawn in which buffer, when, and when the paper starts.
 import ./bands { Strip, Work }
 import ./machine { Draw, Machine, Plan }
+import ./memory
 import ./workload { Saving }
 import ./timing { Step }
 
@@ -26,10 +27,10 @@ pub fn Planner.new(machine: Machine) -> Planner {
   Planner { machine, buffers: List.filled(machine.buffers, Buffer {}) }
 }
 
-// Plans the next sheet, or returns none and changes nothing if it needs more buffers.
-pub fn Planner.plan(edit self, bands: [Work]) -> Plan? {
+// Plans the next sheet, which must have no `memory.shortage`.
+pub fn Planner.plan(edit self, bands: [Work]) -> Plan {
   savings = workload.savings(bands)
-  plan = try @best_plan(bands, savings)
+  plan = @best_plan(bands, savings) else @plan_from_empty(bands)
   @commit(bands, savings, plan)
   plan
 }
@@ -68,6 +69,12 @@ fn Planner.best_plan(self, bands: [Work], savings: Map<Strip, Saving>) -> Plan? 
   }
 
   best
+}
+
+// The costliest strips may not be the ones that this page has to keep in order to fit.
+fn Planner.plan_from_empty(self, bands: [Work]) -> Plan {
+  kept = memory.strips_to_keep(@machine, bands) else panic("the page fits")
+  @propose(bands, kept, Map()) else panic("a page that fits has a plan")
 }
 
 // Plans a sheet that leaves the `kept` strips in their buffers. Those in `stored_in` aren't drawn.

@@ -14,7 +14,7 @@ fn machine_of(band_count: Int, buffers: Size) -> Machine {
 
 fn plan_all(buffers: Size, sheets: [List<Work>]) -> List<Plan> {
   var planner = Planner.new(machine_of(sheets[0].size, buffers))
-  sheets.map(bands => planner.plan(bands) else panic("it should fit"))
+  sheets.map(bands => planner.plan(bands))
 }
 
 fn Plan.order(self) -> List<Size> { @draws.map(draw => draw.band) }
@@ -75,7 +75,9 @@ test "a form that's no longer used makes room for a lighter one" {
   expect plans[2].order() == [0, 1, 2] and plans[plans.size - 1].order() == [1, 2]
 }
 
-test "a page that can't be fed is refused" {
-  var planner = Planner.new(machine_of(2, 1))
-  expect planner.plan([own(1), own(1)]) is none
+test "a page that must keep its own strip does so, though another form's is worth more" {
+  var seal = List.filled(7, blank)
+  seal[0] = form(0, 999)
+  rules: List<Work> = [form(1, 99), own(1), form(1, 99), own(1), form(1, 99), own(1), form(1, 99)]
+  expect plan_all(2, [seal, rules])[1].order() == [0, 1, 3, 5]
 }

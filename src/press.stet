@@ -3,6 +3,7 @@ import ./bands { Library, Sheet }
 import ./costs { Costs }
 import ./job { Notice }
 import ./machine { Machine, Plan }
+import ./memory
 import ./page { Mark }
 import ./planner { Planner }
 import ./printer { Printer, Spoiled }
@@ -11,8 +12,8 @@ import ./printer { Printer, Spoiled }
 // for the job's first sheet.
 pub data Printed { number: Int, pause: Int?, end: Int, sheet: Sheet, plan: Plan }
 
-// A page that needs more buffers. Pages count from 1.
-pub data Shortage { page: Int }
+// A page, counted from 1, and the number of buffers that it needs.
+pub data Shortage { page: Int, buffers: Size }
 
 pub type Outcome = printed(List<Printed>) | held(List<Shortage>)
 
@@ -36,9 +37,10 @@ pub fn Press.print<E>(edit self, take notice: Notice, emit: fn([u8], Bool) fails
   var sheets = List<Sheet>()
   for page in take notice.pages { sheets.push(@library.lay_out(page)) }
 
-  var trial = copy @planner, shortages = List<Shortage>()
+  var shortages = List<Shortage>()
   for index, sheet in sheets {
-    if trial.plan(sheet.bands) is none { shortages.push(Shortage { page: index + 1 }) }
+    buffers = memory.shortage(@machine, sheet.bands) else continue
+    shortages.push(Shortage { page: index + 1, buffers })
   }
 
   if not shortages.is_empty() { return :held(shortages) }
@@ -49,7 +51,7 @@ pub fn Press.print<E>(edit self, take notice: Notice, emit: fn([u8], Bool) fails
 }
 
 fn Press.print_sheet<E>(edit self, take sheet: Sheet, emit: fn([u8], Bool) fails E) -> Printed {
-  plan = @planner.plan(sheet.bands) else panic("a page that fits has a plan")
+  plan = @planner.plan(sheet.bands)
   pause = if @printer.sheet_count == 0 { none } else { some(plan.start - @printer.paper_ready) }
   var is_first = true
   @printer.print(

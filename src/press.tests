@@ -84,3 +84,47 @@ test "the pauses account for all the time between sheets" (seed: u32) {
     }
   }
 }
+
+fn RandomJob.prints(self, page: Page, buffers: Size) -> Bool {
+  var press = RandomJob { ..self, machine: Machine { ..@machine, buffers } }.press()
+  press.print(Notice { id: "alone", pages: [page] }, (_, _) => {}) is :printed(_)
+}
+
+test "a page prints with the buffers that it's said to need, and with no fewer" (seed: u32) {
+  job = random_job(seed)
+  var press = job.press()
+  for notice in job.notices {
+    :held(shortages) = press.print(notice, (_, _) => {}) else continue
+    for index, page in notice.pages {
+      shortage = shortages.first_where(shortage => shortage.page == index + 1)
+      if shortage?.buffers is some(needed) {
+        for buffers in 1..=needed + 1 { expect job.prints(page, buffers) == (buffers >= needed) }
+      } else {
+        expect job.prints(page, job.machine.buffers)
+      }
+    }
+  }
+}
+
+test "the random jobs have pauses, held notices and bands that are drawn ahead or reused" {
+  var pauses = 0, held = 0, ahead = 0, reused = 0
+  for seed in 0..100 {
+    job = random_job(u32(seed))
+    var press = job.press()
+    for notice in job.notices {
+      match press.print(notice, (_, _) => {}) {
+        :held(_) => held += 1
+        :printed(sheets) => for sheet in sheets {
+          draws = sheet.plan.draws
+          pauses += Int(sheet.pause is some(pause) and pause > 0)
+          ahead += Int(not draws.map(draw => draw.band).is_sorted())
+          reused += Int(sheet.plan.feeds.any(feed => {
+            feed is some(buffer) and not draws.any(draw => draw.buffer == buffer)
+          }))
+        }
+      }
+    }
+  }
+
+  expect pauses > 10 and held > 10 and ahead > 10 and reused > 10
+}

@@ -48,7 +48,7 @@ pub fn describe(id: Str, outcome: Outcome) -> Text {
   var text = ""
   match outcome {
     :held(shortages) => for shortage in shortages {
-      text.add("  held  {id}: page {shortage.page} needs more buffers\n")
+      text.add("  held  {id}: page {shortage.page} needs {shortage.buffers} buffers\n")
     }
     :printed(sheets) => for index, sheet in sheets {
       text.add("{columns(sheet)}  {id}/{index + 1}\n")

@@ -1,0 +1,42 @@
+// Decides how many buffers a page needs. That depends only on the page, and never on what earlier
+// sheets left in the buffers, so a notice that prints in one job prints in any other.
+import ./bands { Strip, Work }
+import ./machine { Machine }
+import ./workload
+
+// Returns strips to keep with which the page can be printed from empty buffers, if there are any.
+// Only a strip that comes back further down the page can save memory. The sets that are tried don't
+// depend on the number of buffers, so more buffers never make a page fail.
+pub fn strips_to_keep(machine: Machine, bands: [Work]) -> Set<Strip>? {
+  if is_feasible(machine, bands, Set()) { return Set<Strip>() }
+
+  var repeated = workload.savings(bands).values().filter(saving => saving.runs > 1), count = 0
+  repeated.sort_by(saving => -saving.worth())
+  while count < repeated.size {
+    count = min(max(2 * count, 1), repeated.size)
+    kept = Set.of(repeated[..count].map(saving => saving.strip))
+    if is_feasible(machine, bands, kept) { return kept }
+  }
+
+  none
+}
+
+fn is_feasible(machine: Machine, bands: [Work], kept: Set<Strip>) -> Bool {
+  workload.list_tasks(machine, bands, kept, Map()).order(machine.buffers) is not none
+}
+
+fn fits(machine: Machine, bands: [Work]) -> Bool { strips_to_keep(machine, bands) is not none }
+
+// Returns how many buffers the page needs, or none if the machine has enough.
+pub fn shortage(machine: Machine, bands: [Work]) -> Size? {
+  if fits(machine, bands) { return none }
+
+  // With a buffer for each band, the whole page is drawn before it starts.
+  var too_few = machine.buffers, enough = bands.size
+  while enough - too_few > 1 {
+    buffers = (too_few + enough) / 2
+    if fits(Machine { ..machine, buffers }, bands) { enough = buffers } else { too_few = buffers }
+  }
+
+  enough
+}

@@ -1,0 +1,24 @@
+import ./bands { Grid }
+import ./page { Paper }
+
+fn own(cost: Int) -> Work { Work { source: :own, cost } }
+fn form(strip: Size, cost: Int) -> Work { Work { source: :form(strip), cost } }
+
+// Each band takes 10 to print.
+fn needed(bands: [Work]) -> Size {
+  grid = Grid { paper: Paper { width: 8, height: bands.size }, band_rows: 1 }
+  shortage(Machine { grid, buffers: 1, row_time: 10, gap: 0 }, bands) else 1
+}
+
+expect needed([own(99)]) == 1
+expect needed([own(10), own(10), own(10), own(10)]) == 2
+expect needed([own(1), own(1), own(1), own(99)]) == 3
+expect needed([own(99), own(99), own(99), own(99)]) == 4
+
+test "a heavy strip that repeats takes one buffer" {
+  expect needed([form(0, 99), own(1), form(0, 99), own(1), form(0, 99), own(1), form(0, 99)]) == 2
+}
+
+test "light strips are drawn again, if keeping them would take more buffers" {
+  expect needed([form(0, 1), form(1, 1), form(2, 1), form(0, 1), form(1, 1), form(2, 1)]) == 2
+}
