@@ -23,6 +23,8 @@ type RowTime = Int where 1 <= it <= 1_000_000
 // are in dots per microsecond.
 data Options {
   job: cli.File?,
+  out: cli.File?,             // save the printed sheets, as PBM pictures in one file
+  plan: Bool,                 // show the plan for each band
   buffers: BufferCount = 12,  // how many band buffers the printer has
   band_rows: Length = 128,    // rows of dots in a band
   row_time: RowTime = 32,     // time for the paper to move one row
@@ -34,7 +36,7 @@ data Options {
   image_rate: Rate = 10,      // speed of drawing images
 }
 
-Options is cli.Cli { job as "JOB", buffers as "-b --buffers" }
+Options is cli.Cli { job as "JOB", out as "-o --out", buffers as "-b --buffers" }
 
 type Failure = bad_input(Text) | lost_output(Text)
 
@@ -78,7 +80,8 @@ fn read_job(file: cli.File?, handle: fn(take job.Part) fails Failure) {
   }
 }
 
-fn print_job(options: Options) -> Totals {
+// Passes the sheets to `save` as a series of PBM pictures.
+fn print_job(options: Options, save: fn([u8]) fails Failure) -> Totals {
   var totals = Totals.new(), running: Press? = none
   read_job(options.job, part => {
     if part is :paper(paper) {
@@ -92,9 +95,14 @@ fn print_job(options: Options) -> Totals {
       :form(marks) => press.add_form(marks)
       :notice(notice) => {
         id = copy notice.id
-        outcome = press.print(notice, (_, _) => {})
+        paper = press.machine.grid.paper
+        outcome = press.print(notice, (rows, is_first) => {
+          if is_first { save("P4\n{paper.width} {paper.height}\n".bytes) }
+          save(rows)
+        })
+
         totals.add(outcome)
-        say(report.describe(id, outcome))
+        say(report.describe(id, outcome, press.machine, options.plan))
       }
     }
   })
@@ -103,13 +111,43 @@ fn print_job(options: Options) -> Totals {
   totals
 }
 
+fn run(options: Options) -> Totals {
+  out = options.out else return print_job(options, _ => {})
+  var totals = Totals.new(), stopped: Failure? = none
+  {
+    if options.job is some(file) and io.is_same_file(file.path(), out.path()) {
+      fail Failure.bad_input("--out is the job itself")
+    }
+
+    // Sheets that were printed before the job stopped are saved. With none, the file is left alone.
+    io.save_with(out.path(), add => {
+      var has_sheets = false
+      totals = print_job(options, bytes => {
+        has_sheets = true
+        add(bytes) catch e { fail not_saved(e) }
+      }) catch failure {
+        if not has_sheets { fail failure }
+        stopped = failure
+        return
+      }
+    })
+  } catch io.Error(e) {
+    fail not_saved(e)
+  }
+
+  if stopped is some(failure) { fail failure }
+  totals
+}
+
+fn not_saved(reason: io.Error) -> Failure { :lost_output("the sheets weren't saved: {reason}") }
+
 fn say(text: Str) {
   io.write_stdout(text) catch e { fail Failure.lost_output("the report is incomplete: {e}") }
 }
 
 fn main() -> u8 {
   options = cli.read<Options>("bandplan") catch e { return cli.report(e) }
-  totals = print_job(options) catch failure {
+  totals = run(options) catch failure {
     return match failure {
       :bad_input(message) => io.report(2, "bandplan: {system.unquoted_line(message)}")
       :lost_output(message) => io.report(3, "bandplan: {system.unquoted_line(message)}")

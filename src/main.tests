@@ -1,5 +1,5 @@
 // These tests run the real main on a simulated machine.
-import server/scenarios { CommandResult, run_command, start_command }
+import server/scenarios { CommandResult, read_file, read_file_bytes, run_command, start_command }
 
 // The paper has four bands, which each take 1 ms to print. A band's wipe takes 0.1 ms, and each
 // dot of a fill takes 1 us more.
@@ -64,6 +64,43 @@ test "one page that doesn't fit holds back its whole notice" with scenarios {
     """
   with_tool(() => {
     expect run_command("{small} -b 1 job") == CommandResult { exit_code: 1, stdout }
+  })
+}
+
+test "--plan shows when each band is drawn" with scenarios {
+  bands = """
+            band 0: form, buffer 0, due 0.150, drawn 0.000 to 0.150
+            band 1: form, buffer 0, due 1.150, shared
+            band 3: own, buffer 1, due 3.150, drawn 0.150 to 0.350
+    """
+  with_tool(() => {
+    expect run_command("{small} --plan job").stdout.contains("first/1\n{bands}\n     2")
+  })
+}
+
+const tiny_job = "paper 9 2\nnotice a\npage\nfill 0 0 9 1\npage\nfill 8 1 1 1\nend\n"
+const tiny_sheets = concat(["P4\n9 2\n", [0xff, 0x80, 0, 0], "P4\n9 2\n", [0, 0, 0, 0x80]])
+
+test "--out saves each sheet as a picture" with scenarios {
+  with_tool(() => {
+    expect run_command("{small} --out sheets", input: tiny_job).exit_code == 0
+    expect read_file_bytes("sheets") == tiny_sheets
+  })
+}
+
+test "--out has the sheets that were printed before a mistake in the job" with scenarios {
+  with_tool(() => {
+    expect run_command("--out sheets", input: "{tiny_job}notice b\npage\noops").exit_code == 2
+    expect read_file_bytes("sheets") == tiny_sheets
+  })
+}
+
+test "--out doesn't destroy a file for nothing" with scenarios {
+  with_tool(() => {
+    expect refusal("--out job job") == "bandplan: --out is the job itself\n"
+    expect refusal("--out job missing").contains("no such file")
+    expect read_file("job") == two_notices
+    expect run_command("--out nowhere/sheets job").exit_code == 3
   })
 }
 

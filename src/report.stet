@@ -1,4 +1,5 @@
 // Words what happened to each notice, and adds up the job.
+import ./machine { Machine }
 import ./press { Outcome, Printed }
 
 pub const heading = " sheet      start ms    pause ms  drawn  shared  blank  page\n"
@@ -44,7 +45,7 @@ pub fn Totals.summary(self) -> Text {
   text
 }
 
-pub fn describe(id: Str, outcome: Outcome) -> Text {
+pub fn describe(id: Str, outcome: Outcome, machine: Machine, shows_bands: Bool) -> Text {
   var text = ""
   match outcome {
     :held(shortages) => for shortage in shortages {
@@ -52,6 +53,7 @@ pub fn describe(id: Str, outcome: Outcome) -> Text {
     }
     :printed(sheets) => for index, sheet in sheets {
       text.add("{columns(sheet)}  {id}/{index + 1}\n")
+      if shows_bands { text.add(band_lines(sheet, machine)) }
     }
   }
 
@@ -72,6 +74,27 @@ fn columns(printed: Printed) -> Text {
     "{blank}".pad_start(5),
   ]
   cells.join("  ")
+}
+
+// A line for each band that isn't blank.
+fn band_lines(printed: Printed, machine: Machine) -> Text {
+  plan = printed.plan
+  var begins = List<Int?>.filled(plan.feeds.size, none), text = ""
+  for draw in plan.draws { begins[draw.band] = draw.begin }
+  for band, feed in plan.feeds {
+    buffer = feed else continue
+    work = printed.sheet.bands[band]
+    kind = if work.source is :own { "own" } else { "form" }
+    due = milliseconds(plan.start + machine.due(band))
+    text.add("        band {band}: {kind}, buffer {buffer}, due {due}, ")
+    if begins[band] is some(begin) {
+      text.add("drawn {milliseconds(begin)} to {milliseconds(begin + work.cost)}\n")
+    } else {
+      text.add("shared\n")
+    }
+  }
+
+  text
 }
 
 fn milliseconds(micros: Size) -> Text { "{micros / 1000}.{(micros % 1000).zero_pad(3)}" }
