@@ -1,0 +1,51 @@
+#!/usr/bin/env python3
+# Runs a long job and the largest pages through the built program. The first argument, if there is
+# one, is the number of notices in the long job.
+import os
+import subprocess
+import sys
+import time
+from pathlib import Path
+
+example = (Path(__file__).resolve().parent.parent / "examples/notices.job").read_text()
+
+
+def run(name, options, pieces, exit_code, expected):
+    began = time.monotonic()
+    with open("report", "wb") as report:
+        command = [os.environ["PROGRAM"], *options.split()]
+        program = subprocess.Popen(command, stdin=subprocess.PIPE, stdout=report, text=True)
+        program.stdin.writelines(pieces)
+        program.stdin.close()
+        assert program.wait() == exit_code, name
+    ending = Path("report").read_bytes()[-300:].decode()
+    assert all(words in ending for words in expected), f"{name}: {ending}"
+    print(f"{name}: {time.monotonic() - began:.1f} s")
+
+
+def long_job(count):
+    forms, first = example.split("\nnotice ")[:2]
+    yield forms
+    for number in range(count):
+        yield "\nnotice " + first.replace("A-1001", f"A-{number}")
+
+
+count = int(sys.argv[1]) if len(sys.argv) > 1 else 10_000
+run("long job", "", long_job(count), 0, [f"{count:,} notices on {2 * count:,} sheets", " 0 pauses"])
+
+# The largest paper, in the most bands, with every band too heavy to draw while the paper moves.
+black = ["paper 65535 65535\nnotice black\npage\nfill 0 0 65535 65535\nend\n"]
+slow = "--band-rows 16 --row-time 1 --fill-rate 1"
+run("largest page, held", slow, black, 1, ["needs 4096 buffers"])
+run("largest page, printed", f"{slow} --buffers 4096", black, 0, ["on 1 sheet"])
+
+# The planner's hardest case: the most bands, with heavy strips that each come back once.
+strips = [f"fill 0 {y} {1 + y % 2048} 1\n" for y in range(4096)]
+repeats = ["paper 2048 4096\nform f\n", *strips, "end\n", "notice n\npage f\nend\n" * 2]
+slow = "--band-rows 1 --row-time 1 --mark-time 9999"
+run("repeated strips, held", f"{slow} --buffers 2047", repeats, 1, ["needs 2048 buffers"])
+run("repeated strips, printed", f"{slow} --buffers 2048", repeats, 0, ["on 2 sheets", " 0 pauses"])
+
+crowded = ["paper 4960 7016\nnotice crowded\npage\n"]
+crowded += [f"text {i * 7 % 4000} {i * 13 % 7000} 1 {i}\n" for i in range(300_000)] + ["end\n"]
+run("crowded page", "--buffers 55", crowded, 0, ["on 1 sheet"])
