@@ -113,10 +113,23 @@ fn Library.form_band(self, form: Size?, band: Size) -> (Strip?, Int) {
 
 // Replaces all that's in the buffer with one band of a sheet.
 pub fn Library.draw(self, edit buffer: [u8], sheet: Sheet, band: Size) {
-  nothing = Selection { marks: [], chosen: [] }
-  form = if sheet.form is some(index) { @forms[index].layer.select(band) } else { nothing }
+  // A band that other notices may print has nothing in it but the form.
+  claim if sheet.bands[band].source is not :own {
+    buffer == raster.drawn_on_white(
+      buffer.size,
+      @grid.paper,
+      @grid.band(band),
+      @form_marks(sheet.form, band),
+      no_marks(),
+    )
+  }
 
-  // A band that other notices may print is never even shown this one's marks.
-  own = if sheet.bands[band].source is :own { sheet.own.select(band) } else { nothing }
-  raster.draw(edit buffer, @grid.paper, @grid.band(band), form, own)
+  own = if sheet.bands[band].source is :own { sheet.own.select(band) } else { no_marks() }
+  raster.draw(edit buffer, @grid.paper, @grid.band(band), @form_marks(sheet.form, band), own)
 }
+
+fn Library.form_marks(self, form: Size?, band: Size) -> Selection {
+  if form is some(index) { @forms[index].layer.select(band) } else { no_marks() }
+}
+
+fn no_marks() -> Selection { Selection { marks: [], chosen: [] } }

@@ -34,6 +34,9 @@ pub fn Press.add_form(edit self, take marks: List<Mark>) { @library.add_form(mar
 // Prints all of a notice's pages, or none of them. `emit` is given each band's rows as they reach
 // the paper, and whether they're the first of a sheet.
 pub fn Press.print<E>(edit self, take notice: Notice, emit: fn([u8], Bool) fails E) -> Outcome {
+  claim if succeeds and result is :held(_) { Printer.print never called }
+  claim if succeeds and result is :printed(all) { all.size == (old notice).pages.size }
+
   var sheets = List<Sheet>()
   for page in take notice.pages { sheets.push(@library.lay_out(page)) }
 

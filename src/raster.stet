@@ -12,9 +12,26 @@ pub data Selection { marks: [Mark], chosen: [Size] }
 
 // Replaces all that's in the buffer with one band of a form, and a page's own marks on top.
 pub fn draw(edit buffer: [u8], paper: Paper, band: Band, form: Selection, own: Selection) {
+  // Not one bit depends on what the buffer held, which may have been another notice.
+  claim buffer == drawn_on_white(buffer.size, paper, band, form, own)
+
   buffer.fill(0)
   paint(edit buffer, paper, band, form)
   paint(edit buffer, paper, band, own)
+}
+
+// What the marks would give in a buffer that had never been used. This is only for claims.
+pub fn drawn_on_white(
+  size: Size,
+  paper: Paper,
+  band: Band,
+  form: Selection,
+  own: Selection,
+) -> List<u8> {
+  var fresh = List.filled(size, u8(0))
+  paint(edit fresh, paper, band, form)
+  paint(edit fresh, paper, band, own)
+  fresh
 }
 
 simd fn paint(edit buffer: [u8], paper: Paper, band: Band, selection: Selection) {
