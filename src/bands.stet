@@ -31,11 +31,39 @@ pub type Sheet { pub readonly bands: List<Work>, form: Size?, own: Layer }
 // Marks, and for each band, which of them touch it and what they cost there.
 type Layer { marks: List<Mark>, by_band: List<List<Size>>, costs: List<Int> }
 
+spec fn has_row_in(mark: Mark, grid: Grid, band: Int) -> Bool {
+  mark.y < (band + 1) * grid.band_rows and band * grid.band_rows < mark.y + mark.height
+}
+
 fn Layer.new(take marks: List<Mark>, grid: Grid, costs: Costs) -> Layer {
+  claim result.by_band.size == grid.band_count()
+  claim every band in 0..result.by_band.size {
+    every index, mark in old marks {
+      if has_row_in(mark, grid, band) { result.by_band[band].has(index) }
+    }
+  }
+
   var by_band = List.filled(grid.band_count(), List<Size>())
   var totals = List.filled(grid.band_count(), 0)
   for index, mark in marks {
-    for band in mark.y / grid.band_rows..mark.bottom().ceil_div(grid.band_rows) {
+    invariant by_band.size == grid.band_count()
+    invariant every other in 0..by_band.size {
+      every done in 0..index {
+        if has_row_in(marks[done], grid, other) { by_band[other].has(done) }
+      }
+    }
+
+    first = mark.y / grid.band_rows
+    for band in first..mark.bottom().ceil_div(grid.band_rows) {
+      invariant by_band.size == grid.band_count()
+      invariant every other in 0..by_band.size {
+        every done in 0..index {
+          if has_row_in(marks[done], grid, other) { by_band[other].has(done) }
+        }
+      }
+
+      invariant every other in first..band { other < by_band.size and by_band[other].has(index) }
+
       by_band[band].push(index)
       totals[band] += costs.mark(mark, grid.band(band))
     }
@@ -89,6 +117,13 @@ fn piece(mark: Mark, ink: Size, band: Band) -> Piece {
 }
 
 pub fn Library.lay_out(self, take page: Page) -> Sheet {
+  claim result.bands.size == @grid.band_count()
+
+  // No band that has any of the page's own marks is left blank, or taken from another notice.
+  claim every band, work in result.bands {
+    if (old page).marks.any(mark => has_row_in(mark, @grid, band)) { work.source is :own }
+  }
+
   form = page.form
   own = Layer.new(take page.marks, @grid, @costs)
   wipe = @costs.wipe(@grid.paper, @grid.band_rows)
