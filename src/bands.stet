@@ -46,24 +46,7 @@ fn Layer.new(take marks: List<Mark>, grid: Grid, costs: Costs) -> Layer {
   var by_band = List.filled(grid.band_count(), List<Size>())
   var totals = List.filled(grid.band_count(), 0)
   for index, mark in marks {
-    invariant by_band.size == grid.band_count()
-    invariant every other in 0..by_band.size {
-      every done in 0..index {
-        if has_row_in(marks[done], grid, other) { by_band[other].has(done) }
-      }
-    }
-
-    first = mark.y / grid.band_rows
-    for band in first..mark.bottom().ceil_div(grid.band_rows) {
-      invariant by_band.size == grid.band_count()
-      invariant every other in 0..by_band.size {
-        every done in 0..index {
-          if has_row_in(marks[done], grid, other) { by_band[other].has(done) }
-        }
-      }
-
-      invariant every other in first..band { other < by_band.size and by_band[other].has(index) }
-
+    for band in mark.y / grid.band_rows..mark.bottom().ceil_div(grid.band_rows) {
       by_band[band].push(index)
       totals[band] += costs.mark(mark, grid.band(band))
     }

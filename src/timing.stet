@@ -91,6 +91,7 @@ fn earliest_start(steps: [Step], processor_free: Int, paper_ready: Int) -> Int? 
         == if delayed_end is some(delay) { max(fixed_end, other + delay) } else { fixed_end }
     }
 
+    // `start` is the earliest that suits the steps so far, and any later one suits them too.
     invariant every other: Int {
       (other >= start)
         == (other >= paper_ready and every j in 0..i {
