@@ -8,6 +8,11 @@ SPEC.md is a brief, so these were decided here.
 - **What are "the stated costs"?** Options on the command line, with defaults for a 600 dpi printer.
 - **What becomes of a page that needs more memory?** Its whole notice is held back, since half a
   notice in an envelope is worse than a late one. The rest of the job is printed.
+- **Must "needs N buffers" be the least that any plan could use?** It's the least for this planner,
+  which draws in page order once the paper is moving, and tries only some sets of form bands to keep.
+  A cleverer plan might sometimes use fewer buffers, or pause less.
+- **What about names outside ASCII?** The built-in font has none, so such text is a mistake in the
+  job, and is never printed as something else. It can be sent as an image.
 
 ## Rules that must always hold
 1. No sheet is spoiled. It starts only when the plan has every band drawn before the paper gets
@@ -17,3 +22,17 @@ SPEC.md is a brief, so these were decided here.
 4. A notice is printed whole and in order, or not at all, and the report says which.
 5. The printer never uses more band buffers than it was given.
 6. When the report says that a page needs N buffers, it prints with N, and not with fewer.
+
+## Other rules
+- Whether a page fits depends only on that page and the settings, and not on the rest of the job.
+- A held notice takes no printer time and no sheet numbers. Each of its pages that doesn't fit is listed.
+- A mistake in the job stops it at that line, with no summary. The notices before it have been
+  printed and are saved by `--out`, and no page of the unfinished one is.
+- A mark that overhangs the paper is a mistake, and isn't cut to fit.
+- `--out` replaces its file at the end, in one step. It refuses the file that's named as the job, and
+  leaves the file alone if the job stops before any sheet.
+- Times count from when drawing begins, and the first sheet's wait isn't a pause. Reading and planning
+  take no simulated time.
+- A form band loses its claim to a buffer after 32 sheets that don't use it.
+- Notice ids are one word of printable ASCII, and needn't be unique. Form names have to be.
+- A page has at most 4,096 bands, and the buffers together take at most 2 GiB.
