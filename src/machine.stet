@@ -5,11 +5,30 @@ import ./costs { Micros }
 // The paper moves one row of dots in each `row_time`, and sheets are at least `gap` apart.
 pub data Machine { grid: Grid, buffers: Size, row_time: Micros, gap: Micros }
 
-// How long after a sheet starts the printer begins to read a band, and is done with it.
-pub fn Machine.due(self, band: Size) -> Int { @grid.band(band).top * @row_time }
-pub fn Machine.printed(self, band: Size) -> Int { @grid.band(band).bottom() * @row_time }
+// How long after a sheet starts the paper has moved past this many bands. The last may be short.
+pub spec fn Machine.time_past(self, bands: Int) -> Int {
+  min(bands * @grid.band_rows, @grid.paper.height) * @row_time
+}
 
-pub fn Machine.sheet_time(self) -> Int { @grid.paper.height * @row_time }
+// How long after a sheet starts the printer begins to read a band.
+pub fn Machine.due(self, band: Size) -> Int {
+  claim result == @time_past(band)
+
+  @grid.band(band).top * @row_time
+}
+
+// How long after a sheet starts the printer is done with a band.
+pub fn Machine.printed(self, band: Size) -> Int {
+  claim result == @time_past(band + 1)
+
+  @grid.band(band).bottom() * @row_time
+}
+
+pub fn Machine.sheet_time(self) -> Int {
+  claim result == @time_past(@grid.band_count())
+
+  @grid.paper.height * @row_time
+}
 
 pub data Draw { band: Size, buffer: Size, begin: Int }
 

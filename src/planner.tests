@@ -81,3 +81,10 @@ test "a page that must keep its own strip does so, though another form's is wort
   rules: List<Work> = [form(1, 99), own(1), form(1, 99), own(1), form(1, 99), own(1), form(1, 99)]
   expect plan_all(2, [seal, rules])[1].order() == [0, 1, 3, 5]
 }
+
+test "a sheet waits for a short last band, whose buffer is free as soon as its rows are printed" {
+  grid = Grid { paper: Paper { width: 8, height: 4 }, band_rows: 3 }
+  var planner = Planner.new(Machine { grid, buffers: 1, row_time: 10, gap: 5 })
+  expect planner.plan([blank, own(100)]).start == 70
+  expect planner.plan([blank, own(100)]).draws[0].begin == 110
+}

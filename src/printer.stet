@@ -1,5 +1,6 @@
 // A simulated printer. It follows a plan with real buffers and its own clock, and takes nothing on
-// trust: whatever would spoil a sheet on a real machine is a failure here.
+// trust: whatever would spoil a sheet on a real machine is a failure here. It counts the rows as
+// they go by, and doesn't ask for the deadlines that the planner used, so one slip can't fool both.
 import ./bands { Library, Sheet, Strip }
 import ./machine { Draw, Machine, Plan }
 
@@ -41,31 +42,36 @@ pub fn Printer.print<E>(
   if plan.start < @paper_ready { fail Spoiled.paper_not_ready }
   @sheet_count += 1
 
-  var next_draw = 0
+  var next_draw = 0, now = plan.start, rows_left: Int = @machine.grid.paper.height
   for band in 0..sheet.bands.size {
+    rows = min(@machine.grid.band_rows, rows_left)
+
     // A draw that begins while this band is being read could damage it, so that one is made too.
-    read_until = plan.start + @machine.printed(band)
+    read_until = now + rows * @machine.row_time
     while plan.draws.get(next_draw) is some(draw) and draw.begin < read_until {
       @draw(library, sheet, draw)
       next_draw += 1
     }
 
-    size = @machine.grid.band(band).rows * @machine.grid.paper.row_bytes()
+    size = rows * @machine.grid.paper.row_bytes()
     wanted = @label(sheet, band)
     if plan.feeds[band] is some(index) {
       edit buffer = @buffers[index]
       if buffer.label != wanted { fail Spoiled.wrong_band }
-      if buffer.drawn_at > plan.start + @machine.due(band) { fail Spoiled.late_band }
+      if buffer.drawn_at > now { fail Spoiled.late_band }
       buffer.read_until = read_until
       emit(buffer.dots[..size])
     } else {
       if wanted is not :blank { fail Spoiled.wrong_band }
       emit(@blank[..size])
     }
+
+    now = read_until
+    rows_left -= rows
   }
 
   if next_draw < plan.draws.size { fail Spoiled.late_band }
-  @paper_ready = plan.start + @machine.sheet_time() + @machine.gap
+  @paper_ready = now + @machine.gap
 }
 
 fn Printer.draw(edit self, library: Library, sheet: Sheet, draw: Draw) {

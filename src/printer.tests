@@ -9,13 +9,18 @@ const prices = Costs { mark_time: 2, wipe_rate: 8, fill_rate: 8, text_rate: 8, i
 
 // Prints the same page once for each plan.
 fn follow(plans: [Plan]) -> List<u8> {
-  library = Library.new(grid, prices)
   marks: List<Mark> = [
     Mark { x: 0, y: 0, width: 4, height: 1, ink: :fill(16) },
     Mark { x: 4, y: 1, width: 4, height: 1, ink: :fill(16) },
   ]
+  follow_on(grid, marks, plans)
+}
+
+fn follow_on(cut: Grid, marks: [Mark], plans: [Plan]) -> List<u8> {
+  library = Library.new(cut, prices)
   sheet = library.lay_out(Page { form: none, marks })
-  var printer = Printer.new(Machine { grid, buffers: 2, row_time: 10, gap: 5 }), dots = List<u8>()
+  var printer = Printer.new(Machine { grid: cut, buffers: 2, row_time: 10, gap: 5 })
+  var dots = List<u8>()
   for plan in plans {
     printer.print(library, sheet, plan, rows => dots.extend(rows))
   }
@@ -53,4 +58,22 @@ test "a band can't be left out, or be taken from the sheet before" {
   good = plan_of(4, 0, 10)
   expect follow([Plan { ..good, feeds: [0, none, none] }]) fails Spoiled.wrong_band
   expect follow([good, Plan { ..good, start: 39, draws: [] }]) fails Spoiled.wrong_band
+}
+
+// A blank band of three rows, and then a band of one row that costs 6. The plans draw it at these
+// times, for sheets that start at 0 and `second_start`.
+fn follow_short_band(first_begin: Int, second_start: Int, second_begin: Int) -> List<u8> {
+  cut = Grid { paper: Paper { width: 8, height: 4 }, band_rows: 3 }
+  plans = [(0, first_begin), (second_start, second_begin)].map(((start, begin)) => {
+    Plan { start, draws: [Draw { band: 1, buffer: 0, begin }], feeds: [none, 0] }
+  })
+
+  follow_on(cut, [Mark { x: 0, y: 3, width: 8, height: 1, ink: :fill(16) }], plans)
+}
+
+test "a short last band is due at its first row, and is done after its last" {
+  expect follow_short_band(24, 45, 40) == [0, 0, 0, 0xff, 0, 0, 0, 0xff]
+  expect follow_short_band(25, 45, 40) fails Spoiled.late_band
+  expect follow_short_band(24, 45, 39) fails Spoiled.buffer_in_use
+  expect follow_short_band(24, 44, 40) fails Spoiled.paper_not_ready
 }
