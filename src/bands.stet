@@ -10,7 +10,12 @@ pub data Grid { paper: Paper, band_rows: Length }
 pub fn Grid.band_count(self) -> Size { @paper.height.ceil_div(@band_rows) }
 pub fn Grid.buffer_bytes(self) -> Size { @paper.row_bytes() * @band_rows }
 
+// The first row of a band, or the paper's height for the band after the last.
+pub spec fn Grid.top(self, band: Int) -> Int { min(band * @band_rows, @paper.height) }
+
 pub fn Grid.band(self, index: Size) -> Band {
+  claim result.top == @top(index) and result.top + result.rows == @top(index + 1)
+
   top = index * @band_rows
   Band { top, rows: min(@band_rows, @paper.height - top) }
 }
@@ -35,7 +40,22 @@ spec fn has_row_in(mark: Mark, grid: Grid, band: Int) -> Bool {
   mark.y < (band + 1) * grid.band_rows and band * grid.band_rows < mark.y + mark.height
 }
 
+// The stated cost of drawing these marks in one band.
+pub spec fn cost_in(marks: [Mark], grid: Grid, costs: Costs, band: Int) -> Int {
+  claim result >= 0
+
+  last = marks.last() else return 0
+  cost_in(marks[..marks.size - 1], grid, costs, band)
+    + costs.stated(last, grid.top(band), grid.top(band + 1))
+}
+
+spec fn Layer.is_priced(self, grid: Grid, costs: Costs) -> Bool {
+  @costs.size == grid.band_count()
+    and every band, cost in @costs { cost == cost_in(@marks, grid, costs, band) }
+}
+
 fn Layer.new(take marks: List<Mark>, grid: Grid, costs: Costs) -> Layer {
+  claim result.marks == old marks and result.is_priced(grid, costs)
   claim result.by_band.size == grid.band_count()
   claim every band in 0..result.by_band.size {
     every index, mark in old marks {
@@ -46,7 +66,16 @@ fn Layer.new(take marks: List<Mark>, grid: Grid, costs: Costs) -> Layer {
   var by_band = List.filled(grid.band_count(), List<Size>())
   var totals = List.filled(grid.band_count(), 0)
   for index, mark in marks {
-    for band in mark.y / grid.band_rows..mark.bottom().ceil_div(grid.band_rows) {
+    invariant every band, cost in totals { cost == cost_in(marks[..index], grid, costs, band) }
+
+    first = mark.y / grid.band_rows
+    end = mark.bottom().ceil_div(grid.band_rows)
+    prove every band in 0..totals.size { has_row_in(mark, grid, band) == (first <= band < end) }
+    for band in first..end {
+      invariant every other, cost in totals {
+        cost == cost_in(marks[..if other < band { index + 1 } else { index }], grid, costs, other)
+      }
+
       by_band[band].push(index)
       totals[band] += costs.mark(mark, grid.band(band))
     }
@@ -67,10 +96,16 @@ data Piece { ink: Size, x: Int, width: Int, top: Int, bottom: Int, pattern_row: 
 // A job's forms.
 pub type Library {
   pub readonly grid: Grid,
-  costs: Costs,
+  pub readonly costs: Costs,
   forms: List<Form> = [],
   inks: Map<Ink, Size> = Map(),
   strips: Map<List<Piece>, Strip> = Map(),
+}
+  claim every form in @forms { form.layer.is_priced(@grid, @costs) }
+
+// The marks of a form, as they were added.
+pub spec fn Library.marks_of(self, form: Size?) -> [Mark] {
+  if form is some(index) and index < @forms.size { @forms[index].layer.marks } else { [] }
 }
 
 pub fn Library.new(grid: Grid, costs: Costs) -> Library { Library { grid, costs } }
@@ -105,6 +140,15 @@ pub fn Library.lay_out(self, take page: Page) -> Sheet {
   // No band that has any of the page's own marks is left blank, or taken from another notice.
   claim every band, work in result.bands {
     if (old page).marks.any(mark => has_row_in(mark, @grid, band)) { work.source is :own }
+  }
+
+  // Any other band costs a wipe, and what's stated for each mark of the form's and the page's.
+  claim every band, work in result.bands {
+    work.source is :blank
+      or work.cost
+        == @costs.stated_wipe(@grid.paper, @grid.band_rows)
+          + cost_in(@marks_of((old page).form), @grid, @costs, band)
+          + cost_in((old page).marks, @grid, @costs, band)
   }
 
   form = page.form

@@ -6,9 +6,7 @@ import ./costs { Micros }
 pub data Machine { grid: Grid, buffers: Size, row_time: Micros, gap: Micros }
 
 // How long after a sheet starts the paper has moved past this many bands. The last may be short.
-pub spec fn Machine.time_past(self, bands: Int) -> Int {
-  min(bands * @grid.band_rows, @grid.paper.height) * @row_time
-}
+pub spec fn Machine.time_past(self, bands: Int) -> Int { @grid.top(bands) * @row_time }
 
 // How long after a sheet starts the printer begins to read a band.
 pub fn Machine.due(self, band: Size) -> Int {

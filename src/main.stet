@@ -41,6 +41,25 @@ Options is cli.Cli { job as "JOB", out as "-o --out", buffers as "-b --buffers" 
 type Failure = bad_input(Text) | lost_output(Text)
 
 fn Options.press(self, paper: Paper) -> Press {
+  // Each setting reaches the press just as it was given.
+  claim if succeeds {
+    Machine { grid, buffers, row_time, gap } = result.machine
+    grid.paper == paper
+      and grid.band_rows == @band_rows
+      and buffers == @buffers
+      and row_time == @row_time
+      and gap == @gap
+  }
+
+  claim if succeeds {
+    Costs { mark_time, wipe_rate, fill_rate, text_rate, image_rate } = result.library.costs
+    mark_time == @mark_time
+      and wipe_rate == @wipe_rate
+      and fill_rate == @fill_rate
+      and text_rate == @text_rate
+      and image_rate == @image_rate
+  }
+
   grid = Grid { paper, band_rows: @band_rows }
   if grid.band_count() > max_bands {
     fail Failure.bad_input("a page can't have more than {max_bands} bands, so raise --band-rows")

@@ -78,6 +78,38 @@ test "--plan shows when each band is drawn" with scenarios {
   })
 }
 
+// One band with a mark of each kind, which has to be drawn before the sheet starts.
+const one_of_each = """
+  paper 4000 900
+  notice a
+  page
+    fill 0 0 3000 700
+    text 0 0 100 ab
+    image 0 0 200 f 1
+  end
+  """
+
+// The README's sum for that band, with the defaults for the costs that aren't in `given`.
+fn stated_start(given: Map<Text, Int>) -> Text {
+  micros = 3 * (given.get("mark-time") else 20)
+    + (4000 * 900).ceil_div(given.get("wipe-rate") else 2000)
+    + (3000 * 700).ceil_div(given.get("fill-rate") else 500)
+    + (1100 * 900).ceil_div(given.get("text-rate") else 100)
+    + (800 * 400).ceil_div(given.get("image-rate") else 10)
+  "{micros / 1000}.{(micros % 1000).zero_pad(3)}"
+}
+
+test "each stated cost decides the start, far below its default and far above" with scenarios {
+  name = each("mark-time", "wipe-rate", "fill-rate", "text-rate", "image-rate")
+  largest = if name == "mark-time" { 60_000_000 } else { 1_000_000_000 }
+  with_tool(
+    () => for value in [1, 7, 4999, largest] {
+      report = run_command("--band-rows 900 --{name} {value}", input: one_of_each).stdout
+      expect report.lines()[1].words().get(1) == stated_start(Map.of_pairs([(name, value)]))
+    }
+  )
+}
+
 const tiny_job = "paper 9 2\nnotice a\npage\nfill 0 0 9 1\npage\nfill 8 1 1 1\nend\n"
 const tiny_sheets = concat(["P4\n9 2\n", [0xff, 0x80, 0, 0], "P4\n9 2\n", [0, 0, 0, 0x80]])
 

@@ -16,7 +16,7 @@ type Stored { saving: Saving, last_sheet: Int }
 type Buffer { free_at: Int = 0, stored: Stored? = none }
 
 pub type Planner {
-  machine: Machine,
+  pub readonly machine: Machine,
   buffers: List<Buffer>,
   sheet_count: Int = 0,
   processor_free: Int = 0,

@@ -19,12 +19,19 @@ pub type Outcome = printed(List<Printed>) | held(List<Shortage>)
 
 pub type Press {
   pub readonly machine: Machine,
-  library: Library,
+  pub readonly library: Library,
   planner: Planner,
   printer: Printer,
 }
+  claim @library.grid == @machine.grid and @planner.machine == @machine
+  claim @printer.machine == @machine
+  claim every method {
+    @machine == old @machine and @library.costs == old @library.costs
+  }
 
 pub fn Press.new(machine: Machine, costs: Costs) -> Press {
+  claim result.machine == machine and result.library.costs == costs
+
   library = Library.new(machine.grid, costs)
   Press { machine, library, planner: Planner.new(machine), printer: Printer.new(machine) }
 }

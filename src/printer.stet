@@ -20,7 +20,7 @@ type Buffer { dots: List<u8>, label: Label = :blank, drawn_at: Int = 0, read_unt
 pub type Printer {
   pub readonly sheet_count: Int = 0,
   pub readonly paper_ready: Int = 0,  // The next sheet can't start before this.
-  machine: Machine,
+  pub readonly machine: Machine,
   buffers: List<Buffer>,
   blank: List<u8>,  // This stands for firing no dots, and is never written.
   processor_free: Int = 0,
