@@ -1,0 +1,135 @@
+#!/usr/bin/env python3
+# Runs random jobs with random settings through the built program, and audits what --plan reports.
+# The costs and deadlines are worked out here from the job's text, the options and README.md.
+import os
+import random
+import re
+import subprocess
+from collections import Counter
+
+SHEET = re.compile(r" *(\d+) +([\d.]+) +([\d.]+|-) +(\d+) +(\d+) +(\d+)  (\w+)/(\d+)")
+BAND = re.compile(r" +band (\d+): (\w+), buffer (\d+), due ([\d.]+), (?:shared|drawn (.+) to (.+))")
+HELD = re.compile(r"  held  (\w+): page (\d+) needs (\d+) buffers")
+seen = Counter()
+
+
+def micros(milliseconds):
+    return int(milliseconds.replace(".", ""))
+
+
+def ceil_div(a, b):
+    return -(-a // b)
+
+
+# A mark is its line in the job, its kind, its top, its width and its height.
+def random_marks(rng, count, height):
+    marks = []
+    for _ in range(count):
+        kind, scale, cells = rng.choice(["fill", "text", "image"]), rng.randint(1, 2), rng.randint(1, 4)
+        if kind == "fill":
+            wide, high = rng.randint(1, 50), rng.randint(1, rng.choice([3, height]))
+            rest = f"{wide} {high} {rng.choice([0, 5, 16])}"
+        elif kind == "text":
+            wide, high, rest = (6 * cells - 1) * scale, 9 * scale, f"{scale} {'W' * cells}"
+        else:
+            wide, high, rest = 4 * cells * scale, 2 * scale, f"{scale} {'f' * cells} {'1' * cells}"
+        top = rng.choice([height - high, rng.randint(0, height - high)])
+        marks.append((f"{kind} {rng.randint(0, 9)} {top} {rest}", kind, top, wide, high))
+    return marks
+
+
+def costs_in(marks, top, bottom, options):
+    for _, kind, y, wide, high in marks:
+        rows = min(y + high, bottom) - max(y, top)
+        if rows > 0:
+            yield options["mark-time"] + ceil_div(rows * wide, options[f"{kind}-rate"])
+
+
+def run(job, options):
+    words = [word for name, value in options.items() for word in (f"--{name}", str(value))]
+    done = subprocess.run([os.environ["PROGRAM"], "--plan", *words], input=job, capture_output=True, text=True)
+    assert done.returncode == ("Held back" in done.stdout) and not done.stderr, done.stderr
+    return done.stdout.splitlines()
+
+
+def audit(report, options, width, height, notices):
+    sheets, held = [], {}
+    for line in report[1:]:
+        if match := SHEET.fullmatch(line):
+            sheets.append((match.groups(), {}))
+        elif match := BAND.fullmatch(line):
+            sheets[-1][1][int(match[1])] = match.groups()[1:]
+        elif match := HELD.fullmatch(line):
+            held[match[1]] = max(held.get(match[1], 0), int(match[3]))
+        else:
+            assert line.startswith(("Printed ", "Held back ")), line
+
+    whole = [(name, str(page + 1)) for name in notices if name not in held for page in range(len(notices[name]))]
+    assert [columns[6:] for columns, _ in sheets] == whole, "a notice is printed whole and in order, or held"
+
+    band_rows, row_time = options["band-rows"], options["row-time"]
+    paper_ready, draws, read_until, kind_in = None, [], {}, {}
+    for (_, start, pause, *_, name, page), bands in sheets:
+        start = micros(start)
+        assert pause == "-" if paper_ready is None else start == paper_ready + micros(pause)
+        paper_ready = start + height * row_time + options["gap"]
+        form, own = notices[name][int(page) - 1]
+        for band, top in enumerate(range(0, height, band_rows)):
+            bottom = min(top + band_rows, height)
+            costs = list(costs_in(form + own, top, bottom, options))
+            assert (band in bands) == bool(costs), "only a band with no marks is blank"
+            if not costs:
+                continue
+            kind, buffer, due, begin, end = bands[band]
+            assert kind == ("own" if any(costs_in(own, top, bottom, options)) else "form")
+            assert int(buffer) < options["buffers"] and micros(due) == start + top * row_time
+            if begin:
+                begin, end = micros(begin), micros(end)
+                assert end - begin == ceil_div(width * band_rows, options["wipe-rate"]) + sum(costs)
+                assert end <= start + top * row_time, "a band is late"
+                assert begin >= read_until.get(buffer, 0), "a buffer is drawn in too soon"
+                draws.append((begin, end))
+                seen["short band with no time to spare"] += bottom - top < band_rows and end == micros(due)
+            else:
+                assert kind == kind_in[buffer] == "form", "a notice's own band is printed again"
+                seen["shared band"] += 1
+            read_until[buffer], kind_in[buffer] = start + bottom * row_time, kind
+
+    draws.sort()
+    assert all(one[1] <= other[0] for one, other in zip(draws, draws[1:])), "two bands are drawn at once"
+    return held
+
+
+def try_random_job(rng):
+    width, height = rng.randint(59, 90), rng.randint(18, 70)
+    options = {"buffers": rng.randint(1, 7), "band-rows": rng.randint(2, 16), "gap": rng.choice([0, 9, 50_000])}
+    options |= {"row-time": rng.choice([1, 3, 10, 40]), "mark-time": rng.choice([0, 2, 30])}
+    options |= {f"{kind}-rate": rng.choice([1, 6, 40, 5000]) for kind in ["wipe", "fill", "text", "image"]}
+    forms = [random_marks(rng, rng.randint(0, 4), height) for _ in range(2)]
+    lines, notices = [f"paper {width} {height}"], {}
+    for index, marks in enumerate(forms):
+        lines += [f"form f{index}", *(mark[0] for mark in marks), "end"]
+    for name in "abcde":
+        lines.append(f"notice {name}")
+        for _ in range(rng.randint(1, 3)):
+            index, own = rng.randrange(2), random_marks(rng, rng.randint(0, 2), height)
+            lines += [f"page f{index}", *(mark[0] for mark in own)]
+            notices.setdefault(name, []).append((forms[index], own))
+        lines.append("end")
+
+    def held_with(buffers):
+        given = options | {"buffers": buffers}
+        return audit(run("\n".join(lines), given), given, width, height, notices)
+
+    for name, needed in held_with(options["buffers"]).items():
+        assert name not in held_with(needed) and held_with(needed - 1)[name] == needed
+        seen["held notice"] += 1
+
+
+for seed in range(300):
+    try:
+        try_random_job(random.Random(seed))
+    except AssertionError as error:
+        raise AssertionError(f"seed {seed}") from error
+
+assert len(seen) == 3 and min(seen.values()) > 30, seen
