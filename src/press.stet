@@ -17,6 +17,9 @@ pub data Shortage { page: Int, buffers: Size }
 
 pub type Outcome = printed(List<Printed>) | held(List<Shortage>)
 
+// A sheet that's waiting for the rest of its notice to be planned.
+data Planned { sheet: Sheet, plan: Plan }
+
 pub type Press {
   pub readonly machine: Machine,
   pub readonly library: Library,
@@ -44,6 +47,11 @@ pub fn Press.print<E>(edit self, take notice: Notice, emit: fn([u8], Bool) fails
   claim if succeeds and result is :held(_) { Printer.print never called }
   claim if succeeds and result is :printed(all) { all.size == (old notice).pages.size }
 
+  // Every page is laid out and planned before the paper moves, so a fault there can't stop the
+  // program with half a notice printed.
+  claim before Library.lay_out { Printer.print never called }
+  claim before Planner.plan { Printer.print never called }
+
   var sheets = List<Sheet>()
   for page in take notice.pages { sheets.push(@library.lay_out(page)) }
 
@@ -55,13 +63,19 @@ pub fn Press.print<E>(edit self, take notice: Notice, emit: fn([u8], Bool) fails
 
   if not shortages.is_empty() { return :held(shortages) }
 
+  var planned = List<Planned>()
+  for sheet in take sheets {
+    plan = @planner.plan(sheet.bands)
+    planned.push(Planned { sheet, plan })
+  }
+
   var printed = List<Printed>()
-  for sheet in take sheets { printed.push(@print_sheet(sheet, emit)) }
+  for next in take planned { printed.push(@print_sheet(next, emit)) }
   :printed(printed)
 }
 
-fn Press.print_sheet<E>(edit self, take sheet: Sheet, emit: fn([u8], Bool) fails E) -> Printed {
-  plan = @planner.plan(sheet.bands)
+fn Press.print_sheet<E>(edit self, take next: Planned, emit: fn([u8], Bool) fails E) -> Printed {
+  Planned { sheet, plan } = take next
   pause = if @printer.sheet_count == 0 { none } else { some(plan.start - @printer.paper_ready) }
   var is_first = true
   @printer.print(
