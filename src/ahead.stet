@@ -16,6 +16,9 @@ const impossible = -1
 // aren't any. `releases` has the times, after the start, at which buffers are printed and come
 // free.
 pub fn choose_order(tasks: [Task], releases: [Int], ring: Size) -> List<Size>? {
+  // Each task is drawn exactly once.
+  claim if result is some(order) { is_permutation(order, range_list(0, tasks.size)) }
+
   if tasks.size - ring > releases.size { return none }
   if fits_in_page_order(tasks, releases, ring) { return List<Size>.filled_by(tasks.size, i => i) }
 

@@ -8,6 +8,14 @@ pub data Machine { grid: Grid, buffers: Size, row_time: Micros, gap: Micros }
 // How long after a sheet starts the paper has moved past this many bands. The last may be short.
 pub spec fn Machine.time_past(self, bands: Int) -> Int { @grid.top(bands) * @row_time }
 
+pub proof fn Machine.time_goes_on(self, earlier: Int, later: Int) {
+  require 0 <= earlier <= later
+  claim 0 <= @time_past(earlier) <= @time_past(later)
+  claim if earlier < later and earlier < @grid.band_count() and @row_time > 0 {
+    @time_past(earlier) < @time_past(later)
+  }
+}
+
 // How long after a sheet starts the printer begins to read a band.
 pub fn Machine.due(self, band: Size) -> Int {
   claim result == @time_past(band)
