@@ -2,7 +2,8 @@
 import ./bands { Strip, Work }
 import ./machine { Draw, Machine, Plan }
 import ./memory
-import ./workload { Saving }
+import ./safety { Held, Status }
+import ./workload { Saving, Tasks }
 import ./timing { Step }
 
 // A form's strip isn't worth a buffer once this many sheets have gone by without it.
@@ -22,6 +23,22 @@ pub type Planner {
   processor_free: Int = 0,
   paper_ready: Int = 0,
 }
+  claim @buffers.size == @machine.buffers
+
+spec fn Buffer.held(self) -> Held {
+  Held {
+    free_at: @free_at,
+    strip: if @stored is some(stored) { some(stored.saving.strip) } else { none },
+  }
+}
+
+// How the planner expects the sheets that it has planned to leave the printer.
+pub spec fn Planner.status(self) -> Status {
+  claim result.buffers.size == @machine.buffers
+
+  buffers = @buffers.map(buffer => buffer.held())
+  Status { paper_ready: @paper_ready, processor_free: @processor_free, buffers }
+}
 
 pub fn Planner.new(machine: Machine) -> Planner {
   Planner { machine, buffers: List.filled(machine.buffers, Buffer {}) }
@@ -29,6 +46,9 @@ pub fn Planner.new(machine: Machine) -> Planner {
 
 // Plans the next sheet, which must have no `memory.shortage`.
 pub fn Planner.plan(edit self, bands: [Work]) -> Plan {
+  claim result.feeds.size == bands.size
+  claim @status() == safety.status_after(@machine, (old self).status(), bands, result)
+
   savings = workload.savings(bands)
   plan = @best_plan(bands, savings) else @plan_from_empty(bands)
   @commit(bands, savings, plan)
@@ -125,11 +145,21 @@ fn Planner.propose(self, bands: [Work], kept: Set<Strip>, stored_in: Map<Strip, 
 }
 
 fn Planner.commit(edit self, bands: [Work], savings: Map<Strip, Saving>, plan: Plan) {
+  proved require plan.feeds.size == bands.size
+  proved require every strip, saving in savings { saving.strip == strip }
+  claim @status() == safety.status_after(@machine, (old self).status(), bands, plan)
+
+  spec before = @status()
   @sheet_count += 1
   if plan.draws.last() is some(draw) { @processor_free = draw.begin + bands[draw.band].cost }
 
   // Each buffer is left with the last band that was printed from it.
   for band, feed in plan.feeds {
+    invariant @buffers.size == before.buffers.size
+    invariant every index, buffer in @buffers {
+      buffer.held() == safety.held_after(@machine, before, bands, plan, index, band)
+    }
+
     index = feed else continue
     stored = if bands[band].source is :form(strip) {
       some(Stored { saving: savings[strip], last_sheet: @sheet_count })

@@ -9,6 +9,8 @@ pub data Saving { strip: Strip, cost: Int, runs: Int }
 pub fn Saving.worth(self) -> Int { @cost * @runs }
 
 pub fn savings(bands: [Work]) -> Map<Strip, Saving> {
+  claim every strip, saving in result { saving.strip == strip }
+
   var found = Map<Strip, Saving>()
   for band, work in bands {
     if work.source is :form(strip) and not continues_run(bands, band) {
