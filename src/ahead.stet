@@ -11,13 +11,22 @@ pub data Task { band: Size, cost: Int, due: Int }
 
 const impossible = -1
 
+// Each of this many tasks is drawn exactly once.
+pub spec fn is_order(order: [Size], count: Int) -> Bool {
+  order.size == count
+    and (every task in order { task < count })
+    and (every task in 0..count { order.has(task) })
+    and every j in 0..count {
+      every i in 0..j { order[i] != order[j] }
+    }
+}
+
 // Returns the order to draw in: `ring` of the tasks, and then the rest, each part in page order.
 // Of the orders that can be on time, it picks the nearest to page order, and returns none if there
 // aren't any. `releases` has the times, after the start, at which buffers are printed and come
 // free.
 pub fn choose_order(tasks: [Task], releases: [Int], ring: Size) -> List<Size>? {
-  // Each task is drawn exactly once.
-  claim if result is some(order) { is_permutation(order, range_list(0, tasks.size)) }
+  claim if result is some(order) { is_order(order, tasks.size) }
 
   if tasks.size - ring > releases.size { return none }
   if fits_in_page_order(tasks, releases, ring) { return List<Size>.filled_by(tasks.size, i => i) }

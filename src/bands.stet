@@ -28,7 +28,8 @@ pub type Source =
   | form(Strip)  // It has only a form's marks, so any notice may use it.
   | own          // It has marks of this page's, and is printed just once.
 
-pub data Work { source: Source, cost: Int }
+pub type Cost = Int where it >= 0
+pub data Work { source: Source, cost: Cost }
 
 // A page that's ready to be planned and drawn.
 pub type Sheet { pub readonly bands: List<Work>, form: Size?, own: Layer }

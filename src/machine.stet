@@ -2,8 +2,10 @@
 import ./bands { Grid }
 import ./costs { Micros }
 
+pub type RowTime = Int where 1 <= it <= 1_000_000
+
 // The paper moves one row of dots in each `row_time`, and sheets are at least `gap` apart.
-pub data Machine { grid: Grid, buffers: Size, row_time: Micros, gap: Micros }
+pub data Machine { grid: Grid, buffers: Size, row_time: RowTime, gap: Micros }
 
 // How long after a sheet starts the paper has moved past this many bands. The last may be short.
 pub spec fn Machine.time_past(self, bands: Int) -> Int { @grid.top(bands) * @row_time }
@@ -11,7 +13,7 @@ pub spec fn Machine.time_past(self, bands: Int) -> Int { @grid.top(bands) * @row
 pub proof fn Machine.time_goes_on(self, earlier: Int, later: Int) {
   require 0 <= earlier <= later
   claim 0 <= @time_past(earlier) <= @time_past(later)
-  claim if earlier < later and earlier < @grid.band_count() and @row_time > 0 {
+  claim if earlier < later and earlier < @grid.band_count() {
     @time_past(earlier) < @time_past(later)
   }
 }

@@ -7,7 +7,7 @@ import system
 import ./bands { Grid }
 import ./costs { Costs, Micros, Rate }
 import ./job
-import ./machine { Machine }
+import ./machine { Machine, RowTime }
 import ./page { Length, Paper }
 import ./press { Press }
 import ./report { Totals }
@@ -17,7 +17,6 @@ const max_bands = 4096
 const max_buffer_bytes = 1 << 31
 
 type BufferCount = Int where 1 <= it <= max_bands
-type RowTime = Int where 1 <= it <= 1_000_000
 
 // Plans a job's bands, and prints it on a simulated printer. Times are in microseconds, and rates
 // are in dots per microsecond.

@@ -1,4 +1,7 @@
 // Plans each sheet in turn: which band is drawn in which buffer, when, and when the paper starts.
+part proofs/planner
+
+import ./ahead
 import ./bands { Strip, Work }
 import ./machine { Draw, Machine, Plan }
 import ./memory
@@ -46,7 +49,10 @@ pub fn Planner.new(machine: Machine) -> Planner {
 
 // Plans the next sheet, which must have no `memory.shortage`.
 pub fn Planner.plan(edit self, bands: [Work]) -> Plan {
-  claim result.feeds.size == bands.size
+  proved require bands.size == @machine.grid.band_count()
+
+  // Every band is on time and comes from a buffer that holds it, and no buffer is touched too soon.
+  claim safety.is_safe(@machine, (old self).status(), bands, result)
   claim @status() == safety.status_after(@machine, (old self).status(), bands, result)
 
   savings = workload.savings(bands)
@@ -58,8 +64,13 @@ pub fn Planner.plan(edit self, bands: [Work]) -> Plan {
 // Keeping a strip saves drawing it again, but leaves a smaller ring to work ahead in. This tries
 // keeping fewer and fewer, and weighs each start against the delay that later sheets may pay.
 fn Planner.best_plan(self, bands: [Work], savings: Map<Strip, Saving>) -> Plan? {
+  proved require bands.size == @machine.grid.band_count()
+  claim if result is some(plan) { safety.is_safe(@machine, @status(), bands, plan) }
+
   var candidates = Map<Strip, Saving>(), stored_in = Map<Strip, Size>()
   for index, buffer in @buffers {
+    invariant is_stored(@status(), stored_in)
+
     if buffer.stored is some(stored) and @sheet_count - stored.last_sheet < max_idle_sheets {
       candidates[stored.saving.strip] = stored.saving
       stored_in[stored.saving.strip] = index
@@ -74,6 +85,8 @@ fn Planner.best_plan(self, bands: [Work], savings: Map<Strip, Saving>) -> Plan? 
   most = min(ranked.size, @buffers.size)
   stride = max(most.ceil_div(max_trials), 1)
   for trial in reverse 0..=most.ceil_div(stride) {
+    invariant if best is some(plan) { safety.is_safe(@machine, @status(), bands, plan) }
+
     count = min(trial * stride, most)
 
     // A strip that's drawn faster than a band prints can usually be drawn again with no delay.
@@ -93,14 +106,77 @@ fn Planner.best_plan(self, bands: [Work], savings: Map<Strip, Saving>) -> Plan? 
 
 // The costliest strips may not be the ones that this page has to keep in order to fit.
 fn Planner.plan_from_empty(self, bands: [Work]) -> Plan {
+  proved require bands.size == @machine.grid.band_count()
+  claim safety.is_safe(@machine, @status(), bands, result)
+
   kept = memory.strips_to_keep(@machine, bands) else panic("the page fits")
   @propose(bands, kept, Map()) else panic("a page that fits has a plan")
 }
 
 // Plans a sheet that leaves the `kept` strips in their buffers. Those in `stored_in` aren't drawn.
 fn Planner.propose(self, bands: [Work], kept: Set<Strip>, stored_in: Map<Strip, Size>) -> Plan? {
+  proved require bands.size == @machine.grid.band_count() and is_stored(@status(), stored_in)
+  claim if result is some(plan) { safety.is_safe(@machine, @status(), bands, plan) }
+
+  (reused, ring) = @divide_buffers(kept, stored_in)
+  tasks = workload.list_tasks(@machine, bands, kept, reused)
+  order = try tasks.order(ring.size)
+  (buffers, buffer_of) = deal_buffers(tasks, order, ring)
+
+  steps = List<Step>.filled_by(order.size, turn => {
+    task = tasks.list[order[turn]]
+    buffer_free: timing.Release = if turn < ring.size {
+      :at(@buffers[ring[turn]].free_at)
+    } else {
+      :after_start(tasks.releases[turn - ring.size].delay)
+    }
+
+    Step { cost: task.cost, due: task.due, buffer_free }
+  })
+
+  times = timing.schedule(steps, @processor_free, @paper_ready) else panic("the order is on time")
+  draws = List<Draw>.filled_by(order.size, turn => {
+    Draw { band: tasks.list[order[turn]].band, buffer: buffers[turn], begin: times.begins[turn] }
+  })
+
+  feeds = tasks.feeds.map(feed => match feed {
+    :blank => none
+    :buffer(index) => some(index)
+    :task(index) => buffer_of[index]
+  })
+
+  plan = Plan { start: times.start, draws, feeds }
+  prove follows(@status(), tasks, order, ring, buffers, plan)
+  proof Proposal {
+    machine: @machine,
+    status: @status(),
+    bands,
+    reused,
+    tasks,
+    order,
+    ring,
+    buffers,
+    buffer_of,
+    plan,
+  }.is_safe()
+
+  plan
+}
+
+// Returns the buffers of the kept strips that are drawn already, and the ring, which is the rest of
+// the buffers in the order in which they come free.
+fn Planner.divide_buffers(
+  self,
+  kept: Set<Strip>,
+  stored_in: Map<Strip, Size>,
+) -> (Map<Strip, Size>, List<Size>) {
+  proved require is_stored(@status(), stored_in)
+  claim is_stored(@status(), result.0) and is_ring(@status(), result.1, result.0)
+
   var reused = Map<Strip, Size>(), is_reserved = List.filled(@buffers.size, false)
   for strip, index in stored_in {
+    invariant is_stored(@status(), reused) and every _, buffer in reused { is_reserved[buffer] }
+
     if kept.has(strip) {
       reused[strip] = index
       is_reserved[index] = true
@@ -109,39 +185,42 @@ fn Planner.propose(self, bands: [Work], kept: Set<Strip>, stored_in: Map<Strip, 
 
   var ring = List<Size>.filled_by(@buffers.size, index => index)
   ring.retain(index => not is_reserved[index])
+  prove has_no_repeats(ring)
   ring.sort_by(index => @buffers[index].free_at)
+  (reused, ring)
+}
 
-  tasks = workload.list_tasks(@machine, bands, kept, reused)
-  order = try tasks.order(ring.size)
+// Each draw takes the next buffer to come free: first the ring's, and then those of this sheet's
+// own tasks, as they're printed. Returns the buffers in the order of drawing, and again by task.
+fn deal_buffers(tasks: Tasks, order: [Size], ring: [Size]) -> (List<Size>, List<Size?>) {
+  proved require ahead.is_order(order, tasks.list.size) and has_no_repeats(ring)
+  proved require every j in 0..tasks.releases.size {
+    every i in 0..j { tasks.releases[i].task != tasks.releases[j].task }
+  }
 
-  // Each draw takes the next buffer to come free: first the ring's, and then those of this sheet's
-  // own tasks, as they're printed.
-  var steps = List<Step>(), draws = List<Draw>(), buffer_of = List<Size?>.filled(order.size, none)
+  claim result.0.size == order.size and is_dealt(tasks, order, ring, result.0)
+  claim result.1.size == order.size
+    and every turn, task in order { result.1[task] == result.0[turn] }
+
+  var buffers = List<Size>(), buffer_of = List<Size?>.filled(order.size, none)
   for turn, index in order {
-    (buffer, buffer_free) = if ring.get(turn) is some(spare) {
-      (spare, timing.Release.at(@buffers[spare].free_at))
+    invariant buffers.size == turn and is_dealt(tasks, order, ring, buffers)
+    invariant every other, task in order { buffer_of[task] == buffers.get(other) }
+
+    buffer = if ring.get(turn) is some(spare) {
+      spare
     } else {
       release = tasks.releases[turn - ring.size]
       printed = buffer_of[release.task] else panic("a task is drawn before it's printed")
-      (printed, timing.Release.after_start(release.delay))
+      prove order.has(release.task)
+      printed
     }
 
-    task = tasks.list[index]
+    buffers.push(buffer)
     buffer_of[index] = buffer
-    steps.push(Step { cost: task.cost, due: task.due, buffer_free })
-    draws.push(Draw { band: task.band, buffer, begin: 0 })
   }
 
-  times = timing.schedule(steps, @processor_free, @paper_ready) else panic("the order is on time")
-  for turn, begin in times.begins { draws[turn].begin = begin }
-
-  feeds = tasks.feeds.map(feed => match feed {
-    :blank => none
-    :buffer(index) => some(index)
-    :task(index) => buffer_of[index]
-  })
-
-  Plan { start: times.start, draws, feeds }
+  (buffers, buffer_of)
 }
 
 fn Planner.commit(edit self, bands: [Work], savings: Map<Strip, Saving>, plan: Plan) {
