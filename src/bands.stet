@@ -1,7 +1,10 @@
 // Cuts pages into bands, estimates the work in each, and finds those that can be shared.
+part proofs/bands
+
 import ./costs { Costs }
+import ./dots
 import ./job { Page }
-import ./page { Band, Ink, Length, Mark, Paper }
+import ./page { Band, Ink, Length, Mark, Paper, max_dots }
 import ./raster { Selection }
 
 // How the paper is cut. The last band may be shorter than the others.
@@ -20,6 +23,21 @@ pub fn Grid.band(self, index: Size) -> Band {
   Band { top, rows: min(@band_rows, @paper.height - top) }
 }
 
+// Whether a dot of a band is black, on a page with these marks on top of a form's.
+pub spec fn Grid.is_black(self, form: [Mark], own: [Mark], band: Int, x: Int, row: Int) -> Bool {
+  y = @top(band) + row
+  y < @top(band + 1) and dots.after_marks(dots.is_black(form, x, y), own, x, y)
+}
+
+// Whether the buffer has that band, dot for dot, and nothing else.
+pub spec fn Grid.shows(self, buffer: [u8], form: [Mark], own: [Mark], band: Int) -> Bool {
+  every row in 0..@band_rows {
+    every x in 0..@paper.row_bytes() * 8 {
+      dots.is_set_in(buffer, @paper.row_bytes(), x, row) == @is_black(form, own, band, x, row)
+    }
+  }
+}
+
 // Names the dots of a form's band. Bands that have the same strip look the same.
 pub type Strip = Size
 
@@ -32,7 +50,9 @@ pub type Cost = Int where it >= 0
 pub data Work { source: Source, cost: Cost }
 
 // A page that's ready to be planned and drawn.
-pub type Sheet { pub readonly bands: List<Work>, form: Size?, own: Layer }
+pub type Sheet { pub readonly bands: List<Work>, pub readonly form: Size?, own: Layer }
+
+pub spec fn Sheet.own_marks(self) -> [Mark] { @own.marks }
 
 // Marks, and for each band, which of them touch it and what they cost there.
 type Layer { marks: List<Mark>, by_band: List<List<Size>>, costs: List<Int> }
@@ -50,24 +70,39 @@ pub spec fn cost_in(marks: [Mark], grid: Grid, costs: Costs, band: Int) -> Int {
     + costs.stated(last, grid.top(band), grid.top(band + 1))
 }
 
+// The positions of those of the first `count` marks that have a row in the band.
+spec fn touching(marks: [Mark], count: Int, grid: Grid, band: Int) -> [Size] {
+  require 0 <= count <= marks.size and count <= Size.largest()
+  claim every index in result { index < count and has_row_in(marks[index], grid, band) }
+  claim every index in 0..count {
+    if has_row_in(marks[index], grid, band) { result.has(index) }
+  }
+
+  if count == 0 { return [] }
+  above = touching(marks, count - 1, grid, band)
+  if has_row_in(marks[count - 1], grid, band) { above + [count - 1] } else { above }
+}
+
+spec fn Layer.is_cut(self, grid: Grid) -> Bool {
+  (every mark in @marks { grid.paper.holds(mark) })
+    and @by_band.size == grid.band_count()
+    and every band, chosen in @by_band { chosen == touching(@marks, @marks.size, grid, band) }
+}
+
 spec fn Layer.is_priced(self, grid: Grid, costs: Costs) -> Bool {
   @costs.size == grid.band_count()
     and every band, cost in @costs { cost == cost_in(@marks, grid, costs, band) }
 }
 
 fn Layer.new(take marks: List<Mark>, grid: Grid, costs: Costs) -> Layer {
-  claim result.marks == old marks and result.is_priced(grid, costs)
-  claim result.by_band.size == grid.band_count()
-  claim every band in 0..result.by_band.size {
-    every index, mark in old marks {
-      if has_row_in(mark, grid, band) { result.by_band[band].has(index) }
-    }
-  }
+  require marks.all(mark => grid.paper.holds(mark))
+  claim result.marks == old marks and result.is_cut(grid) and result.is_priced(grid, costs)
 
   var by_band = List.filled(grid.band_count(), List<Size>())
   var totals = List.filled(grid.band_count(), 0)
   for index, mark in marks {
     invariant every band, cost in totals { cost == cost_in(marks[..index], grid, costs, band) }
+    invariant every band, chosen in by_band { chosen == touching(marks, index, grid, band) }
 
     first = mark.y / grid.band_rows
     end = mark.bottom().ceil_div(grid.band_rows)
@@ -75,6 +110,10 @@ fn Layer.new(take marks: List<Mark>, grid: Grid, costs: Costs) -> Layer {
     for band in first..end {
       invariant every other, cost in totals {
         cost == cost_in(marks[..if other < band { index + 1 } else { index }], grid, costs, other)
+      }
+
+      invariant every other, chosen in by_band {
+        chosen == touching(marks, if other < band { index + 1 } else { index }, grid, other)
       }
 
       by_band[band].push(index)
@@ -102,11 +141,23 @@ pub type Library {
   inks: Map<Ink, Size> = Map(),
   strips: Map<List<Piece>, Strip> = Map(),
 }
-  claim every form in @forms { form.layer.is_priced(@grid, @costs) }
+  claim every form in @forms {
+    form.layer.is_cut(@grid) and form.layer.is_priced(@grid, @costs)
+  }
 
 // The marks of a form, as they were added.
 pub spec fn Library.marks_of(self, form: Size?) -> [Mark] {
   if form is some(index) and index < @forms.size { @forms[index].layer.marks } else { [] }
+}
+
+// Whether the sheet was laid out for this library.
+pub spec fn Library.has_laid_out(self, sheet: Sheet) -> Bool {
+  sheet.bands.size == @grid.band_count()
+    and sheet.own.is_cut(@grid)
+    and (if sheet.form is some(index) { index < @forms.size })
+    and every band, work in sheet.bands {
+      (work.source is :own) == not sheet.own.by_band[band].is_empty()
+    }
 }
 
 pub fn Library.new(grid: Grid, costs: Costs) -> Library { Library { grid, costs } }
@@ -136,7 +187,8 @@ fn piece(mark: Mark, ink: Size, band: Band) -> Piece {
 }
 
 pub fn Library.lay_out(self, take page: Page) -> Sheet {
-  claim result.bands.size == @grid.band_count()
+  claim @has_laid_out(result) and result.bands.size == @grid.band_count()
+  claim result.form == (old page).form and result.own_marks() == (old page).marks
 
   // No band that has any of the page's own marks is left blank, or taken from another notice.
   claim every band, work in result.bands {
@@ -176,19 +228,20 @@ fn Library.form_band(self, form: Size?, band: Size) -> (Strip?, Int) {
 
 // Replaces all that's in the buffer with one band of a sheet.
 pub fn Library.draw(self, edit buffer: [u8], sheet: Sheet, band: Size) {
+  proved require @has_laid_out(sheet) and band < sheet.bands.size
+  proved require buffer.size == @grid.buffer_bytes()
+  claim never panics
+  claim @grid.shows(buffer, @marks_of(sheet.form), sheet.own_marks(), band)
+
   // A band that other notices may print has nothing in it but the form.
   claim if sheet.bands[band].source is not :own {
-    buffer == raster.drawn_on_white(
-      buffer.size,
-      @grid.paper,
-      @grid.band(band),
-      @form_marks(sheet.form, band),
-      no_marks(),
-    )
+    @grid.shows(buffer, @marks_of(sheet.form), [], band)
   }
 
   own = if sheet.bands[band].source is :own { sheet.own.select(band) } else { no_marks() }
   raster.draw(edit buffer, @grid.paper, @grid.band(band), @form_marks(sheet.form, band), own)
+  proof only_touching_marks_matter(@marks_of(sheet.form), @grid, band)
+  proof only_touching_marks_matter(sheet.own.marks, @grid, band)
 }
 
 fn Library.form_marks(self, form: Size?, band: Size) -> Selection {

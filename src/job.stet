@@ -1,6 +1,6 @@
 // Reads a job a line at a time, so that only one notice is in memory. README.md has the format.
 import ./font
-import ./page { Image, Ink, Length, Mark, Paper, Position, Shade }
+import ./page { Digit, Image, Ink, Length, Mark, Paper, Position, Shade }
 
 // `form` counts the job's forms from 0. Its marks are drawn before the page's own.
 pub data Page { form: Size?, marks: List<Mark> }
@@ -142,7 +142,7 @@ fn read_image(edit words: Words, paper: Paper) -> Mark {
   digits_per_row = Length.of(first_row.size) else fail Problem.off_paper
   row_count = Length.of(rows.size) else fail Problem.off_paper
 
-  var digits = List<u8>()
+  var digits = List<Digit>()
   for row in rows {
     if row.size != digits_per_row { fail Problem.bad_image }
     for digit in row {

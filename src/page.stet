@@ -1,4 +1,5 @@
 // What a page is made of. Positions and sizes are in printer dots, from the top left corner.
+import ./font
 
 pub const max_dots = 65_535
 
@@ -19,7 +20,8 @@ pub fn Band.bottom(self) -> Int { @top + @rows }
 pub type Shade = Int where 0 <= it <= 16
 
 // A picture in black and white. Each item of `digits` is four of its dots, row after row.
-pub data Image { digits_per_row: Length, digits: List<u8> }
+pub data Image { digits_per_row: Length, digits: List<Digit> }
+pub type Digit = u8 where it < 16
 
 // A fill hides what's under it, while text and images only add black. Each of their dots is drawn
 // as a square whose side is `scale`.
@@ -30,6 +32,24 @@ pub type Ink =
 
 // Something to draw, and the box that it stays in.
 pub data Mark { x: Position, y: Position, width: Length, height: Length, ink: Ink }
+  where ink.fills_box(width, height)
+
+// Text or an image is exactly as large as its box.
+pub fn Ink.fills_box(self, width: Length, height: Length) -> Bool {
+  match self {
+    :fill(_) => true
+    :text(scale, characters) => {
+      characters.size <= max_dots
+        and width == (characters.size * font.pitch - 1) * scale
+        and height == font.height * scale
+    }
+    :image(scale, picture) => {
+      width == 4 * picture.digits_per_row * scale
+        and height % scale == 0
+        and picture.digits.size == height / scale * picture.digits_per_row
+    }
+  }
+}
 
 pub fn Mark.right(self) -> Int { @x + @width }
 pub fn Mark.bottom(self) -> Int { @y + @height }

@@ -75,6 +75,8 @@ pub fn Press.print<E>(edit self, take notice: Notice, emit: fn([u8], Bool) fails
 }
 
 fn Press.print_sheet<E>(edit self, take next: Planned, emit: fn([u8], Bool) fails E) -> Printed {
+  proved require @library.has_laid_out(next.sheet)
+
   Planned { sheet, plan } = take next
   pause = if @printer.sheet_count == 0 { none } else { some(plan.start - @printer.paper_ready) }
   var is_first = true

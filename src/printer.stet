@@ -25,6 +25,8 @@ pub type Printer {
   blank: List<u8>,  // This stands for firing no dots, and is never written.
   processor_free: Int = 0,
 }
+  claim @blank.size == @machine.grid.buffer_bytes() and @buffers.size == @machine.buffers
+  claim every buffer in @buffers { buffer.dots.size == @blank.size }
 
 pub fn Printer.new(machine: Machine) -> Printer {
   blank = List.filled(machine.grid.buffer_bytes(), u8(0))
@@ -39,6 +41,8 @@ pub fn Printer.print<E>(
   plan: Plan,
   emit: fn([u8]) fails E,
 ) {
+  proved require library.grid == @machine.grid and library.has_laid_out(sheet)
+
   if plan.start < @paper_ready { fail Spoiled.paper_not_ready }
   @sheet_count += 1
 
@@ -75,6 +79,8 @@ pub fn Printer.print<E>(
 }
 
 fn Printer.draw(edit self, library: Library, sheet: Sheet, draw: Draw) {
+  proved require library.grid == @machine.grid and library.has_laid_out(sheet)
+
   if draw.begin < @processor_free { fail Spoiled.processor_busy }
   @processor_free = draw.begin + sheet.bands[draw.band].cost
 

@@ -1,4 +1,7 @@
 // Draws marks into a band buffer, many dots at a time.
+part proofs/raster
+
+import ./dots { is_set, is_set_in }
 import ./font
 import ./page { Band, Length, Mark, Paper, Shade, max_dots }
 
@@ -10,52 +13,61 @@ pub const pattern_rows = 4
 // The marks that touch one band. `chosen` has their positions in `marks`, in drawing order.
 pub data Selection { marks: [Mark], chosen: [Size] }
 
+pub spec fn Selection.is_on(self, paper: Paper) -> Bool {
+  every index in @chosen { index < @marks.size and paper.holds(@marks[index]) }
+}
+
+// What a dot is after the chosen marks.
+pub spec fn after_chosen(was_black: Bool, marks: [Mark], chosen: [Size], x: Int, y: Int) -> Bool {
+  last = chosen.last() else return was_black
+  under = after_chosen(was_black, marks, chosen[..chosen.size - 1], x, y)
+  if last < marks.size { dots.after_mark(under, marks[last], x, y) } else { under }
+}
+
 // Replaces all that's in the buffer with one band of a form, and a page's own marks on top.
 pub fn draw(edit buffer: [u8], paper: Paper, band: Band, form: Selection, own: Selection) {
-  // Not one bit depends on what the buffer held, which may have been another notice.
-  claim buffer == drawn_on_white(buffer.size, paper, band, form, own)
+  proved require band.rows * paper.row_bytes() <= buffer.size
+    and form.is_on(paper)
+    and own.is_on(paper)
+  claim never panics
+
+  // Each dot is decided by the marks alone, and not by what the buffer held, which may have been
+  // another notice. Any rows below a short band are white.
+  claim every row in 0..max_dots {
+    every x in 0..paper.row_bytes() * 8 {
+      y = band.top + row
+      under = after_chosen(false, form.marks, form.chosen, x, y)
+      is_set_in(buffer, paper.row_bytes(), x, row)
+        == (row < band.rows and after_chosen(under, own.marks, own.chosen, x, y))
+    }
+  }
 
   buffer.fill(0)
   paint(edit buffer, paper, band, form)
   paint(edit buffer, paper, band, own)
 }
 
-// What the marks would give in a buffer that had never been used. This is only for claims.
-pub fn drawn_on_white(
-  size: Size,
-  paper: Paper,
-  band: Band,
-  form: Selection,
-  own: Selection,
-) -> List<u8> {
-  var fresh = List.filled(size, u8(0))
-  paint(edit fresh, paper, band, form)
-  paint(edit fresh, paper, band, own)
-  fresh
-}
-
 simd fn paint(edit buffer: [u8], paper: Paper, band: Band, selection: Selection) {
+  proved require band.rows * paper.row_bytes() <= buffer.size and selection.is_on(paper)
+  claim never panics
+  claim has_painted(buffer, old buffer, paper.row_bytes(), band, selection.marks, selection.chosen)
+
   row_bytes = paper.row_bytes()
   var line = [u8(0); line_bytes]
-  for index in selection.chosen {
+  spec under = buffer
+  for done, index in selection.chosen {
+    invariant has_painted(buffer, under, row_bytes, band, selection.marks, selection.chosen[..done])
+
     mark = selection.marks[index]
     match mark.ink {
-      :fill(shade) => for y in max(mark.y, band.top)..min(mark.bottom(), band.bottom()) {
-        row_start = (y - band.top) * row_bytes
-        edit row = buffer[row_start..row_start + row_bytes]
-        fill_run(edit row, mark.x, mark.right(), patterns[shade][y % pattern_rows])
-      }
+      :fill(shade) => fill_box(edit buffer, row_bytes, band, mark, shade)
       :text(scale, characters) => {
         cells = Cells { count: characters.size, pitch: font.pitch, scale }
-        stamp(edit buffer, row_bytes, band, mark, cells, edit line, (row, column) => {
-          font.row(characters[column], row)
-        })
+        stamp(edit buffer, row_bytes, band, mark, cells, edit line)
       }
       :image(scale, picture) => {
         cells = Cells { count: picture.digits_per_row, pitch: 4, scale }
-        stamp(edit buffer, row_bytes, band, mark, cells, edit line, (row, column) => {
-          picture.digits[row * picture.digits_per_row + column] << 1
-        })
+        stamp(edit buffer, row_bytes, band, mark, cells, edit line)
       }
     }
   }
@@ -73,6 +85,24 @@ const max_word_scale = 11
 // Room for the widest row, and for a word that starts in its last byte.
 const line_bytes = max_dots / 8 + 9
 
+inline fn cell_at(mark: Mark, cells: Cells, row: Size, column: Size) -> Cell {
+  proved require cells.are_of(mark) and row * cells.scale < mark.height and column < cells.count
+  claim never panics
+  claim is_cell_of(result, mark, cells, row, column)
+
+  match mark.ink {
+    :fill(_) => never
+    :text(_, characters) => font.row(characters[column], row)
+    :image(_, picture) => {
+      prove row < mark.height / cells.scale
+      proof rows_are_apart(picture.digits_per_row, row, mark.height / cells.scale)
+      digit = picture.digits[row * picture.digits_per_row + column]
+      prove every bit in 0..5 { has_bit(digit << 1, bit) == has_bit(digit, bit - 1) }
+      digit << 1
+    }
+  }
+}
+
 // Scales each row of cells once, into `line`, and adds that to all the rows of dots that it covers.
 inline fn stamp(
   edit buffer: [u8],
@@ -81,40 +111,105 @@ inline fn stamp(
   mark: Mark,
   cells: Cells,
   edit line: [u8],
-  cell_at: fn(Int, Int) -> u8,
 ) {
+  proved require has_room(buffer, row_bytes, band, mark)
+    and cells.are_of(mark)
+    and line.size == line_bytes
+  claim never panics
+  claim has_drawn(buffer, old buffer, row_bytes, band, mark, band.bottom())
+
   scale = cells.scale
-  step = cells.pitch * scale
   first_byte = mark.x / 8
   size = (mark.right() + 7) / 8 - first_byte
   words = scaled_cells(scale)
   bottom = min(mark.bottom(), band.bottom())
   var y = max(mark.y, band.top)
+  spec under = buffer
   while y < bottom {
-    row = (y - mark.y) / scale
-    line[..size].fill(0)
-    for column in 0..cells.count {
-      x = mark.x % 8 + column * step
-      cell = cell_at(row, column)
-      if words is some(scaled) {
-        line.store_be64(x / 8, line.load_be64(x / 8) | (scaled[cell] >> (x % 8)))
-      } else {
-        add_large_cell(edit line, x, cell, scale)
-      }
-    }
+    invariant y >= max(mark.y, band.top) and has_drawn(buffer, under, row_bytes, band, mark, y)
 
+    row = (y - mark.y) / scale
+    scale_row(edit line, size, mark, cells, words, row)
     next_y = min(mark.y + (row + 1) * scale, bottom)
-    for target in y - band.top..next_y - band.top {
-      start = target * row_bytes + first_byte
-      add_black(edit buffer[start..start + size], line[..size])
+    for target in y..next_y {
+      invariant has_drawn(buffer, under, row_bytes, band, mark, target)
+
+      prove (target - mark.y) / scale == row
+      prove every x in 0..row_bytes * 8 {
+        was_black = is_set_in(buffer, row_bytes, x, target - band.top)
+        dots.after_mark(was_black, mark, x, target)
+          == (was_black or is_set(line[..size], x - first_byte * 8))
+      } by {
+        ink_adds_black(is_set_in(buffer, row_bytes, x, target - band.top), mark, cells, x, target)
+      }
+
+      add_line(edit buffer, row_bytes, target - band.top, first_byte, line[..size])
     }
 
     y = next_y
   }
 }
 
+// Replaces the line's first `size` bytes with one row of cells, from the byte that the mark is in.
+inline fn scale_row(
+  edit line: [u8],
+  size: Size,
+  mark: Mark,
+  cells: Cells,
+  words: Words?,
+  row: Size,
+) {
+  proved require cells.are_of(mark) and row * cells.scale < mark.height and line.size == line_bytes
+  proved require size == (mark.right() + 7) / 8 - mark.x / 8 and mark.right() <= max_dots + 1
+  proved require if words is some(scaled) { are_scaled(scaled, cells.scale) }
+  claim never panics
+  claim every x in 0..size * 8 {
+    is_set(line, x) == is_inked_at(mark, cells.scale, x - mark.x % 8, row)
+  }
+
+  step = cells.pitch * cells.scale
+  line[..size].fill(0)
+  for column in 0..cells.count {
+    invariant every x in 0..size * 8 {
+      is_set(line, x)
+        == (0 <= x - mark.x % 8 < column * step
+          and is_inked_at(mark, cells.scale, x - mark.x % 8, row))
+    }
+
+    left = mark.x % 8 + column * step
+    cell = cell_at(mark, cells, row, column)
+    proof cell_is_in_box(mark, cells, column)
+    prove every x in 0..size * 8 {
+      is_in_cell(cell, cells.scale, x - left)
+        == (left <= x < left + step and is_inked_at(mark, cells.scale, x - mark.x % 8, row))
+    } by {
+      cell_is_in_place(cell, mark, cells, row, column, x - mark.x % 8)
+    }
+
+    if words is some(scaled) {
+      add_word(edit line, left, scaled[cell])
+    } else {
+      add_large_cell(edit line, left, cell, cells.scale)
+    }
+  }
+
+  prove every x in 0..size * 8 {
+    if is_inked_at(mark, cells.scale, x - mark.x % 8, row) {
+      0 <= x - mark.x % 8 < cells.count * step
+    }
+  } by {
+    ink_is_in_box(mark, cells, x - mark.x % 8, row)
+  }
+}
+
+type Cell = font.Row
+type Words = [u64; 32]
+
 // Returns each possible cell at this scale, in the high bits of a word, if they fit.
-fn scaled_cells(scale: Length) -> [u64; 32]? {
+fn scaled_cells(scale: Length) -> Words? {
+  claim never panics
+  claim if result is some(words) { are_scaled(words, scale) }
+
   if scale > max_word_scale { return none }
   one_dot = ~(u64.max_value() >> scale)
   var words = [u64(0); 32]
@@ -126,46 +221,186 @@ fn scaled_cells(scale: Length) -> [u64; 32]? {
   words
 }
 
-fn add_large_cell(edit line: [u8], x: Int, cell: u8, scale: Length) {
+// Adds a word's black dots to the line, with its highest bit at `left`.
+inline fn add_word(edit line: [u8], left: Size, word: u64) {
+  proved require left / 8 + 8 <= line.size and word & 0xff == 0
+  claim never panics
+  claim every x in 0..line.size * 8 {
+    is_set(line, x) == (is_set(old line, x) or has_bit(word, 63 - (x - left)))
+  }
+
+  spec was = line
+  at = left / 8
+  line.store_be64(at, line.load_be64(at) | (word >> (left % 8)))
+  prove every bit in 0..64 {
+    has_bit(was.load_be64(at) | (word >> (left % 8)), bit)
+      == (has_bit(was.load_be64(at), bit) or has_bit(word, bit + left % 8))
+  }
+
+  prove every bit in 0..8 { not has_bit(word, bit) }
+  prove every x in at * 8..at * 8 + 64 {
+    is_set(line, x) == (is_set(was, x) or has_bit(word, 63 - (x - left)))
+  } by {
+    word_has_dots(line, at, x - at * 8)
+    word_has_dots(was, at, x - at * 8)
+  }
+}
+
+fn add_large_cell(edit line: [u8], left: Size, cell: Cell, scale: Length) {
+  proved require left + (if has_bit(cell, 0) { 5 } else { 4 }) * scale <= line.size * 8
+    and line.size == line_bytes
+  claim never panics
+  claim every x in 0..line.size * 8 {
+    is_set(line, x) == (is_set(old line, x) or is_in_cell(cell, scale, x - left))
+  }
+
+  spec was = line
   for dot in 0..cell_dots {
+    invariant every x in 0..line.size * 8 {
+      is_set(line, x)
+        == (is_set(was, x) or x < left + dot * scale and is_in_cell(cell, scale, x - left))
+    }
+
+    prove every x in left + dot * scale..left + (dot + 1) * scale {
+      is_in_cell(cell, scale, x - left) == has_bit(cell, 4 - dot)
+    } by {
+      prove (x - left) / scale == dot
+    }
+
     if (cell >> (cell_dots - 1 - dot)) & 1 == 1 {
-      fill_run(edit line, x + dot * scale, x + (dot + 1) * scale, 0xff)
+      fill_run(edit line, left + dot * scale, left + (dot + 1) * scale, 0xff)
     }
   }
 }
 
-inline fn add_black(edit row: [u8], dots: [u8]) {
-  require row.size == dots.size
+// Adds a line's black dots to one row of the buffer.
+inline fn add_line(edit buffer: [u8], row_bytes: Size, row: Size, first_byte: Size, line: [u8]) {
+  proved require (row + 1) * row_bytes <= buffer.size and first_byte + line.size <= row_bytes
+  claim never panics
+  claim every other in 0..max_dots {
+    every x in 0..row_bytes * 8 {
+      is_set_in(buffer, row_bytes, x, other)
+        == (is_set_in(old buffer, row_bytes, x, other)
+          or other == row and is_set(line, x - first_byte * 8))
+    }
+  }
 
-  for i in 0..row.size { row[i] |= dots[i] }
+  start = row * row_bytes + first_byte
+  spec under = buffer
+  add_black(edit buffer[start..start + line.size], line)
+  prove every other in 0..max_dots {
+    every x in 0..row_bytes * 8 {
+      is_set_in(buffer, row_bytes, x, other)
+        == (is_set_in(under, row_bytes, x, other)
+          or other == row and is_set(line, x - first_byte * 8))
+    }
+  } by {
+    rows_are_apart(row_bytes, row, other)
+  }
+}
+
+inline fn add_black(edit row: [u8], black: [u8]) {
+  require row.size == black.size
+  claim every i in 0..row.size { row[i] == (old row)[i] | black[i] }
+
+  for i in 0..row.size { row[i] |= black[i] }
 }
 
 const patterns = List.filled_by(17, shade => List.filled_by(pattern_rows, y => pattern(shade, y)))
 
 fn pattern(shade: Shade, y: Size) -> u8 {
-  var dots = u8(0)
+  var byte = u8(0)
   for x in 0..8 {
-    if thresholds[y][x % 4] < shade { dots |= u8(0x80) >> x }
+    if thresholds[y][x % 4] < shade { byte |= u8(0x80) >> x }
   }
 
-  dots
+  byte
+}
+
+// Draws the part of a fill that's in the band.
+inline fn fill_box(edit buffer: [u8], row_bytes: Size, band: Band, mark: Mark, shade: Shade) {
+  proved require has_room(buffer, row_bytes, band, mark) and mark.ink == :fill(shade)
+  claim never panics
+  claim has_drawn(buffer, old buffer, row_bytes, band, mark, band.bottom())
+
+  spec under = buffer
+  for y in max(mark.y, band.top)..min(mark.bottom(), band.bottom()) {
+    invariant has_drawn(buffer, under, row_bytes, band, mark, y)
+
+    byte = patterns[shade][y % pattern_rows]
+    prove every x in 0..row_bytes * 8 {
+      has_bit(byte, 7 - x % 8) == dots.is_shaded(shade, x, y)
+    } by {
+      pattern_is_right(shade, x, y)
+    }
+
+    fill_row(edit buffer, row_bytes, y - band.top, mark.x, mark.right(), byte)
+  }
+}
+
+inline fn fill_row(edit buffer: [u8], row_bytes: Size, row: Size, left: Int, right: Int, byte: u8) {
+  proved require (row + 1) * row_bytes <= buffer.size and 0 <= left < right <= row_bytes * 8
+  claim never panics
+  claim every other in 0..max_dots {
+    every x in 0..row_bytes * 8 {
+      is_set_in(buffer, row_bytes, x, other)
+        == if other == row and left <= x < right {
+          has_bit(byte, 7 - x % 8)
+        } else {
+          is_set_in(old buffer, row_bytes, x, other)
+        }
+    }
+  }
+
+  start = row * row_bytes
+  spec under = buffer
+  fill_run(edit buffer[start..start + row_bytes], left, right, byte)
+  prove every other in 0..max_dots {
+    every x in 0..row_bytes * 8 {
+      is_set_in(buffer, row_bytes, x, other)
+        == if other == row {
+          is_set(buffer[start..start + row_bytes], x)
+        } else {
+          is_set_in(under, row_bytes, x, other)
+        }
+    }
+  } by {
+    rows_are_apart(row_bytes, row, other)
+  }
 }
 
 // Sets the dots from `left` up to `right` to those of a pattern that repeats in each byte.
-inline fn fill_run(edit row: [u8], left: Int, right: Int, dots: u8) {
+inline fn fill_run(edit row: [u8], left: Int, right: Int, byte: u8) {
   require 0 <= left < right <= row.size * 8
+  claim never panics
+  claim every x in 0..row.size * 8 {
+    is_set(row, x) == if left <= x < right { has_bit(byte, 7 - x % 8) } else { is_set(old row, x) }
+  }
 
   first = left / 8
   last = (right - 1) / 8
   first_mask = u8(0xff) >> (left % 8)
   last_mask = u8(0xff) <<% (7 - (right - 1) % 8)
+  prove every bit in 0..8 { has_bit(first_mask, bit) == (7 - bit >= left % 8) }
+  prove every bit in 0..8 { has_bit(last_mask, bit) == (7 - bit <= (right - 1) % 8) }
   if first == last {
-    row[first] = blend(row[first], dots, first_mask & last_mask)
+    prove every bit in 0..8 {
+      has_bit(first_mask & last_mask, bit) == (has_bit(first_mask, bit) and has_bit(last_mask, bit))
+    }
+
+    row[first] = blend(row[first], byte, first_mask & last_mask)
   } else {
-    row[first] = blend(row[first], dots, first_mask)
-    row[first + 1..last].fill(dots)
-    row[last] = blend(row[last], dots, last_mask)
+    row[first] = blend(row[first], byte, first_mask)
+    row[first + 1..last].fill(byte)
+    row[last] = blend(row[last], byte, last_mask)
   }
 }
 
-fn blend(under: u8, over: u8, mask: u8) -> u8 { (under & ~mask) | (over & mask) }
+fn blend(under: u8, over: u8, mask: u8) -> u8 {
+  claim every bit in 0..8 {
+    has_bit(result, bit)
+      == if has_bit(mask, bit) { has_bit(over, bit) } else { has_bit(under, bit) }
+  }
+
+  (under & ~mask) | (over & mask)
+}

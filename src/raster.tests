@@ -54,6 +54,15 @@ test "each way of scaling, at each place in a byte, up to the edge of the widest
   expect draw_by_bands(paper, 7, marks) == reference.render(paper, marks)
 }
 
+// The proofs take the font's table as given, so this compares all of it with font.txt.
+test "every character of the font" {
+  var characters = ""
+  for code in 32..127 { characters.push_char(Char(u8(code))) }
+  paper = Paper { width: 95 * 6 - 1, height: 9 }
+  marks = [Mark { x: 0, y: 0, width: paper.width, height: 9, ink: :text(1, characters) }]
+  expect draw_by_bands(paper, 4, marks) == reference.render(paper, marks)
+}
+
 test "the bands of a random page match a rendering of all of it" (seed: u32) {
   var rng = random.new(seed)
   paper = Paper { width: 1 + rng.below(200), height: 1 + rng.below(130) }

@@ -1,7 +1,7 @@
 // A plain renderer that draws a whole page one dot at a time, and random pages to try it on. It
 // knows nothing of bands, and calls none of the code that it's compared with.
 import random
-import ./page { Image, Mark, Paper }
+import ./page { Digit, Image, Mark, Paper }
 
 const font_drawing: [u8] = embed "font.txt"
 const font_lines = font_drawing.split('\n').map(line => copy line)
@@ -82,7 +82,7 @@ fn random_stamp(edit rng: random.Rng, paper: Paper) -> Mark? {
     return Mark { x, y, width, height, ink: :text(scale, characters) }
   }
 
-  digits = rng.bytes(count * rows).map(byte => byte % 16)
+  digits = rng.bytes(count * rows).map(byte => Digit(byte % 16))
   Mark { x, y, width, height, ink: :image(scale, Image { digits_per_row: count, digits }) }
 }
 
