@@ -144,6 +144,10 @@ pub type Library {
   claim every form in @forms {
     form.layer.is_cut(@grid) and form.layer.is_priced(@grid, @costs)
   }
+  claim is_numbered(@inks) and is_numbered(@strips)
+  claim every form in @forms { form.has_true_strips(@grid, @inks, @strips) }
+
+pub spec fn Library.form_count(self) -> Size { @forms.size }
 
 // The marks of a form, as they were added.
 pub spec fn Library.marks_of(self, form: Size?) -> [Mark] {
@@ -156,25 +160,104 @@ pub spec fn Library.has_laid_out(self, sheet: Sheet) -> Bool {
     and sheet.own.is_cut(@grid)
     and (if sheet.form is some(index) { index < @forms.size })
     and every band, work in sheet.bands {
-      (work.source is :own) == not sheet.own.by_band[band].is_empty()
+      match work.source {
+        :own => not sheet.own.by_band[band].is_empty()
+        :form(strip) => sheet.own.by_band[band].is_empty() and @strip_at(sheet.form, band) == strip
+        :blank => sheet.own.by_band[band].is_empty() and @strip_at(sheet.form, band) is none
+      }
     }
+}
+
+pub spec fn Library.strip_at(self, form: Size?, band: Int) -> Strip? {
+  found = try @forms.get(try form)
+  try found.strips.get(band)
+}
+
+// Whether the buffer has a band of a form, and nothing else, and that band is this strip.
+pub spec fn Library.is_strip(self, buffer: [u8], strip: Strip) -> Bool {
+  any form in @forms {
+    any band, other in form.strips {
+      other == strip and @grid.shows(buffer, form.layer.marks, [], band)
+    }
+  }
+}
+
+// A buffer that was drawn for one notice is right for any other that has the same strip.
+pub proof fn Library.strips_are_alike(self, buffer: [u8], strip: Strip, sheet: Sheet, band: Size) {
+  require @has_laid_out(sheet)
+    and band < sheet.bands.size
+    and sheet.bands[band].source == :form(strip)
+  require @is_strip(buffer, strip)
+  claim @grid.shows(buffer, @marks_of(sheet.form), sheet.own_marks(), band)
+
+  if sheet.form is some(index) {
+    prove every form in @forms {
+      every other_band, other in form.strips {
+        if other == strip and @grid.shows(buffer, form.layer.marks, [], other_band) {
+          @grid.shows(buffer, @forms[index].layer.marks, [], band)
+        }
+      }
+    } by {
+      @shows_both(buffer, form, other_band, @forms[index], band)
+    }
+  }
+
+  only_touching_marks_matter(sheet.own.marks, @grid, band)
+}
+
+// A band that's left blank has no black dots on the page.
+pub proof fn Library.blank_is_white(self, buffer: [u8], sheet: Sheet, band: Size) {
+  require @has_laid_out(sheet) and band < sheet.bands.size and sheet.bands[band].source is :blank
+  require every byte in buffer { byte == 0 }
+  claim @grid.shows(buffer, @marks_of(sheet.form), sheet.own_marks(), band)
+
+  only_touching_marks_matter(@marks_of(sheet.form), @grid, band)
+  only_touching_marks_matter(sheet.own.marks, @grid, band)
 }
 
 pub fn Library.new(grid: Grid, costs: Costs) -> Library { Library { grid, costs } }
 
 pub fn Library.add_form(edit self, take marks: List<Mark>) {
+  claim @form_count() == (old self).form_count() + 1
+    and @marks_of((old self).form_count()) == old marks
+
+  // The forms before it, and their strips, are as they were.
+  claim every index in 0..(old self).form_count() { @marks_of(index) == (old self).marks_of(index) }
+  claim every buffer: List<u8> {
+    every strip: Strip {
+      if (old self).is_strip(buffer, strip) { @is_strip(buffer, strip) }
+    }
+  }
+
   layer = Layer.new(marks, @grid, @costs)
-  inks = layer.marks.map(mark => @inks.get_or_insert(mark.ink, @inks.size))
+  inks = number_inks(edit @inks, layer.marks)
   var strips = List<Strip?>()
+  spec before = @strips
   for band, chosen in layer.by_band {
+    invariant is_numbered(@strips) and has_grown(@strips, before) and strips.size == band
+    invariant every done, strip in strips { layer.has_strip(@grid, done, strip, @inks, @strips) }
+
     pieces = chosen.map(index => piece(layer.marks[index], inks[index], @grid.band(band)))
+    prove layer.is_described_by(pieces, @grid, band, @inks)
     strips.push(if pieces.is_empty() { none } else { @strips.get_or_insert(pieces, @strips.size) })
   }
 
   @forms.push(Form { layer, strips })
 }
 
+// Returns the number of each mark's ink, and gives new numbers to those that have none.
+fn number_inks(edit numbers: Map<Ink, Size>, marks: [Mark]) -> List<Size> {
+  proved require is_numbered(numbers)
+  claim is_numbered(numbers) and has_grown(numbers, old numbers)
+  claim result.size == marks.size
+    and every index, mark in marks { numbers.get(mark.ink) == result[index] }
+
+  marks.map(mark => numbers.get_or_insert(mark.ink, numbers.size))
+}
+
 fn piece(mark: Mark, ink: Size, band: Band) -> Piece {
+  claim result.ink == ink and result.is_cut_from(mark, band.top, band.top + band.rows)
+
   top = mark.y - band.top
   bottom = min(mark.bottom() - band.top, band.rows)
   whole = Piece { ink, x: mark.x, width: mark.width, top, bottom, pattern_row: 0 }
@@ -234,6 +317,7 @@ pub fn Library.draw(self, edit buffer: [u8], sheet: Sheet, band: Size) {
   claim @grid.shows(buffer, @marks_of(sheet.form), sheet.own_marks(), band)
 
   // A band that other notices may print has nothing in it but the form.
+  claim if sheet.bands[band].source is :form(strip) { @is_strip(buffer, strip) }
   claim if sheet.bands[band].source is not :own {
     @grid.shows(buffer, @marks_of(sheet.form), [], band)
   }

@@ -31,3 +31,165 @@ proof fn skips_others(
 
   if count > 0 { skips_others(was_black, marks, count - 1, grid, band, x, y) }
 }
+
+// Each key's number is its position, so no two have the same.
+spec fn is_numbered<K: Key>(numbers: Map<K, Size>) -> Bool {
+  every index, entry in numbers.entry_list() { entry.value == index }
+}
+
+spec fn has_grown<K: Key>(numbers: Map<K, Size>, before: Map<K, Size>) -> Bool {
+  before.entry_list().is_prefix_of(numbers.entry_list())
+    and every key, number in before { numbers.get(key) == number }
+}
+
+// The piece has where the mark is in the rows from `top` to `bottom`, and as much as matters of
+// where it began and of where those rows are on the paper.
+spec fn Piece.is_cut_from(self, mark: Mark, top: Int, bottom: Int) -> Bool {
+  @x == mark.x
+    and @width == mark.width
+    and @bottom == min(mark.y + mark.height, bottom) - top
+    and match mark.ink {
+      :fill(shade) =>
+        @top == max(mark.y - top, 0) and (shade == 0 or shade == 16 or @pattern_row == top % 4)
+      :text(_, _) | :image(_, _) => @top == mark.y - top
+    }
+}
+
+spec fn Layer.is_described_by(
+  self,
+  pieces: [Piece],
+  grid: Grid,
+  band: Int,
+  inks: Map<Ink, Size>,
+) -> Bool {
+  0 <= band < @by_band.size
+    and pieces.size == @by_band[band].size
+    and every at, index in @by_band[band] {
+      index < @marks.size
+        and inks.get(@marks[index].ink) == pieces[at].ink
+        and pieces[at].is_cut_from(@marks[index], grid.top(band), grid.top(band + 1))
+    }
+}
+
+spec fn Layer.has_strip(
+  self,
+  grid: Grid,
+  band: Int,
+  strip: Strip?,
+  inks: Map<Ink, Size>,
+  strips: Map<List<Piece>, Strip>,
+) -> Bool {
+  number = strip else return @by_band.get(band) is some(chosen) and chosen.is_empty()
+  number < strips.size and @is_described_by(strips.entry_list()[number].key, grid, band, inks)
+}
+
+spec fn Form.has_true_strips(
+  self,
+  grid: Grid,
+  inks: Map<Ink, Size>,
+  strips: Map<List<Piece>, Strip>,
+) -> Bool {
+  @strips.size == grid.band_count()
+    and every band, strip in @strips { @layer.has_strip(grid, band, strip, inks, strips) }
+}
+
+// A dot of a band after the first `count` of its marks. It's white if it's below a short band.
+spec fn Layer.is_black(self, grid: Grid, band: Int, count: Int, x: Int, row: Int) -> Bool {
+  require 0 <= band < @by_band.size and 0 <= count <= @by_band[band].size
+
+  y = grid.top(band) + row
+  y < grid.top(band + 1) and raster.after_chosen(false, @marks, @by_band[band][..count], x, y)
+}
+
+proof fn same_pieces_draw_alike(
+  pieces: [Piece],
+  inks: Map<Ink, Size>,
+  grid: Grid,
+  one: Layer,
+  band: Size,
+  other: Layer,
+  other_band: Size,
+  count: Size,
+  x: Size,
+  row: Size,
+) {
+  require is_numbered(inks) and count <= pieces.size
+  require one.is_described_by(pieces, grid, band, inks)
+    and other.is_described_by(pieces, grid, other_band, inks)
+  claim one.is_black(grid, band, count, x, row) == other.is_black(grid, other_band, count, x, row)
+  decreases count
+
+  if count > 0 {
+    same_pieces_draw_alike(pieces, inks, grid, one, band, other, other_band, count - 1, x, row)
+    mark = one.marks[one.by_band[band][count - 1]]
+    other_mark = other.marks[other.by_band[other_band][count - 1]]
+    prove mark.ink == other_mark.ink
+    same_piece_draws_alike(
+      pieces[count - 1],
+      grid,
+      mark,
+      band,
+      other_mark,
+      other_band,
+      one.is_black(grid, band, count - 1, x, row),
+      x,
+      row,
+    )
+  }
+}
+
+proof fn same_piece_draws_alike(
+  shared: Piece,
+  grid: Grid,
+  mark: Mark,
+  band: Size,
+  other: Mark,
+  other_band: Size,
+  was_black: Bool,
+  x: Size,
+  row: Size,
+) {
+  require mark.ink == other.ink
+  require shared.is_cut_from(mark, grid.top(band), grid.top(band + 1))
+    and shared.is_cut_from(other, grid.top(other_band), grid.top(other_band + 1))
+  require if was_black {
+    grid.top(band) + row < grid.top(band + 1)
+      and grid.top(other_band) + row < grid.top(other_band + 1)
+  }
+
+  claim {
+    (y, other_y) = (grid.top(band) + row, grid.top(other_band) + row)
+    (y < grid.top(band + 1) and dots.after_mark(was_black, mark, x, y))
+      == (other_y < grid.top(other_band + 1) and dots.after_mark(was_black, other, x, other_y))
+  }
+}
+
+proof fn Library.shows_both(
+  self,
+  buffer: [u8],
+  one: Form,
+  band: Size,
+  other: Form,
+  other_band: Size,
+) {
+  require one.layer.is_cut(@grid) and one.has_true_strips(@grid, @inks, @strips)
+  require other.layer.is_cut(@grid) and other.has_true_strips(@grid, @inks, @strips)
+  require band < one.strips.size and other_band < other.strips.size
+  require one.strips[band] is not none and one.strips[band] == other.strips[other_band]
+  require @grid.shows(buffer, one.layer.marks, [], band)
+  claim @grid.shows(buffer, other.layer.marks, [], other_band)
+
+  pieces = @strips.entry_list()[one.strips[band] else 0].key
+  only_touching_marks_matter(one.layer.marks, @grid, band)
+  only_touching_marks_matter(other.layer.marks, @grid, other_band)
+  prove every row in 0..@grid.band_rows {
+    every x in 0..@grid.paper.row_bytes() * 8 {
+      @grid.is_black(one.layer.marks, [], band, x, row)
+        == @grid.is_black(other.layer.marks, [], other_band, x, row)
+    }
+  } by {
+    same_pieces_draw_alike(
+      pieces, @inks, @grid, one.layer, band, other.layer, other_band, pieces.size, x, row,
+    )
+  }
+}
