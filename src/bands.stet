@@ -38,6 +38,13 @@ pub spec fn Grid.shows(self, buffer: [u8], form: [Mark], own: [Mark], band: Int)
   }
 }
 
+pub spec fn Grid.is_white(self, buffer: [u8]) -> Bool { @shows(buffer, [], [], 0) }
+
+// Whether these are just that band's rows.
+pub spec fn Grid.are_rows_of(self, rows: [u8], form: [Mark], own: [Mark], band: Int) -> Bool {
+  rows.size == (@top(band + 1) - @top(band)) * @paper.row_bytes() and @shows(rows, form, own, band)
+}
+
 // Names the dots of a form's band. Bands that have the same strip look the same.
 pub type Strip = Size
 
@@ -208,8 +215,8 @@ pub proof fn Library.strips_are_alike(self, buffer: [u8], strip: Strip, sheet: S
 // A band that's left blank has no black dots on the page.
 pub proof fn Library.blank_is_white(self, buffer: [u8], sheet: Sheet, band: Size) {
   require @has_laid_out(sheet) and band < sheet.bands.size and sheet.bands[band].source is :blank
-  require every byte in buffer { byte == 0 }
   claim @grid.shows(buffer, @marks_of(sheet.form), sheet.own_marks(), band)
+    == @grid.is_white(buffer)
 
   only_touching_marks_matter(@marks_of(sheet.form), @grid, band)
   only_touching_marks_matter(sheet.own.marks, @grid, band)

@@ -27,7 +27,7 @@ pub type Press {
   printer: Printer,
 }
   claim @library.grid == @machine.grid and @planner.machine == @machine
-  claim @printer.machine == @machine
+  claim @printer.machine == @machine and @printer.has_only_forms(@library)
   claim every method {
     @machine == old @machine and @library.costs == old @library.costs
   }
