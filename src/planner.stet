@@ -37,13 +37,15 @@ spec fn Buffer.held(self) -> Held {
 
 // How the planner expects the sheets that it has planned to leave the printer.
 pub spec fn Planner.status(self) -> Status {
-  claim result.buffers.size == @machine.buffers
+  claim result.buffers.size == @machine.buffers and result.paper_ready <= Int.max_value()
 
   buffers = @buffers.map(buffer => buffer.held())
   Status { paper_ready: @paper_ready, processor_free: @processor_free, buffers }
 }
 
 pub fn Planner.new(machine: Machine) -> Planner {
+  claim result.status() == safety.idle(machine)
+
   Planner { machine, buffers: List.filled(machine.buffers, Buffer {}) }
 }
 

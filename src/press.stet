@@ -7,6 +7,7 @@ import ./memory
 import ./page { Mark }
 import ./planner { Planner }
 import ./printer { Printer, Spoiled }
+import ./safety { Status }
 
 // A sheet that was printed. `pause` is how long the paper waited beyond the usual gap, and is none
 // for the job's first sheet.
@@ -17,15 +18,18 @@ pub data Shortage { page: Int, buffers: Size }
 
 pub type Outcome = printed(List<Printed>) | held(List<Shortage>)
 
-// A sheet that's waiting for the rest of its notice to be planned.
-data Planned { sheet: Sheet, plan: Plan }
+// A sheet that's waiting for the rest of its notice to be planned, and how it should find the
+// printer.
+data Planned { sheet: Sheet, plan: Plan, status: ProofOnly<Status> }
 
 pub type Press {
   pub readonly machine: Machine,
   pub readonly library: Library,
   planner: Planner,
   printer: Printer,
+  is_in_notice: Bool = false,  // This stays true if `emit` fails, and the press is then unusable.
 }
+  claim @is_in_notice or @printer.is_at(@planner.status())
   claim @library.grid == @machine.grid and @planner.machine == @machine
   claim @printer.machine == @machine and @printer.has_only_forms(@library)
   claim every method {
@@ -44,6 +48,7 @@ pub fn Press.add_form(edit self, take marks: List<Mark>) { @library.add_form(mar
 // Prints all of a notice's pages, or none of them. `emit` is given each band's rows as they reach
 // the paper, and whether they're the first of a sheet.
 pub fn Press.print<E>(edit self, take notice: Notice, emit: fn([u8], Bool) fails E) -> Outcome {
+  require not @is_in_notice
   claim if succeeds and result is :held(_) { Printer.print never called }
   claim if succeeds and result is :printed(all) { all.size == (old notice).pages.size }
 
@@ -63,27 +68,83 @@ pub fn Press.print<E>(edit self, take notice: Notice, emit: fn([u8], Bool) fails
 
   if not shortages.is_empty() { return :held(shortages) }
 
+  @is_in_notice = true
   var planned = List<Planned>()
+  spec first = @planner.status()
   for sheet in take sheets {
+    invariant @can_print(planned, @planner.status())
+      and status_before(planned, 0, @planner.status()) == first
+
+    spec status = @planner.status()
     plan = @planner.plan(sheet.bands)
-    planned.push(Planned { sheet, plan })
+    planned.push(Planned { sheet, plan, status: proof_only(status) })
   }
 
-  var printed = List<Printed>()
-  for next in take planned { printed.push(@print_sheet(next, emit)) }
+  printed = @print_sheets(planned, emit)
+  @is_in_notice = false
   :printed(printed)
 }
 
-fn Press.print_sheet<E>(edit self, take next: Planned, emit: fn([u8], Bool) fails E) -> Printed {
-  proved require @library.has_laid_out(next.sheet)
+// How the printer should be before one of the sheets, or after them all.
+spec fn status_before(planned: [Planned], index: Int, last: Status) -> Status {
+  if planned.get(index) is some(next) { next.status } else { last }
+}
 
-  Planned { sheet, plan } = take next
+// Each sheet has a safe plan, and leaves the printer as the next one expects.
+spec fn Press.can_print(self, planned: [Planned], last: Status) -> Bool {
+  every index, next in planned {
+    @is_ready(next) and next.leaves(@machine) == status_before(planned, index + 1, last)
+  }
+}
+
+spec fn Planned.leaves(self, machine: Machine) -> Status {
+  safety.status_after(machine, @status, @sheet.bands, @plan)
+}
+
+spec fn Press.is_ready(self, next: Planned) -> Bool {
+  @library.has_laid_out(next.sheet)
+    and safety.is_safe(@machine, next.status, next.sheet.bands, next.plan)
+    and next.leaves(@machine).paper_ready <= Int.max_value()
+}
+
+fn Press.print_sheets<E>(
+  edit self,
+  take planned: List<Planned>,
+  emit: fn([u8], Bool) fails E,
+) -> List<Printed> {
+  proved require @is_in_notice and @can_print(planned, @planner.status())
+  proved require @printer.is_at(status_before(planned, 0, @planner.status()))
+
+  // Once a notice has begun, nothing but a failure of `emit` can stop it.
+  claim never panics
+  claim if succeeds {
+    result.size == (old planned).size and @printer.is_at(@planner.status())
+  }
+
+  var printed = List<Printed>()
+  for index, next in take planned {
+    invariant printed.size == index
+      and @printer.is_at(status_before(old planned, index, @planner.status()))
+
+    printed.push(@print_sheet(next, emit))
+  }
+
+  printed
+}
+
+fn Press.print_sheet<E>(edit self, take next: Planned, emit: fn([u8], Bool) fails E) -> Printed {
+  proved require @is_in_notice and @is_ready(next) and @printer.is_at(next.status)
+  claim never panics
+  claim if succeeds { @printer.is_at((old next).leaves(@machine)) }
+
+  Planned { sheet, plan, status } = take next
   pause = if @printer.sheet_count == 0 { none } else { some(plan.start - @printer.paper_ready) }
   var is_first = true
   @printer.print(
     @library,
     sheet,
     plan,
+    status,
     rows => emit(rows, replace(edit is_first, false)),
   ) catch Spoiled(reason) {
     panic("the plan is wrong: {reason.message}")

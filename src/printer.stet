@@ -3,10 +3,11 @@
 // they go by, and doesn't ask for the deadlines that the planner used, so one slip can't fool both.
 part proofs/printer
 
+import ./bands { Grid, Library, Sheet, Strip, Work }
 import ./dots
-import ./page { Mark }
-import ./bands { Grid, Library, Sheet, Strip }
 import ./machine { Draw, Machine, Plan }
+import ./page { Mark }
+import ./safety { Held, Status }
 
 pub table Spoiled | message: LogLine {
   paper_not_ready | "a sheet started too soon after the one before"
@@ -47,7 +48,19 @@ pub spec fn Printer.has_only_forms(self, library: Library) -> Bool {
   }
 }
 
+// Whether the printer is between sheets, and they have left it like this.
+pub spec fn Printer.is_at(self, status: Status) -> Bool {
+  status.paper_ready == @paper_ready
+    and status.processor_free == @processor_free
+    and 0 <= @sheet_count <= @paper_ready
+    and status.buffers.size == @buffers.size
+    and every index, buffer in @buffers {
+      status.buffers[index] == buffer.held() and buffer.drawn_at <= @paper_ready
+    }
+}
+
 pub fn Printer.new(machine: Machine) -> Printer {
+  claim result.is_at(safety.idle(machine))
   claim every library: Library {
     if library.grid == machine.grid { result.has_only_forms(library) }
   }
@@ -62,11 +75,22 @@ pub fn Printer.print<E>(
   library: Library,
   sheet: Sheet,
   plan: Plan,
+  status: ProofOnly<Status>,
   emit: fn([u8]) fails E,
 ) {
   proved require library.grid == @machine.grid and library.has_laid_out(sheet)
   proved require @has_only_forms(library)
+  proved require @is_at(status) and safety.is_safe(@machine, status, sheet.bands, plan)
+  proved require safety.status_after(@machine, status, sheet.bands, plan).paper_ready
+    <= Int.max_value()
   claim @has_only_forms(library)
+
+  // A safe plan passes all the checks below, so only `emit` can stop the sheet.
+  claim never fails Spoiled
+  claim never panics
+  claim if succeeds {
+    @is_at(safety.status_after(@machine, status, sheet.bands, plan))
+  }
 
   // The paper gets each band of the page once, in order, and dot for dot.
   claim before fire(rows, _) {
@@ -83,20 +107,32 @@ pub fn Printer.print<E>(
     invariant fire.calls.size == band
       and rows_left == library.grid.paper.height - library.grid.top(band)
     invariant @has_only_forms(library) and @has_own_bands(library, sheet)
+    invariant now == plan.start + @machine.time_past(band) and next_draw <= plan.draws.size
+    invariant @is_partway(status, sheet.bands, plan, band, next_draw)
 
+    proof @machine.time_goes_on(band, band + 1)
+    proof @machine.time_goes_on(band + 1, sheet.bands.size)
     rows = min(@machine.grid.band_rows, rows_left)
 
     // A draw that begins while this band is being read could damage it, so that one is made too.
     read_until = now + rows * @machine.row_time
+    prove rows == @machine.grid.top(band + 1) - @machine.grid.top(band)
+    prove read_until == plan.start + @machine.time_past(band + 1)
     while plan.draws.get(next_draw) is some(draw) and draw.begin < read_until {
       invariant @has_only_forms(library) and @has_own_bands(library, sheet)
+      invariant @is_partway(status, sheet.bands, plan, band, next_draw)
 
+      spec before = self
+      proof @may_draw(status, sheet.bands, plan, band, next_draw)
       @draw(library, sheet, draw)
+      proof @has_drawn(before, status, sheet.bands, plan, band, next_draw)
       next_draw += 1
     }
 
+    spec before = self
+    proof @may_read(status, sheet.bands, plan, band, next_draw)
     size = rows * @machine.grid.paper.row_bytes()
-    wanted = @label(sheet, band)
+    wanted = @label(sheet.bands, band)
     if plan.feeds[band] is some(index) {
       edit buffer = @buffers[index]
       if buffer.label != wanted { fail Spoiled.wrong_band }
@@ -110,10 +146,12 @@ pub fn Printer.print<E>(
       fire(@blank[..size], emit)
     }
 
+    proof @has_read(before, status, sheet.bands, plan, band, next_draw)
     now = read_until
     rows_left -= rows
   }
 
+  prove plan.draws.get(next_draw) is none
   if next_draw < plan.draws.size { fail Spoiled.late_band }
   @paper_ready = now + @machine.gap
 }
@@ -124,12 +162,15 @@ fn fire<E>(rows: [u8], emit: fn([u8]) fails E) { emit(rows) }
 fn Printer.draw(edit self, library: Library, sheet: Sheet, draw: Draw) {
   proved require library.grid == @machine.grid and library.has_laid_out(sheet)
   proved require @has_only_forms(library) and @has_own_bands(library, sheet)
+  proved require @can_draw(sheet.bands, draw)
   claim @has_only_forms(library) and @has_own_bands(library, sheet)
+  claim succeeds and @is_after_draw(old self, sheet.bands, draw)
+  claim never panics
 
   if draw.begin < @processor_free { fail Spoiled.processor_busy }
   @processor_free = draw.begin + sheet.bands[draw.band].cost
 
-  label = @label(sheet, draw.band)
+  label = @label(sheet.bands, draw.band)
   edit buffer = @buffers[draw.buffer]
   if draw.begin < buffer.read_until { fail Spoiled.buffer_in_use }
   library.draw(edit buffer.dots, sheet, draw.band)
@@ -138,8 +179,8 @@ fn Printer.draw(edit self, library: Library, sheet: Sheet, draw: Draw) {
   buffer.drawn_at = @processor_free
 }
 
-fn Printer.label(self, sheet: Sheet, band: Size) -> Label {
-  match sheet.bands[band].source {
+fn Printer.label(self, bands: [Work], band: Size) -> Label {
+  match bands[band].source {
     :blank => :blank
     :form(strip) => :form(strip)
     :own => :own(@sheet_count, band)

@@ -22,7 +22,13 @@ fn follow_on(cut: Grid, marks: [Mark], plans: [Plan]) -> List<u8> {
   var printer = Printer.new(Machine { grid: cut, buffers: 2, row_time: 10, gap: 5 })
   var dots = List<u8>()
   for plan in plans {
-    printer.print(library, sheet, plan, rows => dots.extend(rows))
+    printer.print(
+      library,
+      sheet,
+      plan,
+      proof_only(safety.idle(printer.machine)),
+      rows => dots.extend(rows),
+    )
   }
 
   dots

@@ -8,6 +8,12 @@ pub spec data Held { free_at: Int, strip: Strip? }
 // How the sheets so far have left the printer.
 pub spec data Status { paper_ready: Int, processor_free: Int, buffers: List<Held> }
 
+// How the printer is before the first sheet.
+pub spec fn idle(machine: Machine) -> Status {
+  buffers = range_list(0, machine.buffers).map(_ => Held { free_at: 0, strip: none })
+  Status { paper_ready: 0, processor_free: 0, buffers }
+}
+
 pub spec fn is_safe(machine: Machine, status: Status, bands: [Work], plan: Plan) -> Bool {
   plan.start >= status.paper_ready
     and plan.feeds.size == bands.size
@@ -93,5 +99,41 @@ pub spec fn status_after(machine: Machine, status: Status, bands: [Work], plan: 
     processor_free: drawn_by(status, bands, plan, plan.draws.size),
     buffers: range_list(0, status.buffers.size)
       .map(buffer => { held_after(machine, status, bands, plan, buffer, bands.size) }),
+  }
+}
+
+pub proof fn draws_are_in_order(
+  machine: Machine,
+  status: Status,
+  bands: [Work],
+  plan: Plan,
+  turn: Int,
+  later: Int,
+) {
+  require is_safe(machine, status, bands, plan) and 0 <= turn <= later < plan.draws.size
+  claim plan.draws[turn].begin <= plan.draws[later].begin
+  decreases later
+
+  if turn < later {
+    draws_are_in_order(machine, status, bands, plan, turn, later - 1)
+  }
+}
+
+pub proof fn draw_waits_for_buffer(
+  machine: Machine,
+  status: Status,
+  bands: [Work],
+  plan: Plan,
+  draw: Draw,
+  count: Size,
+) {
+  require plan.feeds.size == bands.size
+    and is_safe_draw(machine, status, bands, plan, draw)
+    and count <= draw.band
+  claim draw.begin >= held_after(machine, status, bands, plan, draw.buffer, count).free_at
+  decreases count
+
+  if count > 0 {
+    draw_waits_for_buffer(machine, status, bands, plan, draw, count - 1)
   }
 }
