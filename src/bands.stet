@@ -61,6 +61,10 @@ pub type Sheet { pub readonly bands: List<Work>, pub readonly form: Size?, own: 
 
 pub spec fn Sheet.own_marks(self) -> [Mark] { @own.marks }
 
+pub spec fn Sheet.is_of(self, page: Page) -> Bool {
+  @form == page.form and @own.marks == page.marks
+}
+
 // Marks, and for each band, which of them touch it and what they cost there.
 type Layer { marks: List<Mark>, by_band: List<List<Size>>, costs: List<Int> }
 
@@ -161,6 +165,13 @@ pub spec fn Library.marks_of(self, form: Size?) -> [Mark] {
   if form is some(index) and index < @forms.size { @forms[index].layer.marks } else { [] }
 }
 
+// The library has one more form than before, with these marks, and the others are as they were.
+pub spec fn Library.has_added(self, before: Library, marks: [Mark]) -> Bool {
+  @form_count() == before.form_count() + 1
+    and @marks_of(before.form_count()) == marks
+    and every index in 0..before.form_count() { @marks_of(index) == before.marks_of(index) }
+}
+
 // Whether the sheet was laid out for this library.
 pub spec fn Library.has_laid_out(self, sheet: Sheet) -> Bool {
   sheet.bands.size == @grid.band_count()
@@ -225,11 +236,9 @@ pub proof fn Library.blank_is_white(self, buffer: [u8], sheet: Sheet, band: Size
 pub fn Library.new(grid: Grid, costs: Costs) -> Library { Library { grid, costs } }
 
 pub fn Library.add_form(edit self, take marks: List<Mark>) {
-  claim @form_count() == (old self).form_count() + 1
-    and @marks_of((old self).form_count()) == old marks
+  claim @has_added(old self, old marks)
 
-  // The forms before it, and their strips, are as they were.
-  claim every index in 0..(old self).form_count() { @marks_of(index) == (old self).marks_of(index) }
+  // A strip that's in a buffer is still that strip.
   claim every buffer: List<u8> {
     every strip: Strip {
       if (old self).is_strip(buffer, strip) { @is_strip(buffer, strip) }
@@ -278,7 +287,7 @@ fn piece(mark: Mark, ink: Size, band: Band) -> Piece {
 
 pub fn Library.lay_out(self, take page: Page) -> Sheet {
   claim @has_laid_out(result) and result.bands.size == @grid.band_count()
-  claim result.form == (old page).form and result.own_marks() == (old page).marks
+  claim result.is_of(old page)
 
   // No band that has any of the page's own marks is left blank, or taken from another notice.
   claim every band, work in result.bands {

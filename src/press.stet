@@ -37,20 +37,39 @@ pub type Press {
   }
 
 pub fn Press.new(machine: Machine, costs: Costs) -> Press {
-  claim result.machine == machine and result.library.costs == costs
+  claim result.machine == machine
+    and result.library.costs == costs
+    and result.library.form_count() == 0
 
   library = Library.new(machine.grid, costs)
   Press { machine, library, planner: Planner.new(machine), printer: Printer.new(machine) }
 }
 
-pub fn Press.add_form(edit self, take marks: List<Mark>) { @library.add_form(marks) }
+pub fn Press.add_form(edit self, take marks: List<Mark>) {
+  claim @library.has_added(old @library, old marks)
+
+  @library.add_form(marks)
+}
 
 // Prints all of a notice's pages, or none of them. `emit` is given each band's rows as they reach
 // the paper, and whether they're the first of a sheet.
 pub fn Press.print<E>(edit self, take notice: Notice, emit: fn([u8], Bool) fails E) -> Outcome {
   require not @is_in_notice
   claim if succeeds and result is :held(_) { Printer.print never called }
-  claim if succeeds and result is :printed(all) { all.size == (old notice).pages.size }
+  claim identical(@library, old @library)
+
+  // The printer is given each of the notice's pages once, in order, and those are what's reported.
+  claim before Printer.print(_, library, sheet, _, _, _) {
+    identical(library, old @library)
+      and (old notice).pages.get(Printer.print.calls.size) is some(page)
+      and sheet.is_of(page)
+  }
+
+  claim if succeeds and result is :printed(all) {
+    Printer.print.calls.size == (old notice).pages.size
+      and all.size == (old notice).pages.size
+      and every index, page in (old notice).pages { all[index].sheet.is_of(page) }
+  }
 
   // Every page is laid out and planned before the paper moves, so a fault there can't stop the
   // program with half a notice printed.
@@ -58,7 +77,12 @@ pub fn Press.print<E>(edit self, take notice: Notice, emit: fn([u8], Bool) fails
   claim before Planner.plan { Printer.print never called }
 
   var sheets = List<Sheet>()
-  for page in take notice.pages { sheets.push(@library.lay_out(page)) }
+  spec pages = notice.pages
+  for index, page in take notice.pages {
+    invariant sheets.size == index and every at, sheet in sheets { sheet.is_of(pages[at]) }
+
+    sheets.push(@library.lay_out(page))
+  }
 
   var shortages = List<Shortage>()
   for index, sheet in sheets {
@@ -71,7 +95,8 @@ pub fn Press.print<E>(edit self, take notice: Notice, emit: fn([u8], Bool) fails
   @is_in_notice = true
   var planned = List<Planned>()
   spec first = @planner.status()
-  for sheet in take sheets {
+  for index, sheet in take sheets {
+    invariant planned.size == index and every at, next in planned { next.sheet.is_of(pages[at]) }
     invariant @can_print(planned, @planner.status())
       and status_before(planned, 0, @planner.status()) == first
 
@@ -121,10 +146,24 @@ fn Press.print_sheets<E>(
     result.size == (old planned).size and @printer.is_at(@planner.status())
   }
 
+  claim before Printer.print(_, library, sheet, _, _, _) {
+    identical(library, old @library)
+      and (old planned).get(Printer.print.calls.size) is some(next)
+      and sheet == next.sheet
+  }
+
+  claim if succeeds {
+    Printer.print.calls.size == result.size
+      and every index, next in old planned { result[index].sheet == next.sheet }
+  }
+
   var printed = List<Printed>()
   for index, next in take planned {
     invariant printed.size == index
       and @printer.is_at(status_before(old planned, index, @planner.status()))
+
+    invariant Printer.print.calls.size == index
+      and every at, done in printed { done.sheet == (old planned)[at].sheet }
 
     printed.push(@print_sheet(next, emit))
   }
