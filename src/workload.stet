@@ -29,7 +29,7 @@ fn continues_run(bands: [Work], band: Size) -> Bool {
 // What to draw, in page order, and where each band comes from. A task may be printed in several
 // bands. `releases` has the tasks that give up their buffers, in the order in which they do.
 pub data Tasks { list: List<Task>, feeds: List<Feed>, releases: List<Release> }
-pub data Release { task: Size, delay: Int }
+pub data Release { task: Size, delay: Size }
 pub type Feed = blank | buffer(Size) | task(Size)
 
 // Whether this band is printed from the buffer that the task is drawn in.
@@ -84,7 +84,9 @@ pub fn list_tasks(
   kept: Set<Strip>,
   reused: Map<Strip, Size>,
 ) -> Tasks {
-  claim result.feeds.size == bands.size and result.feeds_bands(bands, reused)
+  claim result.feeds.size == bands.size
+    and result.feeds_bands(bands, reused)
+    and result.list.size <= bands.size
   claim result.has_true_times(machine, bands) and result.releases_safely(machine)
 
   var tasks = Tasks { list: [], feeds: [], releases: [] }, kept_feeds = Map<Strip, Feed>()
@@ -133,7 +135,14 @@ fn Tasks.add(edit self, task: Task) -> Feed {
   :task(@list.size - 1)
 }
 
+pub spec fn Tasks.delays(self) -> [Int] { @releases.map(release => Int(release.delay)) }
+
 // Returns an order of drawing that can be on time with this many buffers, not counting reused ones.
 pub fn Tasks.order(self, ring: Size) -> List<Size>? {
-  ahead.choose_order(@list, @releases.map(release => release.delay), ring)
+  claim if result is some(order) {
+    ahead.is_order(order, @list.size)
+      and ahead.keeps_up(@list, @delays(), order[min(ring, order.size)..])
+  }
+
+  ahead.choose_order(@list, @releases.map(release => Int(release.delay)), ring)
 }
