@@ -8,6 +8,9 @@ import ./workload
 // Only a strip that comes back further down the page can save memory. The sets that are tried don't
 // depend on the number of buffers, so more buffers never make a page fail.
 pub fn strips_to_keep(machine: Machine, bands: [Work]) -> Set<Strip>? {
+  claim if result is some(kept) { is_feasible(machine, bands, kept) }
+  claim if machine.buffers >= bands.size { result is not none }
+
   if is_feasible(machine, bands, Set()) { return Set<Strip>() }
 
   var repeated = workload.savings(bands).values().filter(saving => saving.runs > 1), count = 0
@@ -21,19 +24,33 @@ pub fn strips_to_keep(machine: Machine, bands: [Work]) -> Set<Strip>? {
   none
 }
 
-fn is_feasible(machine: Machine, bands: [Work], kept: Set<Strip>) -> Bool {
+pub fn is_feasible(machine: Machine, bands: [Work], kept: Set<Strip>) -> Bool {
   workload.list_tasks(machine, bands, kept, Map()).order(machine.buffers) is not none
 }
 
-fn fits(machine: Machine, bands: [Work]) -> Bool { strips_to_keep(machine, bands) is not none }
+pub fn fits(machine: Machine, bands: [Work]) -> Bool { strips_to_keep(machine, bands) is not none }
 
 // Returns how many buffers the page needs, or none if the machine has enough.
 pub fn shortage(machine: Machine, bands: [Work]) -> Size? {
+  claim (result is none) == fits(machine, bands)
+
+  // The page fits in the number that's reported, and doesn't fit in one fewer. That it fits with a
+  // buffer for each band is a claim of `strips_to_keep`.
+  claim if result is some(buffers) {
+    buffers > machine.buffers
+      and (buffers == bands.size or fits(Machine { ..machine, buffers }, bands))
+      and not fits(Machine { ..machine, buffers: buffers - 1 }, bands)
+  }
+
   if fits(machine, bands) { return none }
 
   // With a buffer for each band, the whole page is drawn before it starts.
   var too_few = machine.buffers, enough = bands.size
   while enough - too_few > 1 {
+    invariant machine.buffers <= too_few < enough
+      and not fits(Machine { ..machine, buffers: too_few }, bands)
+    invariant enough == bands.size or fits(Machine { ..machine, buffers: enough }, bands)
+
     buffers = (too_few + enough) / 2
     if fits(Machine { ..machine, buffers }, bands) { enough = buffers } else { too_few = buffers }
   }

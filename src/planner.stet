@@ -52,6 +52,10 @@ pub fn Planner.new(machine: Machine) -> Planner {
 // Plans the next sheet, which must have no `memory.shortage`.
 pub fn Planner.plan(edit self, bands: [Work]) -> Plan {
   proved require bands.size == @machine.grid.band_count()
+  proved require memory.fits(@machine, bands)
+
+  // A page that fits always gets a plan, whatever the sheets before it have left in the buffers.
+  claim give_up never called
 
   // Every band is on time and comes from a buffer that holds it, and no buffer is touched too soon.
   claim safety.is_safe(@machine, (old self).status(), bands, result)
@@ -109,10 +113,12 @@ fn Planner.best_plan(self, bands: [Work], savings: Map<Strip, Saving>) -> Plan? 
 // The costliest strips may not be the ones that this page has to keep in order to fit.
 fn Planner.plan_from_empty(self, bands: [Work]) -> Plan {
   proved require bands.size == @machine.grid.band_count()
+  proved require memory.fits(@machine, bands)
+  claim give_up never called
   claim safety.is_safe(@machine, @status(), bands, result)
 
-  kept = memory.strips_to_keep(@machine, bands) else panic("the page fits")
-  @propose(bands, kept, Map()) else panic("a page that fits has a plan")
+  kept = memory.strips_to_keep(@machine, bands) else give_up("the page fits")
+  @propose(bands, kept, Map()) else give_up("a page that fits has a plan")
 }
 
 // Plans a sheet that leaves the `kept` strips in their buffers. Those in `stored_in` aren't drawn.
@@ -120,9 +126,18 @@ fn Planner.propose(self, bands: [Work], kept: Set<Strip>, stored_in: Map<Strip, 
   proved require bands.size == @machine.grid.band_count() and is_stored(@status(), stored_in)
   claim if result is some(plan) { safety.is_safe(@machine, @status(), bands, plan) }
 
+  claim give_up never called
+  claim if stored_in.is_empty() and memory.is_feasible(@machine, bands, kept) { result is not none }
+
   (reused, ring) = @divide_buffers(kept, stored_in)
   tasks = workload.list_tasks(@machine, bands, kept, reused)
   order = try tasks.order(ring.size)
+  prove every turn in ring.size..order.size {
+    order[..turn].has(tasks.releases[turn - ring.size].task)
+  } by {
+    is_drawn_before_release(@machine, bands, tasks, order, ring.size, turn)
+  }
+
   (buffers, buffer_of) = deal_buffers(tasks, order, ring)
 
   steps = List<Step>.filled_by(order.size, turn => {
@@ -136,7 +151,17 @@ fn Planner.propose(self, bands: [Work], kept: Set<Strip>, stored_in: Map<Strip, 
     Step { cost: task.cost, due: task.due, buffer_free }
   })
 
-  times = timing.schedule(steps, @processor_free, @paper_ready) else panic("the order is on time")
+  prove every count in 0..steps.size + 1 {
+    timing.least_delay(steps[..count])
+      == if count <= ring.size {
+        none
+      } else {
+        some(ahead.done_by(tasks.list, tasks.delays(), order[ring.size..count]))
+      }
+  }
+
+  prove timing.waiting_helps(steps)
+  times = timing.schedule(steps, @processor_free, @paper_ready) else give_up("the order is on time")
   draws = List<Draw>.filled_by(order.size, turn => {
     Draw { band: tasks.list[order[turn]].band, buffer: buffers[turn], begin: times.begins[turn] }
   })
@@ -174,6 +199,9 @@ fn Planner.divide_buffers(
 ) -> (Map<Strip, Size>, List<Size>) {
   proved require is_stored(@status(), stored_in)
   claim is_stored(@status(), result.0) and is_ring(@status(), result.1, result.0)
+  claim if stored_in.is_empty() {
+    identical(result.0, Map()) and result.1.size == @machine.buffers
+  }
 
   var reused = Map<Strip, Size>(), is_reserved = List.filled(@buffers.size, false)
   for strip, index in stored_in {
@@ -200,6 +228,12 @@ fn deal_buffers(tasks: Tasks, order: [Size], ring: [Size]) -> (List<Size>, List<
     every i in 0..j { tasks.releases[i].task != tasks.releases[j].task }
   }
 
+  proved require order.size - ring.size <= tasks.releases.size
+    and every turn in ring.size..order.size {
+      order[..turn].has(tasks.releases[turn - ring.size].task)
+    }
+
+  claim give_up never called
   claim result.0.size == order.size and is_dealt(tasks, order, ring, result.0)
   claim result.1.size == order.size
     and every turn, task in order { result.1[task] == result.0[turn] }
@@ -213,7 +247,7 @@ fn deal_buffers(tasks: Tasks, order: [Size], ring: [Size]) -> (List<Size>, List<
       spare
     } else {
       release = tasks.releases[turn - ring.size]
-      printed = buffer_of[release.task] else panic("a task is drawn before it's printed")
+      printed = buffer_of[release.task] else give_up("a task is drawn before it's printed")
       prove order.has(release.task)
       printed
     }
@@ -253,3 +287,6 @@ fn Planner.commit(edit self, bands: [Work], savings: Map<Strip, Saving>, plan: P
 
   @paper_ready = plan.start + @machine.sheet_time() + @machine.gap
 }
+
+// The planner's claims prove that this is never reached.
+fn give_up(assumption: Str) -> never { panic("the planner assumed that {assumption}") }

@@ -86,6 +86,9 @@ pub fn Press.print<E>(edit self, take notice: Notice, emit: fn([u8], Bool) fails
 
   var shortages = List<Shortage>()
   for index, sheet in sheets {
+    invariant shortages.is_empty()
+      == every done in sheets[..index] { memory.fits(@machine, done.bands) }
+
     buffers = memory.shortage(@machine, sheet.bands) else continue
     shortages.push(Shortage { page: index + 1, buffers })
   }

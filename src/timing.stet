@@ -30,6 +30,22 @@ spec fn is_on_time(steps: [Step], processor_free: Int, start: Int) -> Bool {
   }
 }
 
+// How long after the start the steps are done at best, or none if they can be done before it.
+pub spec fn least_delay(steps: [Step]) -> Int? {
+  last = try steps.last()
+  before = least_delay(steps[..steps.size - 1])
+  match last.buffer_free {
+    :at(_) => (try before) + last.cost
+    :after_start(delay) => max(before else delay, delay) + last.cost
+  }
+}
+
+pub spec fn waiting_helps(steps: [Step]) -> Bool {
+  every i, step in steps {
+    if least_delay(steps[..i + 1]) is some(delay) { delay <= step.due }
+  }
+}
+
 // Returns none if some band would be late however long the sheet waited.
 pub fn schedule(steps: [Step], processor_free: Int, paper_ready: Int) -> Timetable? {
   // No band is late, is drawn while another one is, or is drawn into a buffer that's still in use.
@@ -48,6 +64,8 @@ pub fn schedule(steps: [Step], processor_free: Int, paper_ready: Int) -> Timetab
       result is some(times) and times.start <= other
     }
   }
+
+  claim if waiting_helps(steps) { result is not none }
 
   start = try earliest_start(steps, processor_free, paper_ready)
   var begins = List<Int>(), now = processor_free
@@ -84,12 +102,16 @@ fn earliest_start(steps: [Step], processor_free: Int, paper_ready: Int) -> Int? 
     start >= paper_ready and is_on_time(steps, processor_free, start)
   }
 
+  claim if waiting_helps(steps) { result is not none }
+
   var start = paper_ready, fixed_end = processor_free, delayed_end: Int? = none
   for i, step in steps {
     invariant every other: Int {
       finish(steps[..i], processor_free, other)
         == if delayed_end is some(delay) { max(fixed_end, other + delay) } else { fixed_end }
     }
+
+    invariant delayed_end == least_delay(steps[..i])
 
     // `start` is the earliest that suits the steps so far, and any later one suits them too.
     invariant every other: Int {

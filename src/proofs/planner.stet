@@ -243,3 +243,29 @@ proof fn Proposal.is_safe(self) {
     @band_is_supplied(band)
   }
 }
+
+// A task that was drawn any later would have to wait for its own buffer, and so would be late.
+proof fn is_drawn_before_release(
+  machine: Machine,
+  bands: [Work],
+  tasks: Tasks,
+  order: [Size],
+  ring: Size,
+  turn: Size,
+) {
+  require tasks.has_true_times(machine, bands) and tasks.releases_safely(machine)
+  require bands.size == machine.grid.band_count() and ring <= turn < order.size
+  require ahead.is_order(order, tasks.list.size)
+    and ahead.keeps_up(tasks.list, tasks.delays(), order[ring..])
+  claim order[..turn].has(tasks.releases[turn - ring].task)
+
+  release = tasks.releases[turn - ring]
+  task = tasks.list[release.task]
+  prove order.has(release.task)
+  machine.time_goes_on(task.band, task.band + 1)
+  prove tasks.serves(release.task, task.band) and task.due < release.delay
+  prove every later in turn..order.size { order[later] != release.task } by {
+    prove ahead.done_by(tasks.list, tasks.delays(), order[ring..][..later - ring + 1])
+      >= release.delay
+  }
+}
