@@ -58,6 +58,14 @@ pub fn Press.print<E>(edit self, take notice: Notice, emit: fn([u8], Bool) fails
   claim if succeeds and result is :held(_) { Printer.print never called }
   claim identical(@library, old @library)
 
+  // A notice is only held back for pages that don't fit, and each is reported with what it needs.
+  claim if succeeds and result is :held(shortages) {
+    not shortages.is_empty() and every shortage in shortages {
+      (old notice).pages.get(shortage.page - 1) is some(page)
+        and memory.shortage(@machine, @library.lay_out(page).bands) == shortage.buffers
+    }
+  }
+
   // The printer is given each of the notice's pages once, in order, and those are what's reported.
   claim before Printer.print(_, library, sheet, _, _, _) {
     identical(library, old @library)
@@ -80,6 +88,7 @@ pub fn Press.print<E>(edit self, take notice: Notice, emit: fn([u8], Bool) fails
   spec pages = notice.pages
   for index, page in take notice.pages {
     invariant sheets.size == index and every at, sheet in sheets { sheet.is_of(pages[at]) }
+    invariant every at, sheet in sheets { sheet.bands == @library.lay_out(pages[at]).bands }
 
     sheets.push(@library.lay_out(page))
   }
@@ -88,6 +97,11 @@ pub fn Press.print<E>(edit self, take notice: Notice, emit: fn([u8], Bool) fails
   for index, sheet in sheets {
     invariant shortages.is_empty()
       == every done in sheets[..index] { memory.fits(@machine, done.bands) }
+
+    invariant every shortage in shortages {
+      sheets.get(shortage.page - 1) is some(held)
+        and memory.shortage(@machine, held.bands) == shortage.buffers
+    }
 
     buffers = memory.shortage(@machine, sheet.bands) else continue
     shortages.push(Shortage { page: index + 1, buffers })
