@@ -136,6 +136,40 @@ test "--out doesn't destroy a file for nothing" with scenarios {
   })
 }
 
+// These sheets are too large to wait in memory, so a write can fail between them.
+const large_notices = two_notices.replace("paper 100 4", "paper 8000 100")
+const large_sheet_bytes = "P4\n8000 100\n".size + 100_000
+
+test "--out has all of a notice's sheets or none, whatever befalls the disk" with scenarios {
+  with_tool(() => {
+    scenarios.write_file("sheets", "an earlier job's sheets")
+    scenarios.write_file("job", large_notices.replace("end\nnotice second\n", ""))
+    scenarios.check_all_or_nothing("--band-rows 25 --out sheets job")
+  })
+}
+
+test "--out has the whole notices that were printed, whichever read or write fails" with scenarios {
+  with_tool(() => {
+    scenarios.write_file("job", large_notices)
+    var result = CommandResult {}
+    simulate(only: [:error], () => result = run_command("--band-rows 25 --out sheets job"))
+    size = read_file_bytes("sheets")?.size else 0
+    (saved, reported) = (size / large_sheet_bytes, result.stdout.count("/"))
+    expect size % large_sheet_bytes == 0 and [0, 1, 3].has(saved)
+
+    // A notice is printed before it's reported, so this many are printed if the report breaks off.
+    printed = if result.stdout.is_empty() { 0 } else if reported == 0 { 1 } else { 3 }
+    if result.stderr.contains("the sheets weren't saved") {
+      // A save that fails at its last sync has replaced the file, and hides any earlier failure.
+      expect result.exit_code == 3 and [0, reported, printed].has(saved)
+    } else if result.stderr.contains("the report is incomplete") {
+      expect result.exit_code == 3 and saved == printed
+    } else {
+      expect saved == reported and result.exit_code == if result.stderr.is_empty() { 0 } else { 2 }
+    }
+  })
+}
+
 fn refusal(arguments: Str, input: Str = "") -> Text {
   result = run_command(arguments, input: input)
   expect result.exit_code == 2

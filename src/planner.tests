@@ -70,8 +70,9 @@ test "a kept strip gives way to a page that needs its buffer" {
 
 test "a form that's no longer used makes room for a lighter one" {
   var sheets: List<List<Work>> = [[form(0, 90), blank, blank]]
-  sheets.grow_by(max_idle_sheets + 2, [form(1, 5), own(2), own(2)])
+  sheets.grow_by(34, [form(1, 5), own(2), own(2)])
   plans = plan_all(3, sheets)
+  expect plans[33].order() == [0, 1, 2]
   expect plans[2].order() == [0, 1, 2] and plans[plans.size - 1].order() == [1, 2]
 }
 
