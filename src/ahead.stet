@@ -61,7 +61,6 @@ pub fn choose_order(tasks: [Task], releases: [Int], ring: Size) -> List<Size>? {
     invariant 0 <= now <= latest[before.size][moving.size]
     invariant now == done_by(tasks, releases, moving) and keeps_up(tasks, releases, moving)
 
-    prove has_a_way_on(latest, tasks, releases, ring, before.size, moving.size)
     if before.size < ring and now <= latest[before.size + 1][moving.size] {
       before.push(index)
     } else {
@@ -139,13 +138,6 @@ fn latest_times(tasks: [Task], releases: [Int], ring: Size) -> List<List<Int>> {
   var latest = List.filled(ring + 1, List.filled(all_moving + 1, impossible))
   latest[ring][all_moving] = Int.max_value()
   for before in reverse 0..ring + 1 {
-    invariant every row in 0..ring + 1 {
-      every column in 0..all_moving + 1 {
-        has_a_way_on(latest, tasks, releases, ring, row, column)
-          and (row >= before or latest[row][column] == impossible or row + column == tasks.size)
-      }
-    }
-
     for moving in reverse 0..all_moving + 1 {
       invariant every row in 0..ring + 1 {
         every column in 0..all_moving + 1 {

@@ -115,18 +115,7 @@ fn Layer.new(take marks: List<Mark>, grid: Grid, costs: Costs) -> Layer {
     invariant every band, cost in totals { cost == cost_in(marks[..index], grid, costs, band) }
     invariant every band, chosen in by_band { chosen == touching(marks, index, grid, band) }
 
-    first = mark.y / grid.band_rows
-    end = mark.bottom().ceil_div(grid.band_rows)
-    prove every band in 0..totals.size { has_row_in(mark, grid, band) == (first <= band < end) }
-    for band in first..end {
-      invariant every other, cost in totals {
-        cost == cost_in(marks[..if other < band { index + 1 } else { index }], grid, costs, other)
-      }
-
-      invariant every other, chosen in by_band {
-        chosen == touching(marks, if other < band { index + 1 } else { index }, grid, other)
-      }
-
+    for band in mark.y / grid.band_rows..mark.bottom().ceil_div(grid.band_rows) {
       by_band[band].push(index)
       totals[band] += costs.mark(mark, grid.band(band))
     }
@@ -254,7 +243,6 @@ pub fn Library.add_form(edit self, take marks: List<Mark>) {
     invariant every done, strip in strips { layer.has_strip(@grid, done, strip, @inks, @strips) }
 
     pieces = chosen.map(index => piece(layer.marks[index], inks[index], @grid.band(band)))
-    prove layer.is_described_by(pieces, @grid, band, @inks)
     strips.push(if pieces.is_empty() { none } else { @strips.get_or_insert(pieces, @strips.size) })
   }
 

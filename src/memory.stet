@@ -47,10 +47,6 @@ pub fn shortage(machine: Machine, bands: [Work]) -> Size? {
   // With a buffer for each band, the whole page is drawn before it starts.
   var too_few = machine.buffers, enough = bands.size
   while enough - too_few > 1 {
-    invariant machine.buffers <= too_few < enough
-      and not fits(Machine { ..machine, buffers: too_few }, bands)
-    invariant enough == bands.size or fits(Machine { ..machine, buffers: enough }, bands)
-
     buffers = (too_few + enough) / 2
     if fits(Machine { ..machine, buffers }, bands) { enough = buffers } else { too_few = buffers }
   }

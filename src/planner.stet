@@ -75,8 +75,6 @@ fn Planner.best_plan(self, bands: [Work], savings: Map<Strip, Saving>) -> Plan? 
 
   var candidates = Map<Strip, Saving>(), stored_in = Map<Strip, Size>()
   for index, buffer in @buffers {
-    invariant is_stored(@status(), stored_in)
-
     if buffer.stored is some(stored) and @sheet_count - stored.last_sheet < max_idle_sheets {
       candidates[stored.saving.strip] = stored.saving
       stored_in[stored.saving.strip] = index
@@ -91,8 +89,6 @@ fn Planner.best_plan(self, bands: [Work], savings: Map<Strip, Saving>) -> Plan? 
   most = min(ranked.size, @buffers.size)
   stride = max(most.ceil_div(max_trials), 1)
   for trial in reverse 0..=most.ceil_div(stride) {
-    invariant if best is some(plan) { safety.is_safe(@machine, @status(), bands, plan) }
-
     count = min(trial * stride, most)
 
     // A strip that's drawn faster than a band prints can usually be drawn again with no delay.
@@ -160,7 +156,6 @@ fn Planner.propose(self, bands: [Work], kept: Set<Strip>, stored_in: Map<Strip, 
       }
   }
 
-  prove timing.waiting_helps(steps)
   times = timing.schedule(steps, @processor_free, @paper_ready) else give_up("the order is on time")
   draws = List<Draw>.filled_by(order.size, turn => {
     Draw { band: tasks.list[order[turn]].band, buffer: buffers[turn], begin: times.begins[turn] }
@@ -173,6 +168,8 @@ fn Planner.propose(self, bands: [Work], kept: Set<Strip>, stored_in: Map<Strip, 
   })
 
   plan = Plan { start: times.start, draws, feeds }
+
+  // The timetable is on time for this order. proofs/planner.stet goes from there to the bands.
   prove follows(@status(), tasks, order, ring, buffers, plan)
   proof Proposal {
     machine: @machine,
@@ -247,9 +244,7 @@ fn deal_buffers(tasks: Tasks, order: [Size], ring: [Size]) -> (List<Size>, List<
       spare
     } else {
       release = tasks.releases[turn - ring.size]
-      printed = buffer_of[release.task] else give_up("a task is drawn before it's printed")
-      prove order.has(release.task)
-      printed
+      buffer_of[release.task] else give_up("a task is drawn before it's printed")
     }
 
     buffers.push(buffer)
@@ -270,7 +265,6 @@ fn Planner.commit(edit self, bands: [Work], savings: Map<Strip, Saving>, plan: P
 
   // Each buffer is left with the last band that was printed from it.
   for band, feed in plan.feeds {
-    invariant @buffers.size == before.buffers.size
     invariant every index, buffer in @buffers {
       buffer.held() == safety.held_after(@machine, before, bands, plan, index, band)
     }

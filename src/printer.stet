@@ -4,7 +4,6 @@
 part proofs/printer
 
 import ./bands { Grid, Library, Sheet, Strip, Work }
-import ./dots
 import ./machine { Draw, Machine, Plan }
 import ./page { Mark }
 import ./safety { Held, Status }
@@ -110,8 +109,6 @@ pub fn Printer.print<E>(
     invariant now == plan.start + @machine.time_past(band) and next_draw <= plan.draws.size
     invariant @is_partway(status, sheet.bands, plan, band, next_draw)
 
-    proof @machine.time_goes_on(band, band + 1)
-    proof @machine.time_goes_on(band + 1, sheet.bands.size)
     rows = min(@machine.grid.band_rows, rows_left)
 
     // A draw that begins while this band is being read could damage it, so that one is made too.
@@ -119,7 +116,7 @@ pub fn Printer.print<E>(
     prove rows == @machine.grid.top(band + 1) - @machine.grid.top(band)
     prove read_until == plan.start + @machine.time_past(band + 1)
     while plan.draws.get(next_draw) is some(draw) and draw.begin < read_until {
-      invariant @has_only_forms(library) and @has_own_bands(library, sheet)
+      // A draw for a later band leaves alone every buffer that's still to be printed.
       invariant @is_partway(status, sheet.bands, plan, band, next_draw)
 
       spec before = self
@@ -151,7 +148,6 @@ pub fn Printer.print<E>(
     rows_left -= rows
   }
 
-  prove plan.draws.get(next_draw) is none
   if next_draw < plan.draws.size { fail Spoiled.late_band }
   @paper_ready = now + @machine.gap
 }

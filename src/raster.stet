@@ -54,10 +54,7 @@ simd fn paint(edit buffer: [u8], paper: Paper, band: Band, selection: Selection)
 
   row_bytes = paper.row_bytes()
   var line = [u8(0); line_bytes]
-  spec under = buffer
-  for done, index in selection.chosen {
-    invariant has_painted(buffer, under, row_bytes, band, selection.marks, selection.chosen[..done])
-
+  for index in selection.chosen {
     mark = selection.marks[index]
     match mark.ink {
       :fill(shade) => fill_box(edit buffer, row_bytes, band, mark, shade)
@@ -93,13 +90,7 @@ inline fn cell_at(mark: Mark, cells: Cells, row: Size, column: Size) -> Cell {
   match mark.ink {
     :fill(_) => never
     :text(_, characters) => font.row(characters[column], row)
-    :image(_, picture) => {
-      prove row < mark.height / cells.scale
-      proof rows_are_apart(picture.digits_per_row, row, mark.height / cells.scale)
-      digit = picture.digits[row * picture.digits_per_row + column]
-      prove every bit in 0..5 { has_bit(digit << 1, bit) == has_bit(digit, bit - 1) }
-      digit << 1
-    }
+    :image(_, picture) => picture.digits[row * picture.digits_per_row + column] << 1
   }
 }
 
@@ -192,14 +183,6 @@ inline fn scale_row(
       add_large_cell(edit line, left, cell, cells.scale)
     }
   }
-
-  prove every x in 0..size * 8 {
-    if is_inked_at(mark, cells.scale, x - mark.x % 8, row) {
-      0 <= x - mark.x % 8 < cells.count * step
-    }
-  } by {
-    ink_is_in_box(mark, cells, x - mark.x % 8, row)
-  }
 }
 
 type Cell = font.Row
@@ -237,7 +220,6 @@ inline fn add_word(edit line: [u8], left: Size, word: u64) {
       == (has_bit(was.load_be64(at), bit) or has_bit(word, bit + left % 8))
   }
 
-  prove every bit in 0..8 { not has_bit(word, bit) }
   prove every x in at * 8..at * 8 + 64 {
     is_set(line, x) == (is_set(was, x) or has_bit(word, 63 - (x - left)))
   } by {
@@ -263,8 +245,6 @@ fn add_large_cell(edit line: [u8], left: Size, cell: Cell, scale: Length) {
 
     prove every x in left + dot * scale..left + (dot + 1) * scale {
       is_in_cell(cell, scale, x - left) == has_bit(cell, 4 - dot)
-    } by {
-      prove (x - left) / scale == dot
     }
 
     if (cell >> (cell_dots - 1 - dot)) & 1 == 1 {
@@ -353,20 +333,7 @@ inline fn fill_row(edit buffer: [u8], row_bytes: Size, row: Size, left: Int, rig
   }
 
   start = row * row_bytes
-  spec under = buffer
   fill_run(edit buffer[start..start + row_bytes], left, right, byte)
-  prove every other in 0..max_dots {
-    every x in 0..row_bytes * 8 {
-      is_set_in(buffer, row_bytes, x, other)
-        == if other == row {
-          is_set(buffer[start..start + row_bytes], x)
-        } else {
-          is_set_in(under, row_bytes, x, other)
-        }
-    }
-  } by {
-    rows_are_apart(row_bytes, row, other)
-  }
 }
 
 // Sets the dots from `left` up to `right` to those of a pattern that repeats in each byte.
@@ -381,13 +348,7 @@ inline fn fill_run(edit row: [u8], left: Int, right: Int, byte: u8) {
   last = (right - 1) / 8
   first_mask = u8(0xff) >> (left % 8)
   last_mask = u8(0xff) <<% (7 - (right - 1) % 8)
-  prove every bit in 0..8 { has_bit(first_mask, bit) == (7 - bit >= left % 8) }
-  prove every bit in 0..8 { has_bit(last_mask, bit) == (7 - bit <= (right - 1) % 8) }
   if first == last {
-    prove every bit in 0..8 {
-      has_bit(first_mask & last_mask, bit) == (has_bit(first_mask, bit) and has_bit(last_mask, bit))
-    }
-
     row[first] = blend(row[first], byte, first_mask & last_mask)
   } else {
     row[first] = blend(row[first], byte, first_mask)

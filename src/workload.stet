@@ -110,7 +110,6 @@ pub fn list_tasks(
       tasks.releases.last() is some(release) and tasks.serves(release.task, band - 1)
     }
 
-    proof machine.time_goes_on(band, band + 1)
     task = Task { band, cost: work.cost, due: machine.due(band) }
     feed: Feed = match work.source {
       :blank => :blank

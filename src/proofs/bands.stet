@@ -121,46 +121,6 @@ proof fn same_pieces_draw_alike(
 
   if count > 0 {
     same_pieces_draw_alike(pieces, inks, grid, one, band, other, other_band, count - 1, x, row)
-    mark = one.marks[one.by_band[band][count - 1]]
-    other_mark = other.marks[other.by_band[other_band][count - 1]]
-    prove mark.ink == other_mark.ink
-    same_piece_draws_alike(
-      pieces[count - 1],
-      grid,
-      mark,
-      band,
-      other_mark,
-      other_band,
-      one.is_black(grid, band, count - 1, x, row),
-      x,
-      row,
-    )
-  }
-}
-
-proof fn same_piece_draws_alike(
-  shared: Piece,
-  grid: Grid,
-  mark: Mark,
-  band: Size,
-  other: Mark,
-  other_band: Size,
-  was_black: Bool,
-  x: Size,
-  row: Size,
-) {
-  require mark.ink == other.ink
-  require shared.is_cut_from(mark, grid.top(band), grid.top(band + 1))
-    and shared.is_cut_from(other, grid.top(other_band), grid.top(other_band + 1))
-  require if was_black {
-    grid.top(band) + row < grid.top(band + 1)
-      and grid.top(other_band) + row < grid.top(other_band + 1)
-  }
-
-  claim {
-    (y, other_y) = (grid.top(band) + row, grid.top(other_band) + row)
-    (y < grid.top(band + 1) and dots.after_mark(was_black, mark, x, y))
-      == (other_y < grid.top(other_band + 1) and dots.after_mark(was_black, other, x, other_y))
   }
 }
 

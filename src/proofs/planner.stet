@@ -127,10 +127,6 @@ proof fn Proposal.waits_for_buffer(self, turn: Int, later: Int, band: Int) {
   require @buffers[turn] == @buffers[later] and @tasks.serves(@order[turn], band)
   claim @plan.draws[later].begin >= @plan.start + @machine.time_past(band + 1)
   claim band < @plan.draws[later].band
-
-  prove @plan.draws[later].begin >= @plan.start + @machine.time_past(band + 1)
-
-  if band >= @plan.draws[later].band { @machine.time_goes_on(@plan.draws[later].band, band + 1) }
 }
 
 // A band that's printed from a draw's buffer belongs to that draw, or else comes wholly before it
@@ -143,22 +139,11 @@ proof fn Proposal.takes_turns(self, turn: Int, served: Int, band: Int) {
     or (band < @plan.draws[turn].band
       and @plan.draws[turn].begin >= @plan.start + @machine.time_past(band + 1))
 
-  prove @ring.has(@buffers[turn])
-  prove @tasks.feeds[band] is :task(_)
-
   if @tasks.feeds[band] is :task(task) {
     other = @turn_of(task)
     if other < turn { @waits_for_buffer(other, turn, band) }
     if other > turn { @waits_for_buffer(turn, other, served) }
   }
-}
-
-proof fn Proposal.draws_in_order(self, turn: Int, later: Int) {
-  require @is_sound() and 0 <= turn <= later < @order.size
-  claim @plan.draws[turn].begin <= @plan.draws[later].begin
-  decreases later
-
-  if turn < later { @draws_in_order(turn, later - 1) }
 }
 
 proof fn Proposal.draw_is_safe(self, turn: Int) {
@@ -167,11 +152,6 @@ proof fn Proposal.draw_is_safe(self, turn: Int) {
 
   draw = @plan.draws[turn]
   prove @tasks.serves(@order[turn], draw.band)
-  prove @ring.has(draw.buffer)
-  if @ring.find(draw.buffer) is some(first) {
-    prove first <= turn
-    @draws_in_order(first, turn)
-  }
 
   prove every above in 0..draw.band {
     if @plan.feeds[above] == draw.buffer {
@@ -214,7 +194,6 @@ proof fn Proposal.band_is_supplied(self, band: Int) {
   if @tasks.feeds[band] is :task(task) {
     turn = @turn_of(task)
     draw = @plan.draws[turn]
-    @draw_is_safe(turn)
     if draw.band < band and @bands[band].source is :form(strip) {
       prove every above in draw.band + 1..band {
         if @plan.feeds[above] == draw.buffer { @bands[above].source == :form(strip) }

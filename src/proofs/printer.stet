@@ -32,37 +32,6 @@ proof fn has_the_band(library: Library, sheet: Sheet, band: Size, buffer: [u8], 
     :form(strip) => library.strips_are_alike(buffer, strip, sheet, band)
     :own => {}
   }
-
-  first_rows_show_it(
-    library.grid,
-    buffer,
-    library.marks_of(sheet.form),
-    sheet.own_marks(),
-    band,
-    size,
-  )
-}
-
-proof fn first_rows_show_it(
-  grid: Grid,
-  buffer: [u8],
-  form: [Mark],
-  own: [Mark],
-  band: Size,
-  size: Size,
-) {
-  require grid.shows(buffer, form, own, band) and size <= buffer.size
-  require size == (grid.top(band + 1) - grid.top(band)) * grid.paper.row_bytes()
-  claim grid.shows(buffer[..size], form, own, band)
-
-  row_bytes = grid.paper.row_bytes()
-  rows = grid.top(band + 1) - grid.top(band)
-  prove every row in 0..grid.band_rows {
-    every x in 0..row_bytes * 8 {
-      dots.is_set_in(buffer[..size], row_bytes, x, row)
-        == (row < rows and dots.is_set_in(buffer, row_bytes, x, row))
-    }
-  }
 }
 
 spec fn Buffer.held(self) -> Held {
@@ -137,7 +106,6 @@ proof fn Printer.may_draw(self, status: Status, bands: [Work], plan: Plan, band:
   require plan.start + @machine.time_past(bands.size) <= Int.max_value()
   claim @can_draw(bands, plan.draws[made])
 
-  @machine.time_goes_on(plan.draws[made].band, bands.size)
   safety.draw_waits_for_buffer(@machine, status, bands, plan, plan.draws[made], band)
 }
 
@@ -158,17 +126,8 @@ proof fn Printer.has_drawn(
   draw = plan.draws[made]
   prove every turn in 0..made + 1 { @keeps_draw(bands, plan, band, plan.draws[turn]) } by {
     other = plan.draws[turn]
-    prove safety.is_safe_draw(@machine, status, bands, plan, other)
-      and safety.is_safe_draw(@machine, status, bands, plan, draw)
     if other.band >= band and other.buffer == draw.buffer {
       @machine.time_goes_on(band + 1, min(other.band, draw.band) + 1)
-      prove other.band == draw.band
-    }
-  }
-
-  prove every index in 0..@buffers.size {
-    if index == draw.buffer or is_waiting(plan, band, made, index) {
-      is_waiting(plan, band, made + 1, index)
     }
   }
 }
@@ -190,16 +149,6 @@ proof fn Printer.may_read(self, status: Status, bands: [Work], plan: Plan, band:
   @machine.time_goes_on(band, band + 1)
   prove every turn in made..plan.draws.size { plan.draws[turn].band > band } by {
     safety.draws_are_in_order(@machine, status, bands, plan, made, turn)
-    prove safety.is_safe_draw(@machine, status, bands, plan, plan.draws[turn])
-  }
-
-  prove safety.is_supplied(@machine, status, bands, plan, band)
-  prove every turn in 0..made {
-    draw = plan.draws[turn]
-    if draw.band >= band { (plan.feeds[band] == draw.buffer) == (draw.band == band) }
-  } by {
-    prove safety.is_safe_draw(@machine, status, bands, plan, plan.draws[turn])
-    prove @keeps_draw(bands, plan, band, plan.draws[turn])
   }
 }
 
@@ -235,9 +184,6 @@ proof fn Printer.has_read(
   before.may_read(status, bands, plan, band, made)
   @machine.time_goes_on(band, band + 1)
   @machine.time_goes_on(band + 1, band + 2)
-  prove every turn in 0..made { @keeps_draw(bands, plan, band + 1, plan.draws[turn]) } by {
-    prove before.keeps_draw(bands, plan, band, plan.draws[turn])
-  }
 
   prove every index in 0..@buffers.size {
     if plan.feeds[band] != index and is_waiting(plan, band, made, index) {

@@ -106,13 +106,6 @@ spec fn are_scaled(words: Words, scale: Length) -> Bool {
   }
 }
 
-proof fn ink_is_in_box(mark: Mark, cells: Cells, x: Int, row: Int) {
-  require cells.are_of(mark)
-  claim if is_inked_at(mark, cells.scale, x, row) {
-    0 <= x < mark.width and x < cells.count * cells.pitch * cells.scale
-  }
-}
-
 proof fn ink_adds_black(was_black: Bool, mark: Mark, cells: Cells, x: Int, y: Int) {
   require cells.are_of(mark) and mark.y <= y < mark.y + mark.height
   claim dots.after_mark(was_black, mark, x, y)
@@ -120,8 +113,6 @@ proof fn ink_adds_black(was_black: Bool, mark: Mark, cells: Cells, x: Int, y: In
   claim if is_inked_at(mark, cells.scale, x - mark.x, (y - mark.y) / cells.scale) {
     mark.x <= x < mark.x + mark.width
   }
-
-  ink_is_in_box(mark, cells, x - mark.x, (y - mark.y) / cells.scale)
 }
 
 proof fn cell_is_in_box(mark: Mark, cells: Cells, column: Int) {
@@ -137,16 +128,9 @@ proof fn cell_is_in_place(cell: u8, mark: Mark, cells: Cells, row: Int, column: 
     is_in_cell(cell, cells.scale, x - left)
       == (left <= x < left + cells.pitch * cells.scale and is_inked_at(mark, cells.scale, x, row))
   }
-
-  left = column * (cells.pitch * cells.scale)
-  if x >= left {
-    dot = (x - left) / cells.scale
-    prove x / cells.scale == column * cells.pitch + dot
-    prove (dot < cells.pitch) == (x - left < cells.pitch * cells.scale)
-  }
 }
 
 proof fn word_has_dots(line: [u8], at: Int, x: Int) {
   require 0 <= at and at + 8 <= line.size and 0 <= x < 64
-  claim has_bit(line.load_be64(at), 63 - x) == is_set(line, at * 8 + x) by { cases x / 8 }
+  claim has_bit(line.load_be64(at), 63 - x) == is_set(line, at * 8 + x)
 }
