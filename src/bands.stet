@@ -282,7 +282,7 @@ pub fn Library.lay_out(self, take page: Page) -> Sheet {
     if (old page).marks.any(mark => has_row_in(mark, @grid, band)) { work.source is :own }
   }
 
-  // Any other band costs a wipe, and what's stated for each mark of the form's and the page's.
+  // A band that isn't blank costs a wipe, and what's stated for the form's marks and the page's.
   claim every band, work in result.bands {
     work.source is :blank
       or work.cost

@@ -37,6 +37,13 @@ data Options {
 
 Options is cli.Cli { job as "JOB", out as "-o --out", buffers as "-b --buffers" }
 
+// The only press is the one that's made from the options, just as they were read.
+claim never uses Press.new except [Options.press]
+
+claim before Options.press(given, _) {
+  any cli.read<Options>(_, _, _, _, _) returned options { identical(given, options) }
+}
+
 type Failure = bad_input(Text) | lost_output(Text)
 
 fn Options.press(self, paper: Paper) -> Press {
