@@ -28,6 +28,8 @@ SPEC.md is a brief, so these were decided here.
 - A held notice takes no printer time and no sheet numbers. Each of its pages that doesn't fit is listed.
 - A mistake in the job stops it at that line, with no summary. The notices before it have been
   printed and are saved by `--out`, and no page of the unfinished one is.
+- If the job can't be read or the report can't be written, it stops between notices, and `--out` saves
+  those that were printed. A notice is printed before it's reported, so the report may lack the last.
 - A mark that overhangs the paper is a mistake, and isn't cut to fit.
 - `--out` replaces its file at the end, in one step. It refuses the file that's named as the job, and
   leaves the file alone if the job stops before any sheet.

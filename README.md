@@ -68,22 +68,41 @@ buffer is free again after its last.
 A million two-page A4 notices take about a minute. Only the forms and one notice are held in memory.
 
 ## What's proved, and what isn't
-Proved:
-- Given an order of drawing, with each band's cost, deadline and the time its buffer comes free, the
-  timetable has every band on time, draws one at a time, and waits for each buffer. No earlier start
-  would do for that order. Choosing the order and the buffers is only tested and checked as below.
-- Drawing a band gives the same bits as it would in a buffer that had never been used.
-- A band that a page's own marks touch is never classed as blank or shareable, and a shareable band
-  is drawn from the form's marks alone.
-- No page of a notice that's held back goes to the printer.
+The proofs begin with the parsed options and marks, and end where the simulated printer hands over a
+band's rows. They rest on a few definitions, which are the part to read: `src/dots.stet` says which
+dots are black, `src/safety.stet` what a safe plan is, `Costs.stated` and `Costs.stated_wipe` what
+drawing costs, and `Machine.time_past` when the paper reaches a band.
 
-Checked on every sheet, by the simulated printer, which stops the program if one fails: each band is
-ready in time, no buffer is drawn in before it has been printed, and each band comes from a buffer
-that holds that band, and never from another sheet's own.
+Proved, for every job and all settings:
+- **The stated costs are used.** Each setting of the printer's reaches it unchanged, and a band that
+  isn't blank is charged just what "Costs and planning" says.
+- **No sheet is spoiled.** Every band is drawn by the time the paper reaches its first row, one at a
+  time, in one of the buffers that the printer was given. No buffer is drawn in until it has been
+  printed, from one sheet to the next too. The simulated printer keeps its own clock and still checks
+  all this on every sheet, and it's proved never to find a fault.
+- **The dots are right, and nothing is left from another notice.** The printer hands over each band
+  of a page once, in order, with exactly the dots of that page's form and its own marks. That covers
+  blank bands, shared ones, and those kept from earlier sheets. The font's table is taken as given.
+- **A notice is printed whole and in order, or not at all.** A held notice sends nothing to the
+  printer. Any other is laid out and planned in full before the paper moves, and nothing can panic
+  from its first band to its last. A failure to write `--out`, a lack of memory or a signal can still
+  stop it.
+- **A notice is only held back for a page that doesn't fit,** by the planner's own measure. The page
+  fits in the N buffers that it's said to need, and not in N - 1. The planner never gives up on a
+  page that fits, whatever the sheets before it left in the buffers.
+- Given an order of drawing, with each band's cost, deadline and the time its buffer comes free, the
+  timetable starts as early as it can. That the planner adds no needless wait to those is only tested.
+
+Reading, layout and planning aren't proved to finish, or to be free of panics. Their indexes and sums
+are checked at run time, as is that each mark fits its box and the paper. A fault there would stop
+the job between notices.
 
 Only tested:
-- The printed bands match a whole-page rendering dot for dot, on random jobs and on the example at
-  full size. That includes deciding which form bands are identical.
-- The choice of bands to draw ahead matches a search of every choice, on small pages.
-- A page prints with the number of buffers that it's said to need, and not with fewer.
-- Reading jobs, the cost estimates, and the report.
+- Reading the options, the job and the font, and which form a page's name refers to.
+- The report and the `--out` file. `test/timetable.py` audits the reports of random jobs against the
+  costs above, and `test/sheets.py` compares the example's saved sheets with its own rendering. Failing
+  reads and writes, kills and power cuts leave no part of a notice in `--out`.
+- That a page prints with no number of buffers below N - 1 either, and with every number above N.
+  That every page of a held notice that doesn't fit is listed.
+- That the plans are good ones: the choice of bands to draw ahead matches a search of every choice on
+  small pages, and bands are shared and kept on examples.
