@@ -27,3 +27,9 @@ expect_text err 'no such file or folder'
 
 expect_exit 0 "$PROGRAM" --help
 expect_text out usage
+
+expect_exit 2 "$PROGRAM" --out job < job
+expect_text job 'notice A'
+
+expect_exit 2 "$PROGRAM" --out out job
+expect_text err '--out is where the report goes'
