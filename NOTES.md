@@ -31,8 +31,9 @@ SPEC.md is a brief, so these were decided here.
 - If the job can't be read or the report can't be written, it stops between notices, and `--out` saves
   those that were printed. A notice is printed before it's reported, so the report may lack the last.
 - A mark that overhangs the paper is a mistake, and isn't cut to fit.
-- `--out` replaces its file at the end, in one step. It refuses the file that's named as the job, and
-  leaves the file alone if the job stops before any sheet.
+- `--out` replaces its file at the end, in one step, and leaves it alone if the job stops before any
+  sheet. It refuses the file that the job is read from, or that the report or the errors go to. It
+  can't tell which file is behind a pipe, so `cat job | bandplan --out job` does replace the job.
 - Times count from when drawing begins, and the first sheet's wait isn't a pause. Reading and planning
   take no simulated time.
 - A form band loses its claim to a buffer after 32 sheets that don't use it.

@@ -140,9 +140,7 @@ fn run(options: Options) -> Totals {
   out = options.out else return print_job(options, _ => {})
   var totals = Totals.new(), stopped: Failure? = none
   {
-    if options.job is some(file) and io.is_same_file(file.path(), out.path()) {
-      fail Failure.bad_input("--out is the job itself")
-    }
+    refuse_if_in_use(out.path(), options.job)
 
     // Sheets that were printed before the job stopped are saved. With none, the file is left alone.
     io.save_with(out.path(), add => {
@@ -162,6 +160,18 @@ fn run(options: Options) -> Totals {
 
   if stopped is some(failure) { fail failure }
   totals
+}
+
+// Saving replaces `out`, which would lose whatever else this run has in that file.
+fn refuse_if_in_use(out: Path, job_file: cli.File?) {
+  if io.stat(out)?.kind != :file { return }
+  if io.is_same_file(out, job_file?.path() else "/dev/stdin") {
+    fail Failure.bad_input("--out is the job itself")
+  }
+
+  if io.is_same_file(out, "/dev/stdout") or io.is_same_file(out, "/dev/stderr") {
+    fail Failure.bad_input("--out is where the report or its errors go")
+  }
 }
 
 fn not_saved(reason: io.Error) -> Failure { :lost_output("the sheets weren't saved: {reason}") }

@@ -32,4 +32,4 @@ expect_exit 2 "$PROGRAM" --out job < job
 expect_text job 'notice A'
 
 expect_exit 2 "$PROGRAM" --out out job
-expect_text err '--out is where the report goes'
+expect_text err '--out is where the report'
