@@ -33,3 +33,8 @@ expect_text job 'notice A'
 
 expect_exit 2 "$PROGRAM" --out out job
 expect_text err '--out is where the report'
+
+ln -s loop loop
+echo 'earlier sheets' > sheets
+expect_exit 2 "$PROGRAM" --out sheets loop
+expect_text err 'bandplan: "loop"'
