@@ -170,6 +170,19 @@ test "--out has the whole notices that were printed, whichever read or write fai
   })
 }
 
+test "the job is only blamed for its own failures, and --out for its own" with scenarios {
+  with_tool(() => {
+    scenarios.write_file("sheets", "an earlier job's sheets")
+    var result = CommandResult {}
+    simulate(only: [:error], () => result = run_command("--out sheets job"))
+    if result.stderr.contains("\"sheets\"") {
+      expect result.exit_code == 3
+    } else if result.stderr.contains("\"job\"") {
+      expect result.exit_code == 2 and not result.stderr.contains("sheets")
+    }
+  })
+}
+
 fn refusal(arguments: Str, input: Str = "") -> Text {
   result = run_command(arguments, input: input)
   expect result.exit_code == 2
