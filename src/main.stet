@@ -164,14 +164,21 @@ fn run(options: Options) -> Totals {
 
 // Saving replaces `out`, which would lose whatever else this run has in that file.
 fn refuse_if_in_use(out: Path, job_file: cli.File?) {
-  if io.stat(out)?.kind != :file { return }
-  if io.is_same_file(out, job_file?.path() else "/dev/stdin") {
-    fail Failure.bad_input("--out is the job itself")
+  target = io.stat(out) else return
+  if target.kind != :file { return }
+
+  is_job = leads_to(job_file?.path() else "/dev/stdin", target) catch e {
+    fail Failure.bad_input("{e}")
   }
 
-  if io.is_same_file(out, "/dev/stdout") or io.is_same_file(out, "/dev/stderr") {
+  if is_job { fail Failure.bad_input("--out is the job itself") }
+  if leads_to("/dev/stdout", target) or leads_to("/dev/stderr", target) {
     fail Failure.bad_input("--out is where the report or its errors go")
   }
+}
+
+fn leads_to(path: Path, file: io.Stat) -> Bool {
+  io.stat(path) is some(found) and found.is_same_file(file)
 }
 
 fn not_saved(reason: io.Error) -> Failure { :lost_output("the sheets weren't saved: {reason}") }
