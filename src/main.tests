@@ -183,6 +183,24 @@ test "the job is only blamed for its own failures, and --out for its own" with s
   })
 }
 
+test "a save that fails at its last sync doesn't deny that it replaced the file" with scenarios {
+  with_tool(() => {
+    var result = CommandResult {}
+    simulate(only: [:error], () => { result = run_command("--out sheets", input: tiny_job) })
+
+    if read_file_bytes("sheets") == tiny_sheets { expect not result.stderr.contains("weren't") }
+  })
+}
+
+test "a save that fails doesn't hide a mistake in the job" with scenarios {
+  with_tool(() => {
+    scenarios.main_host().edit_disk(disk => disk.free_bytes = 0)
+    result = run_command("--out sheets", input: "{tiny_job}oops")
+    expect result.exit_code == 3 and result.stderr.contains("the disk is full")
+    expect result.stderr.contains("line 8")
+  })
+}
+
 fn refusal(arguments: Str, input: Str = "") -> Text {
   result = run_command(arguments, input: input)
   expect result.exit_code == 2
