@@ -160,8 +160,13 @@ test "--out has the whole notices that were printed, whichever read or write fai
     // A notice is printed before it's reported, so this many are printed if the report breaks off.
     printed = if result.stdout.is_empty() { 0 } else if reported == 0 { 1 } else { 3 }
     if result.stderr.contains("the sheets weren't saved") {
-      // A save that fails at its last sync has replaced the file, and hides any earlier failure.
+      expect result.exit_code == 3 and saved == 0
+    } else if result.stderr.contains("the sheets may not have been saved") {
       expect result.exit_code == 3 and [0, reported, printed].has(saved)
+
+      // If the job had stopped early as well, that's said too.
+      has_stopped = not result.stdout.contains("Printed")
+      expect has_stopped == ["\"job\"", "the report"].any(words => result.stderr.contains(words))
     } else if result.stderr.contains("the report is incomplete") {
       expect result.exit_code == 3 and saved == printed
     } else {
