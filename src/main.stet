@@ -44,7 +44,13 @@ claim before Options.press(given, _) {
   any cli.read<Options>(_, _, _, _, _) returned options { identical(given, options) }
 }
 
-type Failure = bad_input(Text) | lost_output(Text)
+type Failure = bad_input(Text) | lost_report(Text) | lost_sheets(Text)
+
+fn Failure.message(self) -> Str {
+  match self {
+    :bad_input(message) | :lost_report(message) | :lost_sheets(message) => message
+  }
+}
 
 fn Options.press(self, paper: Paper) -> Press {
   // Each setting reaches the press just as it was given.
@@ -138,24 +144,28 @@ fn print_job(options: Options, save: fn([u8]) fails Failure) -> Totals {
 
 fn run(options: Options) -> Totals {
   out = options.out else return print_job(options, _ => {})
-  var totals = Totals.new(), stopped: Failure? = none
-  {
-    refuse_if_in_use(out.path(), options.job)
+  refuse_if_in_use(out.path(), options.job) catch io.Error(e) { fail not_saved(e) }
 
-    // Sheets that were printed before the job stopped are saved. With none, the file is left alone.
-    io.save_with(out.path(), add => {
-      var has_sheets = false
-      totals = print_job(options, bytes => {
-        has_sheets = true
-        add(bytes) catch e { fail not_saved(e) }
-      }) catch failure {
-        if not has_sheets { fail failure }
-        stopped = failure
-        return
-      }
-    })
-  } catch io.Error(e) {
-    fail not_saved(e)
+  // Sheets that were printed before the job stopped are saved. With none, the file is left alone.
+  var totals = Totals.new(), stopped: Failure? = none, is_finishing = false
+  io.save_with(out.path(), add => {
+    var has_sheets = false
+    totals = print_job(options, bytes => {
+      has_sheets = true
+      add(bytes) catch e { fail not_saved(e) }
+    }) catch failure {
+      if not has_sheets or failure is :lost_sheets(_) { fail failure }
+      stopped = failure
+      totals
+    }
+
+    is_finishing = true
+  }) catch io.Error(e) {
+    if not is_finishing { fail not_saved(e) }
+
+    // A save's last step is a sync, which can fail when the file has already been replaced.
+    also = if stopped is some(failure) { "{failure.message()}; and " } else { "" }
+    fail Failure.lost_sheets("{also}the sheets may not have been saved: {e}")
   }
 
   if stopped is some(failure) { fail failure }
@@ -181,19 +191,17 @@ fn leads_to(path: Path, file: io.Stat) -> Bool {
   io.stat(path) is some(found) and found.is_same_file(file)
 }
 
-fn not_saved(reason: io.Error) -> Failure { :lost_output("the sheets weren't saved: {reason}") }
+fn not_saved(reason: io.Error) -> Failure { :lost_sheets("the sheets weren't saved: {reason}") }
 
 fn say(text: Str) {
-  io.write_stdout(text) catch e { fail Failure.lost_output("the report is incomplete: {e}") }
+  io.write_stdout(text) catch e { fail Failure.lost_report("the report is incomplete: {e}") }
 }
 
 fn main() -> u8 {
   options = cli.read<Options>("bandplan") catch e { return cli.report(e) }
   totals = run(options) catch failure {
-    return match failure {
-      :bad_input(message) => io.report(2, "bandplan: {system.unquoted_line(message)}")
-      :lost_output(message) => io.report(3, "bandplan: {system.unquoted_line(message)}")
-    }
+    exit_code: u8 = if failure is :bad_input(_) { 2 } else { 3 }
+    return io.report(exit_code, "bandplan: {system.unquoted_line(failure.message())}")
   }
 
   if totals.held > 0 { 1 } else { 0 }
