@@ -239,3 +239,14 @@ test "a report that nobody reads stops the job" with scenarios {
     expect process.wait_for_exit(1m) == 3
   })
 }
+
+test "a report that breaks off says how many sheets were printed" with scenarios {
+  with_tool(() => {
+    process = start_command("")
+    process.type_text("paper 9 9\n")
+    scenarios.wait_for(1m, () => not process.stdout().is_empty())
+    process.close_output()
+    process.type_text("notice a\npage\npage\nend\n")
+    expect process.wait_for_exit(1m) == 3 and process.stderr().contains("printed 2 sheets")
+  })
+}
