@@ -169,6 +169,7 @@ test "--out has the whole notices that were printed, whichever read or write fai
       expect has_stopped == ["\"job\"", "the report"].any(words => result.stderr.contains(words))
     } else if result.stderr.contains("the report is incomplete") {
       expect result.exit_code == 3 and saved == printed
+      expect result.stderr.contains("printed {saved} sheet")
     } else {
       expect saved == reported and result.exit_code == if result.stderr.is_empty() { 0 } else { 2 }
     }
