@@ -30,6 +30,9 @@ SPEC.md is a brief, so these were decided here.
   printed and are saved by `--out`, and no page of the unfinished one is.
 - If the job can't be read or the report can't be written, it stops between notices, and `--out` saves
   those that were printed. A notice is printed before it's reported, so the report may lack the last.
+  The error then says how many sheets were printed.
+- "The sheets weren't saved" means that `--out` is untouched. After "may not have been saved", it has
+  either its old contents or all the printed sheets.
 - A mark that overhangs the paper is a mistake, and isn't cut to fit.
 - `--out` replaces its file at the end, in one step, and leaves it alone if the job stops before any
   sheet. It refuses the file that the job is read from, or that the report or the errors go to. It

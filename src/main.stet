@@ -117,7 +117,7 @@ fn print_job(options: Options, save: fn([u8]) fails Failure) -> Totals {
   read_job(options.job, part => {
     if part is :paper(paper) {
       running = options.press(paper)
-      say(report.heading)
+      say(report.heading, totals)
     }
 
     edit press = running else panic("the paper comes first")
@@ -133,12 +133,12 @@ fn print_job(options: Options, save: fn([u8]) fails Failure) -> Totals {
         })
 
         totals.add(outcome)
-        say(report.describe(id, outcome, press.machine, options.plan))
+        say(report.describe(id, outcome, press.machine, options.plan), totals)
       }
     }
   })
 
-  say(totals.summary())
+  say(totals.summary(), totals)
   totals
 }
 
@@ -193,8 +193,13 @@ fn leads_to(path: Path, file: io.Stat) -> Bool {
 
 fn not_saved(reason: io.Error) -> Failure { :lost_sheets("the sheets weren't saved: {reason}") }
 
-fn say(text: Str) {
-  io.write_stdout(text) catch e { fail Failure.lost_report("the report is incomplete: {e}") }
+// A notice is printed before it's reported, so a report that breaks off can't show how far the job
+// got.
+fn say(text: Str, totals: Totals) {
+  io.write_stdout(text) catch e {
+    sheets = totals.sheets.with_noun("sheet", "sheets")
+    fail Failure.lost_report("printed {sheets}, but the report is incomplete: {e}")
+  }
 }
 
 fn main() -> u8 {

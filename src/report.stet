@@ -7,7 +7,7 @@ pub const heading = " sheet      start ms    pause ms  drawn  shared  blank  pag
 pub type Totals {
   pub readonly held: Int = 0,
   notices: Int = 0,
-  sheets: Int = 0,
+  pub readonly sheets: Int = 0,
   pauses: Int = 0,
   paused_time: Int = 0,
   end: Int = 0,
