@@ -4,6 +4,11 @@ import ./costs { Micros }
 
 pub type RowTime = Int where 1 <= it <= 1_000_000
 
+// A job's sheets have to end by this time, so that no sum of times comes near to overflowing.
+pub const max_years = 2000
+pub const max_time = max_years * 365 * 24 * 3600 * 1_000_000
+pub type Time = Int where 0 <= it <= max_time
+
 // The paper moves one row of dots in each `row_time`, and sheets are at least `gap` apart.
 pub data Machine { grid: Grid, buffers: Size, row_time: RowTime, gap: Micros }
 

@@ -2,7 +2,7 @@
 import ./bands { Library, Sheet }
 import ./costs { Costs }
 import ./job { Notice }
-import ./machine { Machine, Plan }
+import ./machine { Machine, Plan, Time }
 import ./memory
 import ./page { Mark }
 import ./planner { Planner }
@@ -11,7 +11,7 @@ import ./safety { Status }
 
 // A sheet that was printed. `pause` is how long the paper waited beyond the usual gap, and is none
 // for the job's first sheet.
-pub data Printed { number: Int, pause: Int?, end: Int, sheet: Sheet, plan: Plan }
+pub data Printed { number: Int, pause: Time?, end: Time, sheet: Sheet, plan: Plan }
 
 // A page, counted from 1, and the number of buffers that it needs.
 pub data Shortage { page: Int, buffers: Size }
