@@ -39,6 +39,7 @@ SPEC.md is a brief, so these were decided here.
   can't tell which file is behind a pipe, so `cat job | bandplan --out job` does replace the job.
 - Times count from when drawing begins, and the first sheet's wait isn't a pause. Reading and planning
   take no simulated time.
+- A notice that would end more than 2,000 years into the job stops it, as a mistake in the job does.
 - A form band loses its claim to a buffer after 32 sheets that don't use it.
 - Notice ids are one word of printable ASCII, and needn't be unique. Form names have to be.
 - A page has at most 4,096 bands, and the buffers together take at most 2 GiB.

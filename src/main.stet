@@ -7,9 +7,9 @@ import system
 import ./bands { Grid }
 import ./costs { Costs, Micros, Rate }
 import ./job
-import ./machine { Machine, RowTime }
+import ./machine { Machine, RowTime, max_years }
 import ./page { Length, Paper }
-import ./press { Press }
+import ./press { OutOfTime, Press }
 import ./report { Totals }
 
 // These keep the planner's tables and the buffers within an ordinary computer's memory.
@@ -130,7 +130,10 @@ fn print_job(options: Options, save: fn([u8]) fails Failure) -> Totals {
         outcome = press.print(notice, (rows, is_first) => {
           if is_first { save("P4\n{paper.width} {paper.height}\n".bytes) }
           save(rows)
-        })
+        }) catch OutOfTime(_) {
+          years = max_years.with_commas()
+          fail Failure.bad_input("notice {id} would end more than {years} years into the job")
+        }
 
         totals.add(outcome)
         say(report.describe(id, outcome, press.machine, options.plan), totals)

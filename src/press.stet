@@ -2,7 +2,7 @@
 import ./bands { Library, Sheet }
 import ./costs { Costs }
 import ./job { Notice }
-import ./machine { Machine, Plan, Time }
+import ./machine { Machine, Plan, Time, max_time }
 import ./memory
 import ./page { Mark }
 import ./planner { Planner }
@@ -16,6 +16,9 @@ pub data Printed { number: Int, pause: Time?, end: Time, sheet: Sheet, plan: Pla
 // A page, counted from 1, and the number of buffers that it needs.
 pub data Shortage { page: Int, buffers: Size }
 
+// One of a notice's sheets would end after `max_time`.
+pub data OutOfTime {}
+
 pub type Outcome = printed(List<Printed>) | held(List<Shortage>)
 
 // A sheet that's waiting for the rest of its notice to be planned, and how it should find the
@@ -27,7 +30,7 @@ pub type Press {
   pub readonly library: Library,
   planner: Planner,
   printer: Printer,
-  is_in_notice: Bool = false,  // This stays true if `emit` fails, and the press is then unusable.
+  is_in_notice: Bool = false,  // This stays true after a failure, and the press is then unusable.
 }
   claim @is_in_notice or @printer.is_at(@planner.status())
   claim @library.grid == @machine.grid and @planner.machine == @machine
@@ -57,6 +60,13 @@ pub fn Press.print<E>(edit self, take notice: Notice, emit: fn([u8], Bool) fails
   require not @is_in_notice
   claim if succeeds and result is :held(_) { Printer.print never called }
   claim identical(@library, old @library)
+
+  // It only runs out of time for a sheet that would end too late, and before the paper moves.
+  claim if fails OutOfTime {
+    Printer.print never called
+      and last Planner.plan returned plan
+      and plan.start + @machine.sheet_time() > max_time
+  }
 
   // A notice is only held back for pages that don't fit, and each is reported with what it needs.
   claim if succeeds and result is :held(shortages) {
@@ -119,6 +129,7 @@ pub fn Press.print<E>(edit self, take notice: Notice, emit: fn([u8], Bool) fails
 
     spec status = @planner.status()
     plan = @planner.plan(sheet.bands)
+    if plan.start + @machine.sheet_time() > max_time { fail OutOfTime {} }
     planned.push(Planned { sheet, plan, status: proof_only(status) })
   }
 
@@ -146,7 +157,7 @@ spec fn Planned.leaves(self, machine: Machine) -> Status {
 spec fn Press.is_ready(self, next: Planned) -> Bool {
   @library.has_laid_out(next.sheet)
     and safety.is_safe(@machine, next.status, next.sheet.bands, next.plan)
-    and next.leaves(@machine).paper_ready <= Int.max_value()
+    and next.plan.start + @machine.time_past(@machine.grid.band_count()) <= max_time
 }
 
 fn Press.print_sheets<E>(
