@@ -1,3 +1,4 @@
+import random
 import ./bands { Grid }
 import ./page { Paper }
 
@@ -88,4 +89,23 @@ test "a sheet waits for a short last band, whose buffer is free as soon as its r
   var planner = Planner.new(Machine { grid, buffers: 1, row_time: 10, gap: 5 })
   expect planner.plan([blank, own(100)]).start == 70
   expect planner.plan([blank, own(100)]).draws[0].begin == 110
+}
+
+// Strips of all weights that come back further down the page, among a few bands of its own.
+fn random_page(edit rng: random.Rng) -> List<Work> {
+  costs = List.filled_by(2 + rng.below(14), _ => 1 + rng.below([5, 30, 300][rng.below(3)]))
+  List.filled_by(8 + rng.below(48), _ => {
+    strip = rng.below(costs.size)
+    if rng.chance(0.9) { form(strip, costs[strip]) } else { own(rng.below(12)) }
+  })
+}
+
+test "a page is never held back if the planner could print it" (seed: u32) {
+  var rng = random.new(seed)
+  bands = random_page(edit rng)
+  needed = memory.shortage(machine_of(bands.size, 1), bands) else return
+  for buffers in 1..needed {
+    planner = Planner.new(machine_of(bands.size, buffers))
+    expect planner.best_plan(bands, workload.savings(bands)) is none
+  }
 }
