@@ -9,8 +9,9 @@ SPEC.md is a brief, so these were decided here.
 - **What becomes of a page that needs more memory?** Its whole notice is held back, since half a
   notice in an envelope is worse than a late one. The rest of the job is printed.
 - **Must "needs N buffers" be the least that any plan could use?** It's the least for this planner,
-  which draws in page order once the paper is moving, and tries only some sets of form bands to keep.
-  A cleverer plan might sometimes use fewer buffers, or pause less.
+  which draws in page order once the paper is moving, and keeps form bands costliest first. It tries
+  keeping every number of them up to 32, and only some above that. A search of every set of bands
+  would sometimes save a buffer, but takes far too long. A cleverer plan might also pause less.
 - **What about names outside ASCII?** The built-in font has none, so such text is a mistake in the
   job, and is never printed as something else. It can be sent as an image.
 

@@ -4,6 +4,10 @@ import ./bands { Strip, Work }
 import ./machine { Machine }
 import ./workload
 
+// Every number of strips to keep is tried up to this, and then it's doubled, to save time on a page
+// that has thousands.
+const max_exact_count = 32
+
 // Returns strips to keep with which the page can be printed from empty buffers, if there are any.
 // Only a strip that comes back further down the page can save memory. The sets that are tried don't
 // depend on the number of buffers, so more buffers never make a page fail.
@@ -16,7 +20,7 @@ pub fn strips_to_keep(machine: Machine, bands: [Work]) -> Set<Strip>? {
   var repeated = workload.savings(bands).values().filter(saving => saving.runs > 1), count = 0
   repeated.sort_by(saving => -saving.worth())
   while count < repeated.size {
-    count = min(max(2 * count, 1), repeated.size)
+    count = if count < max_exact_count { count + 1 } else { min(2 * count, repeated.size) }
     kept = Set.of(repeated[..count].map(saving => saving.strip))
     if is_feasible(machine, bands, kept) { return kept }
   }

@@ -23,9 +23,10 @@ test "light strips are drawn again, if keeping them would take more buffers" {
   expect needed([form(0, 1), form(1, 1), form(2, 1), form(0, 1), form(1, 1), form(2, 1)]) == 2
 }
 
-test "light strips that repeat don't add to what the heavy ones need" {
+// The ten heavy strips are all drawn ahead, while the light ones take turns in two more buffers.
+test "heavy strips are kept without the light ones that also repeat" {
   var bands = List<Work>()
   for band in 0..14 { bands.push(form(10 + band % 7, 1)) }
   for band in 0..40 { bands.push(form(band % 10, 150)) }
-  expect needed(bands) == 10
+  expect needed(bands) == 12
 }
