@@ -1,14 +1,15 @@
 #!/usr/bin/env python3
-# Prints the example job at full size, in several ways, and compares each saved sheet with a
-# whole-page rendering that's made here from the job's text.
+# Prints the example job at full size in several ways, and then small random jobs. It compares each
+# saved sheet with a whole-page rendering that's made here from the job's text.
 import os
+import random
+import re
 import subprocess
 from pathlib import Path
 
 project = Path(__file__).resolve().parent.parent
-job = project / "examples/notices.job"
+example = (project / "examples/notices.job").read_text()
 font = (project / "src/font.txt").read_text().split("\n")
-WIDTH, HEIGHT = 4960, 7016
 THRESHOLDS = [[0, 8, 2, 10], [12, 4, 14, 6], [3, 11, 1, 9], [15, 7, 13, 5]]
 
 
@@ -17,15 +18,15 @@ def glyph_row(character, row):
     return font[block * 10 + 1 + row][place * 6 : place * 6 + 5].replace("#", "1").replace(".", "0")
 
 
-# A page is a list of rows, and each row is one large number.
-def draw(page, line):
+# A page is a list of rows, and each row is one large number with `width` bits.
+def draw(page, width, line):
     kind, x, y, size, rest = line.split(None, 4)
     x, y, size = int(x), int(y), int(size)
     if kind == "fill":
         height, shade = (list(map(int, rest.split())) + [16])[:2]
-        box = ((1 << size) - 1) << (WIDTH - x - size)
+        box = ((1 << size) - 1) << (width - x - size)
         for row in range(y, y + height):
-            pattern = "".join("01"[limit < shade] for limit in THRESHOLDS[row % 4]) * (WIDTH // 4)
+            pattern = "".join("01"[limit < shade] for limit in THRESHOLDS[row % 4]) * (width // 4)
             page[row] = page[row] & ~box | int(pattern, 2) & box
         return
 
@@ -35,30 +36,91 @@ def draw(page, line):
         rows = [format(int(digits, 16), f"0{4 * len(digits)}b") for digits in rest.split()]
     for row in range(len(rows) * size):
         dots = "".join(dot * size for dot in rows[row // size])
-        page[y + row] |= int(dots, 2) << (WIDTH - x - len(dots))
+        page[y + row] |= int(dots, 2) << (width - x - len(dots))
 
 
-forms, pages = {}, []
-for line in job.read_text().splitlines():
-    keyword, _, rest = line.strip().partition(" ")
-    if keyword == "form":
-        page = forms[rest] = [0] * HEIGHT
-    elif keyword == "page":
-        page = list(forms[rest])
-        pages.append(page)
-    elif keyword in ("fill", "text", "image"):
-        draw(page, line)
+# Returns each notice's sheets, as PBM pictures.
+def render(job):
+    forms, notices = {None: []}, {}
+    for line in job.splitlines():
+        keyword, _, rest = line.strip().partition(" ")
+        if keyword == "paper":
+            width, height = map(int, rest.split())
+        elif keyword == "form":
+            marks = forms[rest] = []
+        elif keyword == "notice":
+            pages = notices[rest] = []
+        elif keyword == "page":
+            marks = list(forms[rest or None])
+            pages.append(marks)
+        elif keyword in ("fill", "text", "image"):
+            marks.append(line)
 
-header = f"P4\n{WIDTH} {HEIGHT}\n".encode()
-sheets = [header + b"".join(row.to_bytes(WIDTH // 8, "big") for row in page) for page in pages]
+    def picture(marks):
+        page, row_bytes = [0] * height, (width + 7) // 8
+        for line in marks:
+            draw(page, 8 * row_bytes, line)
+        return f"P4\n{width} {height}\n".encode() + b"".join(row.to_bytes(row_bytes, "big") for row in page)
 
-for options, exit_code, sheet_count in [
-    ("", 1, 6),
-    ("--buffers 15", 1, 6),
-    ("--buffers 16", 0, 8),
-    ("--buffers 70 --band-rows 37", 0, 8),
-    ("--buffers 1 --band-rows 7016", 0, 8),
+    return {name: b"".join(map(picture, pages)) for name, pages in notices.items()}
+
+
+# Returns the notices that were held back.
+def check(job, notices, options):
+    command = [os.environ["PROGRAM"], *options.split(), "--out", "sheets.pbm"]
+    done = subprocess.run(command, input=job, capture_output=True, text=True)
+    held = set(re.findall(r"held  (\S+):", done.stdout))
+    assert done.returncode == bool(held), (options, done.stderr)
+    printed = b"".join(sheets for name, sheets in notices.items() if name not in held)
+    assert Path("sheets.pbm").read_bytes() == printed, (options, job)
+    return held
+
+
+def random_marks(rng, width, height):
+    for _ in range(rng.randint(0, 4)):
+        kind, scale, cells = rng.choice(["fill", "text", "image"]), rng.choice([1, 2, 3, 11, 12]), rng.randint(1, 3)
+        if kind == "fill":
+            wide, high = rng.randint(1, width), rng.randint(1, height)
+            rest = f"{wide} {high} {rng.choice(['', rng.randint(0, 16)])}"
+        elif kind == "text":
+            wide, high = (6 * cells - 1) * scale, 9 * scale
+            rest = f"{scale} " + "".join(chr(rng.randint(33, 126)) for _ in range(cells))
+        else:
+            wide, high = 4 * cells * scale, 2 * scale
+            rest = f"{scale} {rng.getrandbits(4 * cells):0{cells}x} {rng.getrandbits(4 * cells):0{cells}X}"
+        if wide <= width and high <= height:
+            yield f"{kind} {rng.choice([width - wide, rng.randint(0, width - wide)])} {rng.randint(0, height - high)} {rest}"
+
+
+# New forms arrive between notices, while the buffers still have strips of the earlier ones.
+def random_job(rng):
+    width, height = rng.randint(1, 220), rng.randint(1, 130)
+    lines, forms = [f"paper {width} {height}"], [""]
+    for number in range(6):
+        if rng.random() < 0.5:
+            forms.append(f"f{9 - number}")
+            lines += [f"form {forms[-1]}", *random_marks(rng, width, height), "end"]
+        lines.append(f"notice n{number}")
+        for _ in range(rng.randint(1, 3)):
+            lines += [f"page {rng.choice(forms)}", *list(random_marks(rng, width, height))[:2]]
+        lines.append("end")
+    return rng.choice(["\n", "\r\n"]).join(lines)
+
+
+notices = render(example)
+for options, held in [
+    ("", {"A-1004"}),
+    ("--buffers 15", {"A-1004"}),
+    ("--buffers 16", set()),
+    ("--buffers 70 --band-rows 37", set()),
+    ("--buffers 1 --band-rows 7016", set()),
 ]:
-    command = [os.environ["PROGRAM"], *options.split(), "--out", "sheets.pbm", str(job)]
-    assert subprocess.run(command, stdout=subprocess.DEVNULL).returncode == exit_code, options
-    assert Path("sheets.pbm").read_bytes() == b"".join(sheets[:sheet_count]), options
+    assert check(example, notices, options) == held, options
+
+held_count = 0
+for seed in range(200):
+    rng = random.Random(seed)
+    job = random_job(rng)
+    held_count += len(check(job, render(job), f"-b {rng.randint(1, 8)} --band-rows {rng.randint(1, 20)} --row-time 6"))
+
+assert 100 < held_count < 600, held_count
