@@ -204,6 +204,9 @@ fn Press.print_sheet<E>(edit self, take next: Planned, emit: fn([u8], Bool) fail
   claim never panics
   claim if succeeds { @printer.is_at((old next).leaves(@machine)) }
 
+  // Nothing reaches the paper but the sheet's bands.
+  claim if succeeds { pass_on.calls.size == (old next).sheet.bands.size }
+
   Planned { sheet, plan, status } = take next
   pause = if @printer.sheet_count == 0 { none } else { some(plan.start - @printer.paper_ready) }
   var is_first = true
@@ -212,7 +215,7 @@ fn Press.print_sheet<E>(edit self, take next: Planned, emit: fn([u8], Bool) fail
     sheet,
     plan,
     status,
-    rows => emit(rows, replace(edit is_first, false)),
+    rows => pass_on(rows, replace(edit is_first, false), emit),
   ) catch Spoiled(reason) {
     panic("the plan is wrong: {reason.message}")
   }
@@ -225,3 +228,6 @@ fn Press.print_sheet<E>(edit self, take next: Planned, emit: fn([u8], Bool) fail
     plan,
   }
 }
+
+// The printer's rows all leave through here, so that a claim can count them.
+fn pass_on<E>(rows: [u8], is_first: Bool, emit: fn([u8], Bool) fails E) { emit(rows, is_first) }
