@@ -14,6 +14,12 @@ SPEC.md is a brief, so these were decided here.
   would sometimes save a buffer, but takes far too long. A cleverer plan might also pause less.
 - **What about names outside ASCII?** The built-in font has none, so such text is a mistake in the
   job, and is never printed as something else. It can be sent as an image.
+- **Should spaces before a text's words be printed?** They're dropped, so amounts can't be lined up by
+  padding, and each needs its own X. Keeping them would move the text of jobs that have extra spaces.
+- **Should Ctrl-C finish the notice and save?** A signal ends the program at once and leaves `--out`
+  as it was. The sheets so far stay in a hidden file beside it, `.NAME.*.saving~`, until the next save.
+- **Should a job have a last line?** It has none, so one that's cut off just after a notice's `end`, as
+  when the program that's piping it dies, looks complete. Only the summary's count would show it.
 
 ## Rules that must always hold
 1. No sheet is spoiled. It starts only when the plan has every band drawn before the paper gets
@@ -38,6 +44,7 @@ SPEC.md is a brief, so these were decided here.
 - `--out` replaces its file at the end, in one step, and leaves it alone if the job stops before any
   sheet. It refuses the file that the job is read from, or that the report or the errors go to. It
   can't tell which file is behind a pipe, so `cat job | bandplan --out job` does replace the job.
+- A job that runs to its end with nothing printed leaves `--out` empty. `--out` can't be a pipe.
 - Times count from when drawing begins, and the first sheet's wait isn't a pause. Reading and planning
   take no simulated time.
 - A notice that would end more than 2,000 years into the job stops it, as a mistake in the job does.

@@ -62,10 +62,11 @@ buffer is free again after its last.
 - A blank band takes no buffer and no work.
 - A band with only a form's marks is shared by identical neighbors. The costliest such bands stay in
   their buffers, for the rest of the page and for later sheets, as far as the ring can spare them.
-- A band that's too heavy to draw in its turn is drawn ahead of those above it, before the sheet
-  starts. Drawing for a sheet begins while the one before it is still printing.
+- A band that's too heavy to draw in its turn gets one of the sheet's first buffers, and is drawn
+  ahead of lighter ones above it. Drawing for a sheet begins while the one before it is still printing.
 
-A million two-page A4 notices take about a minute. Only the forms and one notice are held in memory.
+A million two-page A4 notices take about a minute. Only the forms and one notice are held in memory,
+and each page of that notice takes about 60 bytes for each band, besides its marks.
 
 ## What's proved, and what isn't
 The proofs begin with the parsed options and marks, and end where the simulated printer hands over a
@@ -81,8 +82,9 @@ Proved, for every job and all settings:
   printed, from one sheet to the next too. The simulated printer keeps its own clock and still checks
   all this on every sheet, and it's proved never to find a fault.
 - **The dots are right, and nothing is left from another notice.** The printer hands over each band
-  of a page once, in order, with exactly the dots of that page's form and its own marks. That covers
-  blank bands, shared ones, and those kept from earlier sheets. The font's table is taken as given.
+  of a page once, in order, with exactly the dots of that page's form and its own marks, and hands
+  over nothing else. That covers blank bands, shared ones, and those kept from earlier sheets. The
+  font's table is taken as given.
 - **A notice is printed whole and in order, or not at all.** A held notice sends nothing to the
   printer. Any other is laid out and planned in full before the paper moves, and nothing can panic
   from its first band to its last. A failure to write `--out`, a lack of memory or a signal can still
@@ -90,19 +92,24 @@ Proved, for every job and all settings:
 - **A notice is only held back for a page that doesn't fit,** by the planner's own measure. The page
   fits in the N buffers that it's said to need, and not in N - 1. The planner never gives up on a
   page that fits, whatever the sheets before it left in the buffers.
+- **No sheet is printed that would end more than 2,000 years into the job.** A notice is only refused
+  on that ground if one of its planned sheets would, and before any of it is printed.
 - Given an order of drawing, with each band's cost, deadline and the time its buffer comes free, the
   timetable starts as early as it can. That the planner adds no needless wait to those is only tested.
 
 Reading, layout and planning aren't proved to finish, or to be free of panics. Their indexes and sums
 are checked at run time, as is that each mark fits its box and the paper. A fault there would stop
-the job between notices.
+the job between notices, and `--out` would save nothing.
 
 Only tested:
 - Reading the options, the job and the font, and which form a page's name refers to.
+- That each form and notice that's read goes to the press, once, and each band from there to `--out`.
 - The report and the `--out` file. `test/timetable.py` audits the reports of random jobs against the
-  costs above, and `test/sheets.py` compares the example's saved sheets with its own rendering. Failing
-  reads and writes, kills and power cuts leave no part of a notice in `--out`.
+  costs above, and `test/sheets.py` compares the saved sheets of the example and of random jobs with
+  its own rendering. Failing reads and writes, kills and power cuts leave no part of a notice in
+  `--out`, and the errors say what was printed and saved. `--out` can't be the job or the report.
 - That a page prints with no number of buffers below N - 1 either, and with every number above N.
-  That every page of a held notice that doesn't fit is listed.
+  That every page of a held notice that doesn't fit is listed. That the planner's own search finds no
+  plan for a held page, on pages of up to 55 bands.
 - That the plans are good ones: the choice of bands to draw ahead matches a search of every choice on
   small pages, and bands are shared and kept on examples.
