@@ -50,8 +50,12 @@ Sizes are in dots, from the top left corner. Blank lines, and those that begin w
 | `notice ID` … `end` | One taxpayer's pages |
 | `page [FORM]` | Begins a sheet. Its own marks are drawn on top of the form's |
 | `fill X Y WIDTH HEIGHT [SHADE]` | A box that hides what's under it, from 0 (white) to 16 (black, the default) |
-| `text X Y SCALE WORDS` | Printable ASCII. A character is 5 by 9 dots, and 6 from the last, times SCALE |
+| `text X Y SCALE WORDS` | A character is 5 by 9 dots, and 6 from the last, times SCALE |
 | `image X Y SCALE ROW…` | Each row is hex digits, in which a 1 bit is a black square of side SCALE |
+
+A text's words are UTF-8. The font has printable ASCII, the letters from À to ÿ, and £, § and €. Any
+other character is a mistake. Ordinary spaces before and after the words are dropped, so pad an amount
+with no-break spaces (U+00A0), which are kept. Ids and form names are ASCII.
 
 ## Costs and planning
 One processor draws one band at a time. A band costs a wipe of the buffer, and for each mark that

@@ -19,7 +19,7 @@ fn Library.sources(self, form: Size?, marks: [Mark] = []) -> List<Source> {
 }
 
 test "a band costs a wipe, and each mark's part in it" {
-  words = Mark { x: 0, y: 18, width: 11, height: 9, ink: :text(1, "ab") }
+  words = Mark { x: 0, y: 18, width: 11, height: 9, ink: :text(1, "ab".bytes) }
   sheet = library_of([[fill(7, 13)]]).lay_out(Page { form: 0, marks: [words] })
   expect sheet.bands.map(work => work.cost) == [5 + 14, 5 + 23 + 21, 5 + 49, 0, 0, 0, 0]
 }

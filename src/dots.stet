@@ -20,7 +20,7 @@ pub spec fn after_mark(was_black: Bool, mark: Mark, x: Int, y: Int) -> Bool {
   match mark.ink {
     :fill(shade) => is_shaded(shade, x, y)
     :text(scale, characters) => {
-      was_black or is_in_text(characters.bytes, (x - mark.x) / scale, (y - mark.y) / scale)
+      was_black or is_in_text(characters, (x - mark.x) / scale, (y - mark.y) / scale)
     }
     :image(scale, picture) => {
       was_black or is_in_image(picture, (x - mark.x) / scale, (y - mark.y) / scale)
@@ -38,7 +38,7 @@ spec fn dither(x: Int, y: Int) -> Int {
 }
 
 // A character is five dots wide, with one blank after it.
-pub spec fn is_in_text(characters: [u8], column: Int, row: Int) -> Bool {
+pub spec fn is_in_text(characters: [font.Code], column: Int, row: Int) -> Bool {
   0 <= column < 6 * characters.size
     and 0 <= row < 9
     and has_bit(font.row(characters[column / 6], row), 4 - column % 6)

@@ -9,26 +9,49 @@ pub data Notice { id: Text, pages: List<Page> }
 // A finished part of a job. The paper always comes first.
 pub type Part = paper(Paper) | form(List<Mark>) | notice(Notice)
 
-pub table Problem | message: LogLine {
-  unknown_word    | "expected paper, form, notice, page, fill, text, image or end"
-  no_paper        | "a job begins with: paper WIDTH HEIGHT"
-  second_paper    | "a job has only one paper size"
-  bad_paper       | "expected: paper WIDTH HEIGHT, each from 1 to 65535"
-  bad_name        | "expected one name, in printable ASCII"
-  extra_words     | "there's more on this line than expected"
-  repeated_form   | "there's already a form with this name"
-  unknown_form    | "no form with this name has been defined"
-  missing_end     | "the form or notice before this has no end"
-  stray_end       | "there's no form or notice to end"
-  stray_page      | "a page has to be in a notice"
-  stray_mark      | "a mark has to be in a form or a page"
-  no_pages        | "a notice needs at least one page"
-  bad_fill        | "expected: fill X Y WIDTH HEIGHT, and perhaps a shade from 0 to 16"
-  bad_text        | "expected: text X Y SCALE WORDS"
-  not_in_font     | "the font has only the printable ASCII characters"
-  bad_image       | "expected: image X Y SCALE, and rows of hex digits that are equally long"
-  off_paper       | "this mark doesn't fit on the paper"
-  cut_short       | "the job stops in the middle of a form or a notice"
+pub type Problem =
+  | unknown_word
+  | no_paper
+  | second_paper
+  | bad_paper
+  | bad_name
+  | extra_words
+  | repeated_form
+  | unknown_form
+  | missing_end
+  | stray_end
+  | stray_page
+  | stray_mark
+  | no_pages
+  | bad_fill
+  | bad_text
+  | not_utf8
+  | not_in_font(Char)
+  | bad_image
+  | off_paper
+  | cut_short
+
+pub table Problem.message(self) -> Text {
+  :unknown_word         => "expected paper, form, notice, page, fill, text, image or end"
+  :no_paper             => "a job begins with: paper WIDTH HEIGHT"
+  :second_paper         => "a job has only one paper size"
+  :bad_paper            => "expected: paper WIDTH HEIGHT, each from 1 to 65535"
+  :bad_name             => "expected one name, in printable ASCII"
+  :extra_words          => "there's more on this line than expected"
+  :repeated_form        => "there's already a form with this name"
+  :unknown_form         => "no form with this name has been defined"
+  :missing_end          => "the form or notice before this has no end"
+  :stray_end            => "there's no form or notice to end"
+  :stray_page           => "a page has to be in a notice"
+  :stray_mark           => "a mark has to be in a form or a page"
+  :no_pages             => "a notice needs at least one page"
+  :bad_fill             => "expected: fill X Y WIDTH HEIGHT, and perhaps a shade from 0 to 16"
+  :bad_text             => "expected: text X Y SCALE WORDS"
+  :not_utf8             => "this text isn't UTF-8"
+  :not_in_font(missing) => "the font doesn't have U+{Int(missing).hex(4).upper_ascii()}"
+  :bad_image            => "expected: image X Y SCALE, and rows of hex digits that are equally long"
+  :off_paper            => "this mark doesn't fit on the paper"
+  :cut_short            => "the job stops in the middle of a form or a notice"
 }
 
 type Open = nothing | form(List<Mark>) | notice(Notice)
@@ -128,7 +151,7 @@ fn read_fill(edit words: Words, paper: Paper) -> Mark {
 fn read_text(edit words: Words, paper: Paper) -> Mark {
   (x, y) = (words.position(:bad_text), words.position(:bad_text))
   scale = words.length(:bad_text)
-  characters = in_font(words.rest.trim()) else fail Problem.not_in_font
+  characters = in_font(words.rest.trim())
   if characters.is_empty() { fail Problem.bad_text }
   columns = Length.of((characters.size - 1) * font.pitch + font.width) else fail Problem.off_paper
   place(paper, x, y, columns * scale, font.height * scale, :text(scale, characters))
@@ -163,8 +186,15 @@ fn place(paper: Paper, x: Position, y: Position, width: Int, height: Int, take i
   Mark { x, y, width, height, ink }
 }
 
-fn in_font(bytes: [u8]) -> Str? {
-  if bytes.all(font.has) { bytes.utf8() } else { none }
+fn in_font(bytes: [u8]) -> List<font.Code> {
+  text = bytes.utf8() else fail Problem.not_utf8
+  var codes = List<font.Code>()
+  codes.reserve(text.size)
+  for character in text.chars {
+    codes.push(font.code(character) else fail Problem.not_in_font(character))
+  }
+
+  codes
 }
 
 // The part of a line that hasn't been read.
@@ -196,7 +226,6 @@ fn Words.length(edit self, problem: Problem) -> Length {
 
 fn Words.last_name(edit self) -> Text {
   word = @next() else fail Problem.bad_name
-  name: Text = in_font(word) else fail Problem.bad_name
-  if not @is_done() { fail Problem.bad_name }
-  name
+  if not word.all(byte => byte is ' '..='~') or not @is_done() { fail Problem.bad_name }
+  word.utf8_lossy()
 }

@@ -27,7 +27,7 @@ const sample = """
 test "a job with every kind of line" {
   rule = Mark { x: 0, y: 0, width: 100, height: 2, ink: :fill(16) }
   gray = Mark { x: 1, y: 2, width: 3, height: 4, ink: :fill(8) }
-  words = Mark { x: 5, y: 6, width: 70, height: 18, ink: :text(2, "Pay #4") }
+  words = Mark { x: 5, y: 6, width: 70, height: 18, ink: :text(2, "Pay #4".bytes) }
   picture = Image { digits_per_row: 2, digits: [15, 0, 0, 10] }
   logo = Mark { x: 92, y: 48, width: 8, height: 2, ink: :image(1, picture) }
   pages: List<Page> = [Page { form: 0, marks: [words] }, Page { form: none, marks: [logo] }]
@@ -54,6 +54,8 @@ test "lines that are out of place" {
   expect problem_with("circle 1 2 3") == :unknown_word
   expect problem_with("form") == :bad_name
   expect problem_with("notice a b") == :bad_name
+  expect problem_with("notice Müller") == :bad_name
+  expect problem_with("form é") == :bad_name
   expect problem_with("notice \u{1b}[2J") == :bad_name
   expect problem_with("form a\nend\nform a") == :repeated_form
   expect problem_with("notice a\npage b") == :unknown_form
@@ -76,10 +78,36 @@ test "marks that can't be drawn" {
   expect problem_with_mark("fill 0 0 1 99999999999999999999") == :bad_fill
   expect problem_with_mark("fill 0 0 1 1 1 1") == :extra_words
   expect problem_with_mark("text 0 0 1") == :bad_text
-  expect problem_with_mark("text 0 0 1 Müller") == :not_in_font
+  expect problem_with_mark("text 0 0 1 Łukasz") == :not_in_font('Ł')
   expect problem_with_mark("image 0 0 1") == :bad_image
   expect problem_with_mark("image 0 0 1 ff f") == :bad_image
   expect problem_with_mark("image 0 0 1 fg") == :bad_image
+}
+
+fn complaint_about(words: [u8]) -> Text? {
+  _ = read_all(concat(["paper 100 50\nform a\ntext 0 0 1 ", words, "\nend"])) catch problem {
+    return problem.message()
+  }
+
+  none
+}
+
+test "a text's mistake is its first character that the font lacks" {
+  expect complaint_about("Müller Zoë") is none
+  expect complaint_about("é Łukasz Şahin") == "the font doesn't have U+0141"
+  expect complaint_about("2×3") == "the font doesn't have U+00D7"
+  expect complaint_about("a\tb") == "the font doesn't have U+0009"
+  expect complaint_about("\u{80}") == "the font doesn't have U+0080"
+  expect complaint_about("e\u{301}") == "the font doesn't have U+0301"
+  expect complaint_about("\u{1f600}") == "the font doesn't have U+1F600"
+  expect complaint_about(['M', 0xfc, 'l']) == "this text isn't UTF-8"
+  expect complaint_about(concat(["Ł", [0xc3]])) == "this text isn't UTF-8"
+}
+
+test "each character is one cell wide, and no-break spaces are kept at both ends" {
+  parts = read_all("paper 29 9\nform a\ntext 0 0 1  \u{a0}€ü£\u{a0} \nend")
+  ink = Ink.text(1, [0xa0, 0x80, 0xfc, 0xa3, 0xa0])
+  expect parts[1] == :form([Mark { x: 0, y: 0, width: 29, height: 9, ink }])
 }
 
 test "a mark may reach the edge of the paper, but not cross it" {

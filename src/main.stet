@@ -104,7 +104,7 @@ fn read_job(file: cli.File?, handle: fn(take job.Part) fails Failure) {
     reader.finish()
   } catch e {
     fail match e {
-      job.Problem(problem) => Failure.bad_input("line {max(line_number, 1)}: {problem.message}")
+      job.Problem(problem) => Failure.bad_input("line {max(line_number, 1)}: {problem.message()}")
       io.Error(reason) => Failure.bad_input("{reason}")
       Failure(failure) => failure
     }

@@ -251,3 +251,17 @@ test "a report that breaks off says how many sheets were printed" with scenarios
     expect process.wait_for_exit(1m) == 3 and process.stderr().contains("printed 2 sheets")
   })
 }
+
+test "names with accents are printed, and each letter costs one character" with scenarios {
+  input = "paper 600 256\nnotice A\npage\ntext 10 0 10 Müller Zoë\n"
+    + "text 0 128 10 \u{a0}\u{a0}€12 £§\nend\n"
+  stdout = """
+     sheet      start ms    pause ms  drawn  shared  blank  page
+         1         0.590           -      2       0      0  A/1
+    Printed 1 notice on 1 sheet in 8.782 ms, with 0 pauses.
+
+    """
+  with_tool(() => {
+    expect run_command("", input: input) == CommandResult { stdout }
+  })
+}

@@ -27,7 +27,7 @@ pub type Digit = u8 where it < 16
 // as a square whose side is `scale`.
 pub type Ink =
   | fill(Shade)
-  | text(scale: Length, characters: Text)
+  | text(scale: Length, characters: List<font.Code>)
   | image(scale: Length, picture: Image)
 
 // Something to draw, and the box that it stays in.

@@ -30,7 +30,7 @@ test "text and an image, across the edges of bands" {
   paper = Paper { width: 20, height: 9 }
   corner = Image { digits_per_row: 1, digits: [0xf, 0x8] }
   marks = [
-    Mark { x: 0, y: 0, width: 11, height: 9, ink: :text(1, "Ty") },
+    Mark { x: 0, y: 0, width: 11, height: 9, ink: :text(1, "Ty".bytes) },
     Mark { x: 12, y: 1, width: 8, height: 4, ink: :image(2, corner) },
   ]
   expect reference.picture(paper, draw_by_bands(paper, 2, marks)) == [
@@ -50,15 +50,17 @@ test "each way of scaling, at each place in a byte, up to the edge of the widest
   scale = each(1, 11, 12)
   paper = Paper { width: max_dots - each(0..8), height: 9 * scale }
   width = 11 * scale
-  marks = [Mark { x: paper.width - width, y: 0, width, height: 9 * scale, ink: :text(scale, "gW") }]
+  marks = [
+    Mark { x: paper.width - width, y: 0, width, height: 9 * scale, ink: :text(scale, "gW".bytes) },
+  ]
   expect draw_by_bands(paper, 7, marks) == reference.render(paper, marks)
 }
 
 // The proofs take the font's table as given, so this compares all of it with font.txt.
 test "every character of the font" {
-  var characters = ""
-  for code in 32..127 { characters.push_char(Char(u8(code))) }
-  paper = Paper { width: 95 * 6 - 1, height: 9 }
+  characters = reference.glyphs.keys()
+  expect characters.size == 95 + 62 + 4
+  paper = Paper { width: characters.size * 6 - 1, height: 9 }
   marks = [Mark { x: 0, y: 0, width: paper.width, height: 9, ink: :text(1, characters) }]
   expect draw_by_bands(paper, 4, marks) == reference.render(paper, marks)
 }

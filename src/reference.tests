@@ -4,7 +4,24 @@ import random
 import ./page { Digit, Image, Mark, Paper }
 
 const font_drawing: [u8] = embed "font.txt"
-const font_lines = font_drawing.split('\n').map(line => copy line)
+
+// The nine rows of each character, by its byte in Windows-1252.
+pub const glyphs = read_glyphs()
+
+fn read_glyphs() -> Map<u8, List<Text>> {
+  lines = font_drawing.utf8_lossy().lines()
+  var found = Map<u8, List<Text>>()
+  for top in 0..lines.size by 10 {
+    for column, name in lines[top].char_list() {
+      if column % 6 != 2 { continue }
+      byte: u8 = if name == '€' { 0x80 } else { u8(Int(name)) }
+      found[byte] = lines[top + 1..top + 10].map(line => "{line[column - 2..column + 3]}")
+    }
+  }
+
+  found[0xa0] = found[' ']
+  found
+}
 
 // Returns the page's rows, packed as in a PBM file.
 pub fn render(paper: Paper, marks: [Mark]) -> List<u8> {
@@ -30,9 +47,7 @@ fn color_at(mark: Mark, x: Int, y: Int) -> Bool? {
     :fill(shade) => 4 * bayer(x % 2, y % 2) + bayer(x / 2 % 2, y / 2 % 2) < shade
     :text(scale, characters) => {
       (column, row) = ((x - mark.x) / scale, (y - mark.y) / scale)
-      place = Int(characters[column / 6]) - 32
-      line = font_lines[place / 16 * 10 + 1 + row]
-      if line.get(place % 16 * 6 + column % 6) == '#' { true } else { none }
+      if glyphs[characters[column / 6]][row].get(column % 6) == '#' { true } else { none }
     }
     :image(scale, picture) => {
       (column, row) = ((x - mark.x) / scale, (y - mark.y) / scale)
@@ -77,8 +92,9 @@ fn random_stamp(edit rng: random.Rng, paper: Paper) -> Mark? {
   x = if rng.chance(0.2) { paper.width - width } else { rng.below(paper.width - width + 1) }
   y = rng.below(paper.height - height + 1)
   if is_text {
-    var characters = ""
-    for _ in 0..count { characters.push_char(Char(u8(33 + rng.below(94)))) }
+    codes = glyphs.keys()
+    var characters = List<u8>()
+    for _ in 0..count { characters.push(codes[rng.below(codes.size)]) }
     return Mark { x, y, width, height, ink: :text(scale, characters) }
   }
 

@@ -9,18 +9,23 @@ from pathlib import Path
 
 project = Path(__file__).resolve().parent.parent
 example = (project / "examples/notices.job").read_text()
-font = (project / "src/font.txt").read_text().split("\n")
+font = (project / "src/font.txt").read_text(encoding="utf-8").splitlines()
+GLYPHS = {
+    name: [line[place * 6 : place * 6 + 5] for line in font[top + 1 : top + 10]]
+    for top in range(0, len(font), 10)
+    for place, name in enumerate(font[top][2::6])
+} | {"\xa0": ["....."] * 9}
+CHARACTERS = [chr(code) for code in [*range(33, 127), *range(0xC0, 0x100)] if chr(code) not in "×÷"] + [*"£§€\xa0"] * 4
 THRESHOLDS = [[0, 8, 2, 10], [12, 4, 14, 6], [3, 11, 1, 9], [15, 7, 13, 5]]
 
 
 def glyph_row(character, row):
-    block, place = divmod(ord(character) - 32, 16)
-    return font[block * 10 + 1 + row][place * 6 : place * 6 + 5].replace("#", "1").replace(".", "0")
+    return GLYPHS[character][row].replace("#", "1").replace(".", "0")
 
 
 # A page is a list of rows, and each row is one large number with `width` bits.
 def draw(page, width, line):
-    kind, x, y, size, rest = line.split(None, 4)
+    kind, x, y, size, rest = line.lstrip(" ").split(" ", 4)
     x, y, size = int(x), int(y), int(size)
     if kind == "fill":
         height, shade = (list(map(int, rest.split())) + [16])[:2]
@@ -68,7 +73,7 @@ def render(job):
 # Returns the notices that were held back.
 def check(job, notices, options):
     command = [os.environ["PROGRAM"], *options.split(), "--out", "sheets.pbm"]
-    done = subprocess.run(command, input=job, capture_output=True, text=True)
+    done = subprocess.run(command, input=job, capture_output=True, encoding="utf-8")
     held = set(re.findall(r"held  (\S+):", done.stdout))
     assert done.returncode == bool(held), (options, done.stderr)
     printed = b"".join(sheets for name, sheets in notices.items() if name not in held)
@@ -84,7 +89,7 @@ def random_marks(rng, width, height):
             rest = f"{wide} {high} {rng.choice(['', rng.randint(0, 16)])}"
         elif kind == "text":
             wide, high = (6 * cells - 1) * scale, 9 * scale
-            rest = f"{scale} " + "".join(chr(rng.randint(33, 126)) for _ in range(cells))
+            rest = f"{scale} " + "".join(rng.choice(CHARACTERS) for _ in range(cells))
         else:
             wide, high = 4 * cells * scale, 2 * scale
             rest = f"{scale} {rng.getrandbits(4 * cells):0{cells}x} {rng.getrandbits(4 * cells):0{cells}X}"

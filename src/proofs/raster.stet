@@ -73,7 +73,7 @@ spec fn Cells.are_of(self, mark: Mark) -> Bool {
 spec fn is_inked(mark: Mark, column: Int, row: Int) -> Bool {
   match mark.ink {
     :fill(_) => false
-    :text(_, characters) => dots.is_in_text(characters.bytes, column, row)
+    :text(_, characters) => dots.is_in_text(characters, column, row)
     :image(_, picture) => dots.is_in_image(picture, column, row)
   }
 }
