@@ -26,7 +26,7 @@ sheets. With 16 buffers the last notice prints too, after a pause to draw its pi
 pictures. With no file, the job is read from standard input. `--help` lists the printer's settings.
 
 It exits with 0 if every notice was printed, 1 if some were held back, 2 for a mistake in the options
-or the job, and 3 if the report or the sheets couldn't be written.
+or one that stops the job, and 3 if the report or the sheets couldn't be written.
 
 ## A job
 
@@ -56,6 +56,12 @@ Sizes are in dots, from the top left corner. Blank lines, and those that begin w
 A text's words are UTF-8. The font has printable ASCII, the letters from À to ÿ, and £, § and €. Any
 other character is a mistake. Ordinary spaces before and after the words are dropped, so pad an amount
 with no-break spaces (U+00A0), which are kept. Ids and form names are ASCII.
+
+A mistake inside a notice holds back just that notice, and the report gives its first:
+
+      held  B: line 8: this mark doesn't fit on the paper
+
+A mistake anywhere else, or in the `notice` line itself, stops the job. So does a notice with no `end`.
 
 ## Costs and planning
 One processor draws one band at a time. A band costs a wipe of the buffer, and for each mark that

@@ -6,8 +6,11 @@ import ./page { Digit, Image, Ink, Length, Mark, Paper, Position, Shade }
 pub data Page { form: Size?, marks: List<Mark> }
 pub data Notice { id: Text, pages: List<Page> }
 
+// A notice that can't be printed, and its first mistake.
+pub data Faulty { id: Text, line_number: Int, problem: Problem }
+
 // A finished part of a job. The paper always comes first.
-pub type Part = paper(Paper) | form(List<Mark>) | notice(Notice)
+pub type Part = paper(Paper) | form(List<Mark>) | notice(Notice) | faulty(Faulty)
 
 pub type Problem =
   | unknown_word
@@ -54,20 +57,38 @@ pub table Problem.message(self) -> Text {
   :cut_short            => "the job stops in the middle of a form or a notice"
 }
 
-type Open = nothing | form(List<Mark>) | notice(Notice)
+type Open = nothing | form(List<Mark>) | notice(Notice) | faulty(Faulty)
 
-pub type Reader { paper: Paper? = none, forms: Map<Text, Size> = Map(), open: Open = :nothing }
+pub type Reader {
+  pub readonly line_number: Int = 0,
+  paper: Paper? = none,
+  forms: Map<Text, Size> = Map(),
+  open: Open = :nothing,
+}
 
 pub fn Reader.new() -> Reader { Reader {} }
 
-// Returns the part that this line finishes, if there is one.
+// Returns the part that this line finishes, if there is one. It fails for a mistake that stops the
+// job.
 pub fn Reader.read(edit self, line: [u8]) -> Part? {
+  @line_number += 1
   var words = Words { rest: line }
   keyword = try words.next()
   if keyword[0] == '#' { return none }
   if keyword == "paper" { return :paper(@set_paper(edit words)) }
 
   paper = @paper else fail Problem.no_paper
+  @apply(keyword, edit words, paper) catch problem {
+    // Inside a notice, these mean that its end is missing, so there's no telling whose lines are
+    // whose.
+    if keyword == "form" or keyword == "notice" { fail problem }
+    @hold_notice(problem)
+  }
+
+  if keyword == "end" { @close() } else { none }
+}
+
+fn Reader.apply(edit self, keyword: [u8], edit words: Words, paper: Paper) {
   match keyword {
     "fill" => @add(read_fill(edit words, paper))
     "text" => @add(read_text(edit words, paper))
@@ -77,12 +98,19 @@ pub fn Reader.read(edit self, line: [u8]) -> Part? {
     "page" => @open_page(if words.is_done() { none } else { words.last_name() })
     "end" => {
       if not words.is_done() { fail Problem.extra_words }
-      return @close()
+      if @open is :notice(notice) and notice.pages.is_empty() { fail Problem.no_pages }
     }
     else => fail Problem.unknown_word
   }
+}
 
-  none
+// Fails with the problem if there's no notice to hold.
+fn Reader.hold_notice(edit self, problem: Problem) {
+  match @open {
+    :nothing | :form(_) => fail problem
+    :notice(notice) => @open = :faulty(Faulty { id: notice.id, line_number: @line_number, problem })
+    :faulty(_) => {}
+  }
 }
 
 // Call this at the end of the input.
@@ -128,6 +156,7 @@ fn Reader.add(edit self, take mark: Mark) {
       edit last_page = notice.pages.last() else fail Problem.stray_mark
       last_page.marks.push(mark)
     }
+    :faulty(_) => {}
   }
 }
 
@@ -135,7 +164,8 @@ fn Reader.close(edit self) -> Part {
   match replace(edit @open, :nothing) {
     :nothing => fail Problem.stray_end
     :form(marks) => :form(marks)
-    :notice(notice) => if notice.pages.is_empty() { fail Problem.no_pages } else { :notice(notice) }
+    :notice(notice) => :notice(notice)
+    :faulty(faulty) => :faulty(faulty)
   }
 }
 

@@ -58,15 +58,45 @@ test "lines that are out of place" {
   expect problem_with("form é") == :bad_name
   expect problem_with("notice \u{1b}[2J") == :bad_name
   expect problem_with("form a\nend\nform a") == :repeated_form
-  expect problem_with("notice a\npage b") == :unknown_form
   expect problem_with("notice a\npage\nnotice b") == :missing_end
   expect problem_with("end") == :stray_end
   expect problem_with("form a\nend a") == :extra_words
   expect problem_with("form a\npage") == :stray_page
   expect problem_with("fill 0 0 1 1") == :stray_mark
-  expect problem_with("notice a\nfill 0 0 1 1") == :stray_mark
-  expect problem_with("notice a\nend") == :no_pages
   expect problem_with("notice a\npage") == :cut_short
+}
+
+// Reads a notice that begins on line 2, and checks that the one after it is read as if it were
+// alone.
+fn mistake_in(lines: Str) -> (Int, Problem)? {
+  next = "notice b\npage\nfill 0 0 1 1\nend"
+  parts = read_all("paper 100 50\nnotice a\n{lines}\n{next}")
+  expect parts.size == 3 and parts[2] == read_all("paper 100 50\n{next}")[1]
+  :faulty(faulty) = parts[1] else return none
+  expect faulty.id == "a"
+  (faulty.line_number, faulty.problem)
+}
+
+test "a mistake in a notice holds just that notice" {
+  expect mistake_in("page\nend") is none
+  expect mistake_in("page b\nend") == (3, :unknown_form)
+  expect mistake_in("page a b\nend") == (3, :bad_name)
+  expect mistake_in("fill 0 0 1 1\nend") == (3, :stray_mark)
+  expect mistake_in("\n# No pages\nend") == (5, :no_pages)
+  expect mistake_in("page\nend a") == (4, :extra_words)
+  expect mistake_in("end a") == (3, :extra_words)
+  expect mistake_in("page\ncircle\npage\nfill 0 0 1 1\nfill 0 0 999 1\nend a") == (4, :unknown_word)
+}
+
+test "a notice with no end stops the job, even if it already has a mistake" {
+  begun = "form f\nend\nnotice a\n{each("", "page", "oops")}"
+  expect problem_with("{begun}\npaper 100 50\nend") == :second_paper
+  expect problem_with("{begun}\nform g\nend") == :missing_end
+  expect problem_with("{begun}\nform f\nend") == :repeated_form
+  expect problem_with("{begun}\nform\nend") == :bad_name
+  expect problem_with("{begun}\nnotice b\nend") == :missing_end
+  expect problem_with("{begun}\nnotice\nend") == :bad_name
+  expect problem_with(begun) == :cut_short
 }
 
 fn problem_with_mark(line: Str) -> Problem? { problem_with("form a\n{line}\nend") }

@@ -94,17 +94,17 @@ fn Options.press(self, paper: Paper) -> Press {
 
 // Calls `handle` with each part of the job, as soon as all of that part has been read.
 fn read_job(file: cli.File?, handle: fn(take job.Part) fails Failure) {
-  var reader = job.Reader.new(), line_number = 0
+  var reader = job.Reader.new()
   {
     io.reader_or_stdin(file?.path()).each_line(line => {
-      line_number += 1
       if reader.read(line) is some(part) { handle(part) }
     })
 
     reader.finish()
   } catch e {
     fail match e {
-      job.Problem(problem) => Failure.bad_input("line {max(line_number, 1)}: {problem.message()}")
+      job.Problem(problem) =>
+        Failure.bad_input("line {max(reader.line_number, 1)}: {problem.message()}")
       io.Error(reason) => Failure.bad_input("{reason}")
       Failure(failure) => failure
     }
@@ -137,6 +137,10 @@ fn print_job(options: Options, save: fn([u8]) fails Failure) -> Totals {
 
         totals.add(outcome)
         say(report.describe(id, outcome, press.machine, options.plan), totals)
+      }
+      :faulty(faulty) => {
+        totals.add_faulty()
+        say(report.describe_faulty(faulty), totals)
       }
     }
   })

@@ -217,8 +217,8 @@ test "a job or an option that can't be used" with scenarios {
   with_tool(() => {
     expect refusal("missing") == "bandplan: \"missing\": no such file or folder\n"
     expect refusal("") == "bandplan: line 1: a job begins with: paper WIDTH HEIGHT\n"
-    expect refusal("", "paper 9 9\nnotice a\npage b")
-      == "bandplan: line 3: no form with this name has been defined\n"
+    expect refusal("", "paper 9 9\nform a\nfill 0 0 10 1")
+      == "bandplan: line 3: this mark doesn't fit on the paper\n"
     expect refusal("--buffers 0 job").contains("--buffers")
     expect refusal("--band-rows 1", "paper 9 4097").contains("more than 4096 bands")
     expect refusal("--band-rows 65535", "paper 65535 9").contains("more than 2 GiB")
@@ -263,5 +263,61 @@ test "names with accents are printed, and each letter costs one character" with 
     """
   with_tool(() => {
     expect run_command("", input: input) == CommandResult { stdout }
+  })
+}
+
+test "each notice with a mistake is held in its turn, and the job goes on" with scenarios {
+  input = """
+    paper 600 256
+    notice A
+    page
+    text 0 0 4 Ann
+    end
+    notice B
+    page
+    text 11 0 10 Müller Zoë
+    fill nonsense
+    end
+    notice C
+    page
+    text 0 0 4 Cy
+    page
+    text 0 0 4 Łukasz Şahin
+    end
+    notice D
+    end
+    notice E
+    page
+    txet 0 0 4 Eve
+    end
+    notice F
+    page
+    text 0 0 4 François
+    end
+    """
+  stdout = """
+     sheet      start ms    pause ms  drawn  shared  blank  page
+         1         0.084           -      1       0      1  A/1
+      held  B: line 8: this mark doesn't fit on the paper
+      held  C: line 15: the font doesn't have U+0141
+      held  D: line 18: a notice needs at least one page
+      held  E: line 21: expected paper, form, notice, page, fill, text, image or end
+         2        38.276       0.000      1       0      1  F/1
+    Printed 2 notices on 2 sheets in 46.468 ms, with 0 pauses.
+    Held back 4 notices.
+
+    """
+  with_tool(() => {
+    expect run_command("", input: input) == CommandResult { exit_code: 1, stdout }
+  })
+}
+
+test "a notice that begins inside one with a mistake stops the job" with scenarios {
+  input = "paper 600 256\nnotice A\npage\ntext 0 0 4 Ann\nend\n"
+    + "notice B\npage\nfill nonsense\nnotice C\npage\nend\n"
+  stdout = "{report.heading}     1         0.084           -      1       0      1  A/1\n"
+  stderr = "bandplan: line 9: the form or notice before this has no end\n"
+  with_tool(() => {
+    expect run_command("", input: input) == CommandResult { exit_code: 2, stdout, stderr }
   })
 }

@@ -1,4 +1,5 @@
 // Words what happened to each notice, and adds up the job.
+import ./job { Faulty }
 import ./machine { Machine }
 import ./press { Outcome, Printed }
 
@@ -32,6 +33,8 @@ pub fn Totals.add(edit self, outcome: Outcome) {
   }
 }
 
+pub fn Totals.add_faulty(edit self) { @held += 1 }
+
 pub fn Totals.summary(self) -> Text {
   notices = @notices.with_noun("notice", "notices")
   sheets = @sheets.with_noun("sheet", "sheets")
@@ -58,6 +61,10 @@ pub fn describe(id: Str, outcome: Outcome, machine: Machine, shows_bands: Bool) 
   }
 
   text
+}
+
+pub fn describe_faulty(faulty: Faulty) -> Text {
+  "  held  {faulty.id}: line {faulty.line_number}: {faulty.problem.message()}\n"
 }
 
 fn columns(printed: Printed) -> Text {
