@@ -16,6 +16,7 @@ starts, where the paper pauses, and which pages need more memory.
       held  A-1004: page 2 needs 16 buffers
     Printed 3 notices on 6 sheets in 1504.615 ms, with 0 pauses.
     Held back 1 notice.
+    With 16 buffers, 1 of them would print.
 
 `drawn`, `shared` and `blank` count a sheet's bands. A pause is a wait beyond the usual gap between
 sheets. With 16 buffers the last notice prints too, after a pause to draw its picture:

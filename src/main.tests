@@ -60,6 +60,7 @@ test "one page that doesn't fit holds back its whole notice" with scenarios {
       held  second: page 1 needs 2 buffers
     Printed 1 notice on 1 sheet in 4.150 ms, with 0 pauses.
     Held back 1 notice.
+    With 2 buffers, 1 of them would print.
 
     """
   with_tool(() => {

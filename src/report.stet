@@ -7,6 +7,8 @@ pub const heading = " sheet      start ms    pause ms  drawn  shared  blank  pag
 
 pub type Totals {
   pub readonly held: Int = 0,
+  held_for_buffers: Int = 0,
+  largest_need: Int = 0,
   notices: Int = 0,
   pub readonly sheets: Int = 0,
   pauses: Int = 0,
@@ -18,7 +20,11 @@ pub fn Totals.new() -> Totals { Totals {} }
 
 pub fn Totals.add(edit self, outcome: Outcome) {
   match outcome {
-    :held(_) => @held += 1
+    :held(shortages) => {
+      @held += 1
+      @held_for_buffers += 1
+      for shortage in shortages { @largest_need = max(@largest_need, shortage.buffers) }
+    }
     :printed(sheets) => {
       @notices += 1
       for sheet in sheets {
@@ -43,6 +49,11 @@ pub fn Totals.summary(self) -> Text {
   text.add(if @pauses > 0 { " ({milliseconds(@paused_time)} ms).\n" } else { ".\n" })
   if @held > 0 {
     text.add("Held back {@held.with_noun("notice", "notices")}.\n")
+  }
+
+  if @held_for_buffers > 0 {
+    buffers = @largest_need.with_commas()
+    text.add("With {buffers} buffers, {@held_for_buffers.with_commas()} of them would print.\n")
   }
 
   text

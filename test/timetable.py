@@ -62,7 +62,10 @@ def audit(report, options, width, height, notices):
         elif match := HELD.fullmatch(line):
             held[match[1]] = max(held.get(match[1], 0), int(match[3]))
         else:
-            assert line.startswith(("Printed ", "Held back ")), line
+            assert line.startswith(("Printed ", "Held back ", "With ")), line
+
+    advice = [f"With {max(held.values())} buffers, {len(held)} of them would print."] if held else []
+    assert [line for line in report if line.startswith("With ")] == advice
 
     whole = [(name, str(page + 1)) for name in notices if name not in held for page in range(len(notices[name]))]
     assert [columns[6:] for columns, _ in sheets] == whole, "a notice is printed whole and in order, or held"
@@ -121,7 +124,9 @@ def try_random_job(rng):
         given = options | {"buffers": buffers}
         return audit(run("\n".join(lines), given), given, width, height, notices)
 
-    for name, needed in held_with(options["buffers"]).items():
+    held = held_with(options["buffers"])
+    assert not held or not held_with(max(held.values())), "the summary's advice prints them all"
+    for name, needed in held.items():
         assert name not in held_with(needed) and held_with(needed - 1)[name] == needed
         seen["held notice"] += 1
 
