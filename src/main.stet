@@ -44,11 +44,11 @@ claim before Options.press(given, _) {
   any cli.read<Options>(_, _, _, _, _) returned options { identical(given, options) }
 }
 
-type Failure = bad_input(Text) | lost_report(Text) | lost_sheets(Text)
+type Failure = bad_input(Text) | lost_report(Text) | lost_file(Text)
 
 fn Failure.message(self) -> Str {
   match self {
-    :bad_input(message) | :lost_report(message) | :lost_sheets(message) => message
+    :bad_input(message) | :lost_report(message) | :lost_file(message) => message
   }
 }
 
@@ -112,8 +112,8 @@ fn read_job(file: cli.File?, handle: fn(take job.Part) fails Failure) {
 }
 
 // Passes the sheets to `save` as a series of PBM pictures.
-fn print_job(options: Options, save: fn([u8]) fails Failure) -> Totals {
-  var totals = Totals.new(), running: Press? = none
+fn print_job(options: Options, edit totals: Totals, save: fn([u8]) fails Failure) {
+  var running: Press? = none
   read_job(options.job, part => {
     if part is :paper(paper) {
       running = options.press(paper)
@@ -146,37 +146,62 @@ fn print_job(options: Options, save: fn([u8]) fails Failure) -> Totals {
   })
 
   say(totals.summary(), totals)
-  totals
 }
 
 fn run(options: Options) -> Totals {
-  out = options.out else return print_job(options, _ => {})
-  refuse_if_in_use(out.path(), options.job) catch io.Error(e) { fail not_saved(e) }
+  if options.out is some(out) {
+    refuse_if_in_use(out.path(), options.job) catch io.Error(e) { fail not_saved(:sheets, e) }
+  }
 
-  // Sheets that were printed before the job stopped are saved. With none, the file is left alone.
-  var totals = Totals.new(), stopped: Failure? = none, is_finishing = false
-  io.save_with(out.path(), add => {
-    var has_sheets = false
-    totals = print_job(options, bytes => {
-      has_sheets = true
-      add(bytes) catch e { fail not_saved(e) }
+  var totals = Totals.new()
+  save_output(:sheets, options.out?.path(), edit totals, (edit so_far, save) => {
+    print_job(options, edit so_far, save)
+  })
+
+  totals
+}
+
+// A file that the run replaces.
+table Output | contents: Str {
+  sheets     | "the sheets"
+}
+
+// Whether a job that has stopped early got far enough to replace the file.
+fn Output.is_worth_saving(self, totals: Totals) -> Bool {
+  match self {
+    :sheets => totals.sheets > 0
+  }
+}
+
+// Replaces the file, if there is one, with what `fill` adds to it, even if `fill` then fails.
+fn save_output(
+  output: Output,
+  file: Path?,
+  edit totals: Totals,
+  fill: fn(edit Totals, fn([u8]) fails Failure) fails Failure,
+) {
+  path = file else return fill(edit totals, _ => {})
+  var stopped: Failure? = none, is_finishing = false
+  io.save_with(path, add => {
+    var is_broken = false
+    fill(edit totals, bytes => add(bytes) catch e {
+      is_broken = true
+      fail not_saved(output, e)
     }) catch failure {
-      if not has_sheets or failure is :lost_sheets(_) { fail failure }
+      if is_broken or not output.is_worth_saving(totals) { fail failure }
       stopped = failure
-      totals
     }
 
     is_finishing = true
   }) catch io.Error(e) {
-    if not is_finishing { fail not_saved(e) }
+    if not is_finishing { fail not_saved(output, e) }
 
     // A save's last step is a sync, which can fail when the file has already been replaced.
     also = if stopped is some(failure) { "{failure.message()}; and " } else { "" }
-    fail Failure.lost_sheets("{also}the sheets may not have been saved: {e}")
+    fail Failure.lost_file("{also}{output.contents} may not have been saved: {e}")
   }
 
   if stopped is some(failure) { fail failure }
-  totals
 }
 
 // Saving replaces `out`, which would lose whatever else this run has in that file.
@@ -198,7 +223,9 @@ fn leads_to(path: Path, file: io.Stat) -> Bool {
   io.stat(path) is some(found) and found.is_same_file(file)
 }
 
-fn not_saved(reason: io.Error) -> Failure { :lost_sheets("the sheets weren't saved: {reason}") }
+fn not_saved(output: Output, reason: io.Error) -> Failure {
+  :lost_file("{output.contents} weren't saved: {reason}")
+}
 
 // A notice is printed before it's reported, so a report that breaks off can't show how far the job
 // got.
