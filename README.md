@@ -26,8 +26,15 @@ sheets. With 16 buffers the last notice prints too, after a pause to draw its pi
 `--plan` shows each band's buffer and times, and `--out` saves the printed sheets as a series of PBM
 pictures. With no file, the job is read from standard input. `--help` lists the printer's settings.
 
+`--held FILE` saves the job without its printed notices, to mend and run again: the `paper` line, every
+form and every held notice, byte for byte. FILE is replaced at the end, even if nothing was held. If the
+job stops early, FILE has only what was finished by then, and is left alone if no notice was.
+
+    $ tmp/bandplan --held tmp/held.job examples/notices.job
+    $ tmp/bandplan --buffers 16 tmp/held.job
+
 It exits with 0 if every notice was printed, 1 if some were held back, 2 for a mistake in the options
-or one that stops the job, and 3 if the report or the sheets couldn't be written.
+or one that stops the job, and 3 if the report, the sheets or the held notices couldn't be written.
 
 ## A job
 

@@ -68,11 +68,16 @@ pub type Reader {
 
 pub fn Reader.new() -> Reader { Reader {} }
 
+const byte_order_mark = "\u{feff}"
+
 // Returns the part that this line finishes, if there is one. It fails for a mistake that stops the
 // job.
 pub fn Reader.read(edit self, line: [u8]) -> Part? {
   @line_number += 1
-  var words = Words { rest: line }
+  var words = Words {
+    rest: if @line_number == 1 { line.strip_prefix(byte_order_mark) else line } else { line },
+  }
+
   keyword = try words.next()
   if keyword[0] == '#' { return none }
   if keyword == "paper" { return :paper(@set_paper(edit words)) }
@@ -112,6 +117,8 @@ fn Reader.hold_notice(edit self, problem: Problem) {
     :faulty(_) => {}
   }
 }
+
+pub fn Reader.is_between_parts(self) -> Bool { @open is :nothing }
 
 // Call this at the end of the input.
 pub fn Reader.finish(self) {

@@ -3,6 +3,7 @@
 // Reads a job, prints it on a simulated printer, and reports on each sheet.
 import cli
 import io
+import streams
 import system
 import ./bands { Grid }
 import ./costs { Costs, Micros, Rate }
@@ -23,6 +24,7 @@ type BufferCount = Int where 1 <= it <= max_bands
 data Options {
   job: cli.File?,
   out: cli.File?,             // save the printed sheets, as PBM pictures in one file
+  held: cli.File?,            // save the job without its printed notices, to run again
   plan: Bool,                 // show the plan for each band
   buffers: BufferCount = 12,  // how many band buffers the printer has
   band_rows: Length = 128,    // rows of dots in a band
@@ -92,13 +94,19 @@ fn Options.press(self, paper: Paper) -> Press {
   Press.new(Machine { grid, buffers: @buffers, row_time: @row_time, gap: @gap }, costs)
 }
 
-// Calls `handle` with each part of the job, as soon as all of that part has been read.
-fn read_job(file: cli.File?, handle: fn(take job.Part) fails Failure) {
+// Calls `handle` with each part of the job, as soon as all of that part has been read. With --held,
+// it's also given the part's lines, byte for byte.
+fn read_job(options: Options, handle: fn(take job.Part, [u8]) fails Failure) {
   var reader = job.Reader.new()
+  var lines = streams.LineReader.new(system.no_limit)
+  var source = List<u8>()
   {
-    io.reader_or_stdin(file?.path()).each_line(line => {
-      if reader.read(line) is some(part) { handle(part) }
-    })
+    var input = io.reader_or_stdin(options.job?.path())
+    while lines.next(() => input.next()) {
+      if options.held is not none { source.extend(lines.line_with_ending()) }
+      if reader.read(lines.line()) is some(part) { handle(part, source) }
+      if reader.is_between_parts() { source.clear() }
+    }
 
     reader.finish()
   } catch e {
@@ -106,15 +114,22 @@ fn read_job(file: cli.File?, handle: fn(take job.Part) fails Failure) {
       job.Problem(problem) =>
         Failure.bad_input("line {max(reader.line_number, 1)}: {problem.message()}")
       io.Error(reason) => Failure.bad_input("{reason}")
+      streams.LineTooLong(_) => panic("lines have no limit")
       Failure(failure) => failure
     }
   }
 }
 
-// Passes the sheets to `save` as a series of PBM pictures.
-fn print_job(options: Options, edit totals: Totals, save: fn([u8]) fails Failure) {
+// Passes the sheets to `save` as a series of PBM pictures, and the job without its printed notices
+// to `keep`.
+fn print_job(
+  options: Options,
+  edit totals: Totals,
+  save: fn([u8]) fails Failure,
+  keep: fn([u8]) fails Failure,
+) {
   var running: Press? = none
-  read_job(options.job, part => {
+  read_job(options, (part, source) => {
     if part is :paper(paper) {
       running = options.press(paper)
       say(report.heading, totals)
@@ -122,8 +137,11 @@ fn print_job(options: Options, edit totals: Totals, save: fn([u8]) fails Failure
 
     edit press = running else panic("the paper comes first")
     match take part {
-      :paper(_) => {}
-      :form(marks) => press.add_form(marks)
+      :paper(_) => keep(source)
+      :form(marks) => {
+        press.add_form(marks)
+        keep(source)
+      }
       :notice(notice) => {
         id = copy notice.id
         paper = press.machine.grid.paper
@@ -135,10 +153,12 @@ fn print_job(options: Options, edit totals: Totals, save: fn([u8]) fails Failure
           fail Failure.bad_input("notice {id} would end more than {years} years into the job")
         }
 
+        if outcome is :held(_) { keep(source) }
         totals.add(outcome)
         say(report.describe(id, outcome, press.machine, options.plan), totals)
       }
       :faulty(faulty) => {
+        keep(source)
         totals.add_faulty()
         say(report.describe_faulty(faulty), totals)
       }
@@ -146,6 +166,7 @@ fn print_job(options: Options, edit totals: Totals, save: fn([u8]) fails Failure
   })
 
   say(totals.summary(), totals)
+  totals.is_complete = true
 }
 
 fn run(options: Options) -> Totals {
@@ -153,9 +174,12 @@ fn run(options: Options) -> Totals {
     refuse_if_in_use(out.path(), options.job) catch io.Error(e) { fail not_saved(:sheets, e) }
   }
 
+  // The held notices are finished first, so that if they fill the disk, the sheets get that room.
   var totals = Totals.new()
-  save_output(:sheets, options.out?.path(), edit totals, (edit so_far, save) => {
-    print_job(options, edit so_far, save)
+  save_output(:sheets, options.out?.path(), edit totals, (edit outer, save) => {
+    save_output(:held, options.held?.path(), edit outer, (edit inner, keep) => {
+      print_job(options, edit inner, save, keep)
+    })
   })
 
   totals
@@ -164,12 +188,14 @@ fn run(options: Options) -> Totals {
 // A file that the run replaces.
 table Output | contents: Str {
   sheets     | "the sheets"
+  held       | "the held notices"
 }
 
-// Whether a job that has stopped early got far enough to replace the file.
+// Whether a run that has failed got far enough to replace the file.
 fn Output.is_worth_saving(self, totals: Totals) -> Bool {
-  match self {
+  totals.is_complete or match self {
     :sheets => totals.sheets > 0
+    :held => totals.notices + totals.held > 0
   }
 }
 

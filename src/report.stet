@@ -9,11 +9,12 @@ pub type Totals {
   pub readonly held: Int = 0,
   held_for_buffers: Int = 0,
   largest_need: Int = 0,
-  notices: Int = 0,
+  pub readonly notices: Int = 0,
   pub readonly sheets: Int = 0,
   pauses: Int = 0,
   paused_time: Int = 0,
   end: Int = 0,
+  pub is_complete: Bool = false,  // The job has run to its end.
 }
 
 pub fn Totals.new() -> Totals { Totals {} }
