@@ -28,7 +28,8 @@ pictures. With no file, the job is read from standard input. `--help` lists the 
 
 `--held FILE` saves the job without its printed notices, to mend and run again: the `paper` line, every
 form and every held notice, byte for byte. FILE is replaced at the end, even if nothing was held. If the
-job stops early, FILE has only what was finished by then, and is left alone if no notice was.
+job stops early, FILE has only what was finished by then, and is left alone if no notice was. It
+can't be the job, `--out`, or where the report or the errors go.
 
     $ tmp/bandplan --held tmp/held.job examples/notices.job
     $ tmp/bandplan --buffers 16 tmp/held.job

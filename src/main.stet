@@ -2,6 +2,7 @@
 //
 // Reads a job, prints it on a simulated printer, and reports on each sheet.
 import cli
+import file_details
 import io
 import streams
 import system
@@ -170,9 +171,7 @@ fn print_job(
 }
 
 fn run(options: Options) -> Totals {
-  if options.out is some(out) {
-    refuse_if_in_use(out.path(), options.job) catch io.Error(e) { fail not_saved(:sheets, e) }
-  }
+  refuse_files_in_use(options)
 
   // The held notices are finished first, so that if they fill the disk, the sheets get that room.
   var totals = Totals.new()
@@ -186,9 +185,9 @@ fn run(options: Options) -> Totals {
 }
 
 // A file that the run replaces.
-table Output | contents: Str {
-  sheets     | "the sheets"
-  held       | "the held notices"
+table Output | option: Str | contents: Str {
+  sheets     | "--out"     | "the sheets"
+  held       | "--held"    | "the held notices"
 }
 
 // Whether a run that has failed got far enough to replace the file.
@@ -230,19 +229,56 @@ fn save_output(
   if stopped is some(failure) { fail failure }
 }
 
-// Saving replaces `out`, which would lose whatever else this run has in that file.
-fn refuse_if_in_use(out: Path, job_file: cli.File?) {
-  target = io.stat(out) else return
-  if target.kind != :file { return }
+// Saving replaces a file, which would lose whatever else this run has in it.
+fn refuse_files_in_use(options: Options) {
+  if options.held is some(held) {
+    refuse_if_in_use(:held, held.path(), options.job) catch io.Error(e) { fail not_saved(:held, e) }
+  }
+
+  out = options.out else return
+  refuse_if_in_use(:sheets, out.path(), options.job) catch io.Error(e) {
+    fail not_saved(:sheets, e)
+  }
+
+  held = options.held else return
+  if is_saved_twice(out.path(), held.path()) {
+    fail Failure.bad_input("--held is the same file as --out")
+  }
+}
+
+fn refuse_if_in_use(output: Output, path: Path, job_file: cli.File?) {
+  target = io.stat(path) else return
+  is_exempt = match output {
+    :sheets => target.kind != :file
+    :held => is_null_device(path)
+  }
+
+  if is_exempt { return }
 
   is_job = leads_to(job_file?.path() else "/dev/stdin", target) catch e {
     fail Failure.bad_input("{e}")
   }
 
-  if is_job { fail Failure.bad_input("--out is the job itself") }
+  if is_job { fail Failure.bad_input("{output.option} is the job itself") }
   if leads_to("/dev/stdout", target) or leads_to("/dev/stderr", target) {
-    fail Failure.bad_input("--out is where the report or its errors go")
+    fail Failure.bad_input("{output.option} is where the report or its errors go")
   }
+}
+
+// Neither file has to exist yet, and a save follows a link even to one that doesn't.
+fn is_saved_twice(out: Path, held: Path) -> Bool {
+  first = file_details.resolve_link(out) catch e { fail not_saved(:sheets, e) }
+  {
+    second = file_details.resolve_link(held)
+    is_same_name = io.is_within(first, second) and io.is_within(second, first)
+    (is_same_name or io.is_same_file(first, second)) and not is_null_device(second)
+  } catch e {
+    fail not_saved(if e.path == first.display() { :sheets } else { :held }, e)
+  }
+}
+
+fn is_null_device(path: Path) -> Bool {
+  io.stat(path)?.kind == :char_device and io.real_path(path) == "/dev/null"
 }
 
 fn leads_to(path: Path, file: io.Stat) -> Bool {

@@ -457,3 +457,14 @@ test "--out is emptied by a whole job that prints nothing, even if --held fails"
     expect read_file("sheets") == ""
   })
 }
+
+test "--held can't be the job, or the same file as --out" with scenarios {
+  input = "paper 600 256\nnotice A\npage\nend\n"
+  with_tool(() => {
+    expect run_command("--out new --held ./new", input: input)
+      == CommandResult { exit_code: 2, stderr: "bandplan: --held is the same file as --out\n" }
+    expect refusal("--held ./job job") == "bandplan: --held is the job itself\n"
+    expect refusal("--out job --held job job").contains("--held")
+    expect read_file("new") is none and read_file("job") == two_notices
+  })
+}
