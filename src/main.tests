@@ -468,3 +468,51 @@ test "--held can't be the job, or the same file as --out" with scenarios {
     expect read_file("new") is none and read_file("job") == two_notices
   })
 }
+
+test "--held is replaced in one step, whatever befalls the disk" with scenarios {
+  with_tool(() => {
+    scenarios.write_file("held", "yesterday's")
+    scenarios.write_file(
+      "job",
+      two_notices.replace("frame\n  fill 0 0 50", "frame\n{long_comment}fill 0 0 50"),
+    )
+    scenarios.check_all_or_nothing("--held held job")
+    expect read_file("held")?.contains(long_comment) == true
+  })
+}
+
+// This is too large to wait in memory, so it's written while the job is running.
+const long_comment = "#{"x".repeat(100_000)}\n"
+
+test "each file has what was finished, or the error says so, whichever call fails" with scenarios {
+  (paper, good, faulty) = ("paper 8 1\n", "notice a\npage\nend\n", "notice b\n{long_comment}end\n")
+  sheet = "P4\n8 1\n\u{0}"
+  with_tool(() => {
+    for name in ["sheets", "held"] { scenarios.write_file(name, "old") }
+    scenarios.write_file("job", "{paper}{good}{faulty}{good}")
+    var result = CommandResult {}
+    simulate(only: [:error], () => result = run_command("--out sheets --held held job"))
+    (stdout, stderr) = (result.stdout, result.stderr)
+
+    // A notice is finished before it's reported, so there's one more if the report breaks off.
+    reported = stdout.count("a/1") + stdout.count("held  b")
+    is_cut = stderr.contains("the report is incomplete") and not stdout.is_empty()
+    finished = min(reported + Int(is_cut), 3)
+    expected = [
+      ("sheets", "the sheets", ["old", sheet, sheet, "{sheet}{sheet}"][finished]),
+      ("held", "the held notices", ["old", paper, "{paper}{faulty}", "{paper}{faulty}"][finished]),
+    ]
+    for (name, words, contents) in expected {
+      found = read_file(name)
+      if stderr.contains("{words} weren't saved") {
+        expect result.exit_code == 3 and found == "old"
+      } else if stderr.contains("{words} may not have been saved") {
+        expect result.exit_code == 3 and (found == "old" or found == contents)
+      } else {
+        expect found == contents
+      }
+    }
+
+    if stderr.is_empty() { expect result.exit_code == 1 and finished == 3 }
+  })
+}

@@ -14,7 +14,7 @@ def run(name, options, pieces, exit_code, expected):
     began = time.monotonic()
     with open("report", "wb") as report:
         command = [os.environ["PROGRAM"], *options.split()]
-        program = subprocess.Popen(command, stdin=subprocess.PIPE, stdout=report, text=True)
+        program = subprocess.Popen(command, stdin=subprocess.PIPE, stdout=report, encoding="utf-8")
         program.stdin.writelines(pieces)
         program.stdin.close()
         assert program.wait() == exit_code, name
@@ -32,6 +32,11 @@ def long_job(count):
 
 count = int(sys.argv[1]) if len(sys.argv) > 1 else 10_000
 run("long job", "", long_job(count), 0, [f"{count:,} notices on {2 * count:,} sheets", " 0 pauses"])
+
+# The same job with every notice held, for its buffers or for a mistake.
+faulty = (piece.replace("Okafor", "Şahin") if number % 2 else piece for number, piece in enumerate(long_job(count)))
+run("long job, held", "--buffers 1 --held held", faulty, 1, [f"Held back {count:,} ", f" {count // 2:,} of them"])
+run("long job, run again", "held", [], 1, [f"Printed {count // 2:,} notices", f"Held back {count // 2:,} "])
 
 # The largest paper, in the most bands, with every band too heavy to draw while the paper moves.
 black = ["paper 65535 65535\nnotice black\npage\nfill 0 0 65535 65535\nend\n"]

@@ -1,0 +1,113 @@
+#!/usr/bin/env python3
+# Builds random jobs out of known pieces, some with mistakes, and follows each notice through a first
+# run and a run of what --held saved.
+import os
+import random
+import re
+import subprocess
+from collections import Counter, namedtuple
+from pathlib import Path
+
+# `mistake` is the place of the piece's first bad line, counted from 0, or None.
+Piece = namedtuple("Piece", "notice source pages mistake", defaults=[0, None])
+HEADER = b"P4\n64 40\n"
+SHEET_BYTES = len(HEADER) + 8 * 40
+NOISE = [b"", b"  \t", b"# end", b" #notice x \xff"]
+MISTAKES = [b"page later", b"page a b", b"fill 1 0 64 1", b"image 0 0 1 g", b"ending", b"text 0 0 1 \xfc", b"\xef\xbb\xbfend"]
+seen = Counter()
+
+
+def marks(rng):
+    for _ in range(rng.randint(0, 3)):
+        y = rng.randint(0, 31)
+        yield rng.choice([f"fill 3 {y} 50 9 {rng.randint(0, 16)}", f"text 1 {y} 1 \xa0Zoë €{y}", f"image 0 {y} 4 f9 5a"]).encode()
+
+
+def with_noise(rng, lines):
+    for _ in range(rng.randint(0, 2)):
+        lines.insert(rng.randint(1, len(lines) - 1), rng.choice(NOISE))
+    return lines
+
+
+def joined(rng, lines):
+    return b"".join(line + rng.choice([b"\n", b"\r\n"]) for line in lines)
+
+
+def random_notice(rng, name, forms):
+    lines, pages, mistake = [f"notice {name}".encode()], rng.randint(1, 3), None
+    for _ in range(pages):
+        lines += [b"page " + rng.choice(forms), *marks(rng)]
+    lines = with_noise(rng, [*lines, b"end"])
+    if rng.random() < 0.3:
+        for _ in range(rng.randint(0, 2)):
+            lines.insert(rng.randint(1, len(lines) - 1), rng.choice(MISTAKES))
+        if rng.random() < 0.3:
+            lines[-1] = b"end now"
+        mistake = next((at for at, line in enumerate(lines) if line in [*MISTAKES, b"end now"]), None)
+    return Piece(name, joined(rng, lines), pages, mistake)
+
+
+# A piece that's only bytes is outside any form or notice.
+def random_job(rng):
+    pieces, forms = [Piece(None, joined(rng, [b"paper 64 40"]))], [b""]
+    for number in range(8):
+        pieces.append(joined(rng, rng.sample(NOISE, rng.randint(0, 2))))
+        if rng.random() < 0.4:
+            forms.append(b"f%d" % number)
+            pieces.append(Piece(None, joined(rng, with_noise(rng, [b"form " + forms[-1], *marks(rng), b"end"]))))
+        pieces.append(random_notice(rng, f"n{number}", forms))
+    return [*pieces, Piece(None, b"form later\nend")]
+
+
+def source(pieces):
+    return b"".join(getattr(piece, "source", piece) for piece in pieces)
+
+
+# Returns the report, and the sheets of each notice that was printed.
+def run(job, buffers, *options):
+    command = [os.environ["PROGRAM"], *f"--plan -b {buffers} --band-rows 4 --row-time 6 --out sheets".split(), *options]
+    done = subprocess.run(command, input=job, capture_output=True)
+    report, sheets, printed = done.stdout.decode(), Path("sheets").read_bytes(), {}
+    assert done.returncode == ("Held back" in report) and not done.stderr, done.stderr
+    names = re.findall(r"  (n\d)/\d\n", report)
+    assert len(sheets) == len(names) * SHEET_BYTES
+    for at, name in enumerate(names):
+        printed.setdefault(name, []).append(sheets[at * SHEET_BYTES :][:SHEET_BYTES])
+    return report, printed
+
+
+def try_random_job(rng):
+    job, buffers = random_job(rng), rng.randint(1, 5)
+    parts = [piece for piece in job if isinstance(piece, Piece)]
+    faulty = [part for part in parts if part.mistake is not None]
+    report, printed = run(source(job), buffers, "--held", "held")
+    assert run(source(job), buffers) == (report, printed), "--held changes the report or the sheets"
+
+    saved = Path("held").read_bytes()
+    assert saved == source(part for part in parts if part.notice not in printed), "saved or printed, and not both"
+    assert all(len(printed[part.notice]) == part.pages for part in parts if part.notice in printed)
+
+    lines = [(part.notice, str(source(job[: job.index(part)]).count(b"\n") + 1 + part.mistake)) for part in faulty]
+    assert re.findall(r"held  (\w+): line (\d+):", report) == lines
+
+    def without_mistakes(text):
+        return re.sub(r"(?m)^(  held  \w+: line |Held back ).*\n", "", text)
+
+    clean_report, clean_printed = run(source(piece for piece in job if piece not in faulty), buffers)
+    assert (without_mistakes(report), printed) == (without_mistakes(clean_report), clean_printed), "a mistake spread"
+
+    advice = re.search(r"With (\d+) buffers, (\d+) of", report)
+    _, again = run(saved, advice[1] if advice else buffers, "--held", "held")
+    assert len(again) == (int(advice[2]) if advice else 0) and not again.keys() & printed.keys()
+    assert printed | again == run(source(job), 10)[1], "a saved notice prints other dots"
+    assert Path("held").read_bytes() == source(part for part in parts if not part.notice or part in faulty)
+    seen.update(printed=len(printed), printed_later=len(again), faulty=len(faulty))
+
+
+for seed in range(150):
+    try:
+        try_random_job(random.Random(seed))
+    except AssertionError as error:
+        raise AssertionError(f"seed {seed}") from error
+
+assert min(seen.values()) > 100, seen
