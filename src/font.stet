@@ -19,6 +19,13 @@ pub fn code(character: Char) -> Code? {
   }
 }
 
+// One character is never printed as another.
+claim every one: Char {
+  every other: Char {
+    one == other or code(one) is none or code(one) != code(other)
+  }
+}
+
 // Returns one row of a character, with its leftmost dot in the highest of five bits.
 pub inline fn row(character: Code, y: Size) -> Row {
   require y < height

@@ -65,6 +65,7 @@ pub type Reader {
   forms: Map<Text, Size> = Map(),
   open: Open = :nothing,
 }
+  claim @open is :nothing or @paper is not none
 
 pub fn Reader.new() -> Reader { Reader {} }
 
@@ -79,7 +80,31 @@ pub fn Reader.read(edit self, line: [u8]) -> Part? {
   }
 
   keyword = try words.next()
-  if keyword[0] == '#' { return none }
+  if keyword[0] == '#' { none } else { @read_words(keyword, edit words) }
+}
+
+fn Reader.read_words(edit self, keyword: [u8], edit words: Words) -> Part? {
+  // Inside a notice, only these three lines stop the job. No other changes the paper or the forms,
+  // and nothing but its end closes the notice.
+  claim if old @open is :notice(_) | :faulty(_) {
+    fails == (keyword == "paper" or keyword == "form" or keyword == "notice")
+  }
+
+  claim if succeeds and old @open is :notice(_) | :faulty(_) {
+    @paper == old @paper
+      and identical(@forms, old @forms)
+      and if keyword == "end" {
+        result is some(:notice(_) | :faulty(_)) and @open is :nothing
+      } else {
+        result is none and @open is :notice(_) | :faulty(_)
+      }
+  }
+
+  // A notice that has a mistake stays held, for that first one.
+  claim if succeeds and old @open is :faulty(first) {
+    @open == :faulty(first) or result == :faulty(first)
+  }
+
   if keyword == "paper" { return :paper(@set_paper(edit words)) }
 
   paper = @paper else fail Problem.no_paper
@@ -94,6 +119,8 @@ pub fn Reader.read(edit self, line: [u8]) -> Part? {
 }
 
 fn Reader.apply(edit self, keyword: [u8], edit words: Words, paper: Paper) {
+  proved require @paper is not none
+
   match keyword {
     "fill" => @add(read_fill(edit words, paper))
     "text" => @add(read_text(edit words, paper))
@@ -135,11 +162,15 @@ fn Reader.set_paper(edit self, edit words: Words) -> Paper {
 }
 
 fn Reader.begin(edit self, take open: Open) {
+  proved require @paper is not none
+
   if @open is not :nothing { fail Problem.missing_end }
   @open = open
 }
 
 fn Reader.open_form(edit self, name: Str) {
+  proved require @paper is not none
+
   if @forms.has(name) { fail Problem.repeated_form }
   @begin(:form([]))
   @forms[name] = @forms.size

@@ -137,38 +137,67 @@ fn print_job(
     }
 
     edit press = running else panic("the paper comes first")
-    match take part {
-      :paper(_) => keep(source)
-      :form(marks) => {
-        press.add_form(marks)
-        keep(source)
-      }
-      :notice(notice) => {
-        id = copy notice.id
-        paper = press.machine.grid.paper
-        outcome = press.print(notice, (rows, is_first) => {
-          if is_first { save("P4\n{paper.width} {paper.height}\n".bytes) }
-          save(rows)
-        }) catch OutOfTime(_) {
-          years = max_years.with_commas()
-          fail Failure.bad_input("notice {id} would end more than {years} years into the job")
-        }
-
-        if outcome is :held(_) { keep(source) }
-        totals.add(outcome)
-        say(report.describe(id, outcome, press.machine, options.plan), totals)
-      }
-      :faulty(faulty) => {
-        keep(source)
-        totals.add_faulty()
-        say(report.describe_faulty(faulty), totals)
-      }
-    }
+    run_part(edit press, part, source, options.plan, edit totals, save, keep)
   })
 
   say(totals.summary(), totals)
   totals.is_complete = true
 }
+
+fn run_part(
+  edit press: Press,
+  take part: job.Part,
+  source: [u8],
+  shows_bands: Bool,
+  edit totals: Totals,
+  save: fn([u8]) fails Failure,
+  keep: fn([u8]) fails Failure,
+) {
+  // A notice is printed or handed back, once, and never both. Any other part is handed back.
+  claim Press.print.calls.size <= 1
+  claim before Press.print(_, given, _) { old part == :notice(given) and hand_back never called }
+  claim before hand_back(lines, _) {
+    lines == source
+      and hand_back never called
+      and (old part is not :notice(_) or last Press.print returned :held(_))
+  }
+
+  claim if succeeds { hand_back called or last Press.print returned :printed(_) }
+
+  // A notice with a mistake leaves no trace in the press, so it can't affect any other.
+  claim if old part is :faulty(_) { identical(press, old press) }
+
+  match take part {
+    :paper(_) => hand_back(source, keep)
+    :form(marks) => {
+      press.add_form(marks)
+      hand_back(source, keep)
+    }
+    :notice(notice) => {
+      id = copy notice.id
+      paper = press.machine.grid.paper
+      outcome = press.print(notice, (rows, is_first) => {
+        if is_first { save("P4\n{paper.width} {paper.height}\n".bytes) }
+        save(rows)
+      }) catch OutOfTime(_) {
+        years = max_years.with_commas()
+        fail Failure.bad_input("notice {id} would end more than {years} years into the job")
+      }
+
+      if outcome is :held(_) { hand_back(source, keep) }
+      totals.add(outcome)
+      say(report.describe(id, outcome, press.machine, shows_bands), totals)
+    }
+    :faulty(faulty) => {
+      hand_back(source, keep)
+      totals.add_faulty()
+      say(report.describe_faulty(faulty), totals)
+    }
+  }
+}
+
+// The job's lines all leave through here, so that a claim can count them.
+fn hand_back(lines: [u8], keep: fn([u8]) fails Failure) { keep(lines) }
 
 fn run(options: Options) -> Totals {
   refuse_files_in_use(options)
