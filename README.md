@@ -84,11 +84,11 @@ buffer is free again after its last.
 - A band that's too heavy to draw in its turn gets one of the sheet's first buffers, and is drawn
   ahead of lighter ones above it. Drawing for a sheet begins while the one before it is still printing.
 
-A million two-page A4 notices take about a minute. Only the forms and one notice are held in memory,
-and each page of that notice takes about 60 bytes for each band, besides its marks.
+A million two-page A4 notices take about a minute. Only the forms and one notice are in memory, however
+many are held back. Each page of that notice takes about 60 bytes for each band, besides its marks.
 
 ## What's proved, and what isn't
-The proofs begin with the parsed options and marks, and end where the simulated printer hands over a
+Most of the proofs begin with the parsed options and marks, and end where the simulated printer hands over a
 band's rows. They rest on a few definitions, which are the part to read: `src/dots.stet` says which
 dots are black, `src/safety.stet` what a safe plan is, `Costs.stated` and `Costs.stated_wipe` what
 drawing costs, and `Machine.time_past` when the paper reaches a band.
@@ -103,14 +103,20 @@ Proved, for every job and all settings:
 - **The dots are right, and nothing is left from another notice.** The printer hands over each band
   of a page once, in order, with exactly the dots of that page's form and its own marks, and hands
   over nothing else. That covers blank bands, shared ones, and those kept from earlier sheets. The
-  font's table is taken as given.
+  font's table is taken as given, though no two characters share a place in it.
 - **A notice is printed whole and in order, or not at all.** A held notice sends nothing to the
   printer. Any other is laid out and planned in full before the paper moves, and nothing can panic
   from its first band to its last. A failure to write `--out`, a lack of memory or a signal can still
   stop it.
-- **A notice is only held back for a page that doesn't fit,** by the planner's own measure. The page
-  fits in the N buffers that it's said to need, and not in N - 1. The planner never gives up on a
-  page that fits, whatever the sheets before it left in the buffers.
+- **A notice with no mistake is only held back for a page that doesn't fit,** by the planner's own
+  measure. The page fits in the N buffers that it's said to need, and not in N - 1. The planner never
+  gives up on a page that fits, whatever the sheets before it left in the buffers.
+- **A notice is printed or handed back, once, and never both.** Unless the job stops there, each
+  notice that has been read is either printed or passed on for `--held`. Gathering its lines and
+  writing them to the file are only tested.
+- **A mistake stays in its own notice.** Inside a notice, only a `paper`, `form` or `notice` line is
+  refused, and no other changes the paper or the forms. Once a mistake is found, the notice stays held
+  for it, and leaves the planner and the printer just as they were. Finding mistakes is only tested.
 - **No sheet is printed that would end more than 2,000 years into the job.** A notice is only refused
   on that ground if one of its planned sheets would, and before any of it is printed.
 - Given an order of drawing, with each band's cost, deadline and the time its buffer comes free, the
@@ -122,7 +128,12 @@ the job between notices, and `--out` would save nothing.
 
 Only tested:
 - Reading the options, the job and the font, and which form a page's name refers to.
-- That each form and notice that's read goes to the press, once, and each band from there to `--out`.
+- That each form and notice that's read is dealt with, once, and that each band goes to `--out`.
+- The `--held` file. On random jobs, `test/held.py` checks that it has just the unprinted notices, byte
+  for byte, that they print the same dots when run again, and that taking out the notices with
+  mistakes changes no other's dots or times. After a failing read or write, it has what was finished,
+  or the error says otherwise. It can't be the job, the report or `--out`, under any name.
+- That no two characters look the same, but for the two spaces. Legibility was judged by eye.
 - The report and the `--out` file. `test/timetable.py` audits the reports of random jobs against the
   costs above, and `test/sheets.py` compares the saved sheets of the example and of random jobs with
   its own rendering. Failing reads and writes, kills and power cuts leave no part of a notice in
