@@ -51,7 +51,7 @@
   had so far stays in a hidden file beside each, `.NAME.*.saving~`, until the next save.
 - Times count from when drawing begins, and the first sheet's wait isn't a pause. Reading and planning
   take no simulated time.
-- A notice that would end more than 2,000 years into the job stops it, as a mistake in the job does.
+- A notice that would end more than 2,000 years into the job stops it, and is neither printed nor held.
 - A form band loses its claim to a buffer after 32 sheets that don't use it.
 - Notice ids are one word of printable ASCII, and needn't be unique. Form names have to be.
 - A page has at most 4,096 bands, and the buffers together take at most 2 GiB.
