@@ -37,7 +37,8 @@
   those that were printed. A notice is printed before it's reported, so the report may lack the last.
   The error then says how many sheets were printed.
 - "Weren't saved" means that the file, `--out` or `--held`, is untouched. After "may not have been saved",
-  it has either its old contents or all the new ones. If one can't be saved, the other still is.
+  it has either its old contents or all the new ones. If one can't be saved, the job stops, and the
+  other is saved as after any early stop.
 - A mark that overhangs the paper is a mistake, and isn't cut to fit.
 - `--out` replaces its file at the end, in one step, and leaves it alone if the job stops before any
   sheet. It refuses the file that the job is read from, or that the report or the errors go to. It
