@@ -1,10 +1,10 @@
 # Notes
 
 ## Open questions
-- **Should the buffers in "With 2,048 buffers" have a comma?** They do, like every count in the summary,
-  though a held page's line and `--buffers` have none.
-- **Should a failure of `--held` stop the job?** It does, between notices, and before any is printed if
-  the file can't be begun. Going on would hold more notices that can't be handed back.
+- **Should a form's band that has a field in it be shared when two sheets fill it in alike?** It isn't.
+  The bands that such a text touches are drawn for each sheet, as if the text were on the page, and the
+  form's other bands are shared. Sharing "page 1 of 2" would save a little drawing, but would keep what
+  one notice filled in for the next to print, against rule 3.
 
 ## Rules that must always hold
 1. No sheet is spoiled. It starts only when the plan has every band drawn before the paper gets
@@ -19,6 +19,8 @@
 8. A saved notice with no mistake, run again with enough buffers, prints just the dots that it would
    have in the original job.
 9. A notice with a mistake changes nothing about how any other is printed, in dots or in times.
+10. A job with no fields is printed and reported exactly as it was before there were fields, and as fast.
+11. An id or a page number is never cut off at the paper's edge. It fits, or its notice is held.
 
 ## Other rules
 - Whether a page fits depends only on that page and the settings, and not on the rest of the job.
@@ -40,6 +42,13 @@
   it has either its old contents or all the new ones. If one can't be saved, the job stops, and the
   other is saved as after any early stop.
 - A mark that overhangs the paper is a mistake, and isn't cut to fit.
+- A form's text that has fields keeps its place among the form's marks, so a later fill hides it. It has
+  to fit even then. `--plan` calls the bands that it touches `own`.
+- There's no way to print `{id}`, `{page}` or `{pages}` as it's spelled in one text, except from an id.
+- The buffers in "With 2,048 buffers" have a comma, like every count in the summary, though a held
+  page's line and `--buffers` have none.
+- A failure of `--held` stops the job between notices, and before any is printed if the file can't be
+  begun.
 - `--out` replaces its file at the end, in one step, and leaves it alone if the job stops before any
   sheet. It refuses the file that the job is read from, or that the report or the errors go to. It
   can't tell which file is behind a pipe, so `cat job | bandplan --out job` does replace the job.
