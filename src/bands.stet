@@ -4,7 +4,7 @@ part proofs/bands
 import ./costs { Costs }
 import ./dots
 import ./job { Page }
-import ./page { Band, Ink, Length, Mark, Paper, max_dots }
+import ./page { Band, Ink, Length, Mark, Paper, Replacements, max_dots, replaced }
 import ./raster { Selection }
 
 // How the paper is cut. The last band may be shorter than the others.
@@ -51,18 +51,23 @@ pub type Strip = Size
 pub type Source =
   | blank        // Nothing is drawn, so it needs no buffer.
   | form(Strip)  // It has only a form's marks, so any notice may use it.
-  | own          // It has marks of this page's, and is printed just once.
+  | own          // It has marks of this page's, or a filled-in text, and is printed just once.
 
 pub type Cost = Int where it >= 0
 pub data Work { source: Source, cost: Cost }
 
 // A page that's ready to be planned and drawn.
-pub type Sheet { pub readonly bands: List<Work>, pub readonly form: Size?, own: Layer }
+pub type Sheet {
+  pub readonly bands: List<Work>,
+  pub readonly form: Size?,
+  filled: Replacements,
+  own: Layer,
+}
 
 pub spec fn Sheet.own_marks(self) -> [Mark] { @own.marks }
 
 pub spec fn Sheet.is_of(self, page: Page) -> Bool {
-  @form == page.form and @own.marks == page.marks
+  @form == page.form and @filled == page.filled and @own.marks == page.marks
 }
 
 // Marks, and for each band, which of them touch it and what they cost there.
@@ -124,8 +129,10 @@ fn Layer.new(take marks: List<Mark>, grid: Grid, costs: Costs) -> Layer {
   Layer { marks, by_band, costs: totals }
 }
 
-fn Layer.select(self, band: Size) -> Selection {
-  Selection { marks: @marks, chosen: @by_band[band] }
+const no_replacements = Replacements()
+
+fn Layer.select(self, replacements: Replacements, band: Size) -> Selection {
+  Selection { marks: @marks, replacements, chosen: @by_band[band] }
 }
 
 type Form { layer: Layer, strips: List<Strip?> }
@@ -152,6 +159,11 @@ pub spec fn Library.form_count(self) -> Size { @forms.size }
 // The marks of a form, as they were added.
 pub spec fn Library.marks_of(self, form: Size?) -> [Mark] {
   if form is some(index) and index < @forms.size { @forms[index].layer.marks } else { [] }
+}
+
+// The marks of a sheet's form, with its fields filled in.
+pub spec fn Library.form_on(self, sheet: Sheet) -> [Mark] {
+  replaced(@marks_of(sheet.form), sheet.filled)
 }
 
 // The library has one more form than before, with these marks, and the others are as they were.
@@ -195,7 +207,7 @@ pub proof fn Library.strips_are_alike(self, buffer: [u8], strip: Strip, sheet: S
     and band < sheet.bands.size
     and sheet.bands[band].source == :form(strip)
   require @is_strip(buffer, strip)
-  claim @grid.shows(buffer, @marks_of(sheet.form), sheet.own_marks(), band)
+  claim @grid.shows(buffer, @form_on(sheet), sheet.own_marks(), band)
 
   if sheet.form is some(index) {
     prove every form in @forms {
@@ -215,10 +227,9 @@ pub proof fn Library.strips_are_alike(self, buffer: [u8], strip: Strip, sheet: S
 // A band that's left blank has no black dots on the page.
 pub proof fn Library.blank_is_white(self, buffer: [u8], sheet: Sheet, band: Size) {
   require @has_laid_out(sheet) and band < sheet.bands.size and sheet.bands[band].source is :blank
-  claim @grid.shows(buffer, @marks_of(sheet.form), sheet.own_marks(), band)
-    == @grid.is_white(buffer)
+  claim @grid.shows(buffer, @form_on(sheet), sheet.own_marks(), band) == @grid.is_white(buffer)
 
-  only_touching_marks_matter(@marks_of(sheet.form), @grid, band)
+  only_touching_marks_matter(@form_on(sheet), @grid, band)
   only_touching_marks_matter(sheet.own.marks, @grid, band)
 }
 
@@ -287,16 +298,18 @@ pub fn Library.lay_out(self, take page: Page) -> Sheet {
     work.source is :blank
       or work.cost
         == @costs.stated_wipe(@grid.paper, @grid.band_rows)
-          + cost_in(@marks_of((old page).form), @grid, @costs, band)
+          + cost_in(@form_on(result), @grid, @costs, band)
           + cost_in((old page).marks, @grid, @costs, band)
   }
 
-  form = page.form
-  own = Layer.new(take page.marks, @grid, @costs)
+  Page { form, filled, marks } = take page
+  own = Layer.new(marks, @grid, @costs)
   wipe = @costs.wipe(@grid.paper, @grid.band_rows)
   bands = List.filled_by(@grid.band_count(), band => {
     (strip, form_cost) = @form_band(form, band)
-    if not own.by_band[band].is_empty() {
+    if filled.any((_, mark) => mark.touches(@grid.band(band))) {
+      Work { source: :own, cost: wipe + @filled_cost(form, filled, band) + own.costs[band] }
+    } else if not own.by_band[band].is_empty() {
       Work { source: :own, cost: wipe + form_cost + own.costs[band] }
     } else if strip is some(shared) {
       Work { source: :form(shared), cost: wipe + form_cost }
@@ -305,7 +318,7 @@ pub fn Library.lay_out(self, take page: Page) -> Sheet {
     }
   })
 
-  Sheet { bands, form, own }
+  Sheet { bands, form, filled, own }
 }
 
 fn Library.form_band(self, form: Size?, band: Size) -> (Strip?, Int) {
@@ -313,12 +326,17 @@ fn Library.form_band(self, form: Size?, band: Size) -> (Strip?, Int) {
   (@forms[index].strips[band], @forms[index].layer.costs[band])
 }
 
+fn Library.filled_cost(self, form: Size?, filled: Replacements, band: Size) -> Int {
+  selection = @form_marks(form, filled, band)
+  selection.chosen.sum(index => @costs.mark(selection.mark(index), @grid.band(band)))
+}
+
 // Replaces all that's in the buffer with one band of a sheet.
 pub fn Library.draw(self, edit buffer: [u8], sheet: Sheet, band: Size) {
   proved require @has_laid_out(sheet) and band < sheet.bands.size
   proved require buffer.size == @grid.buffer_bytes()
   claim never panics
-  claim @grid.shows(buffer, @marks_of(sheet.form), sheet.own_marks(), band)
+  claim @grid.shows(buffer, @form_on(sheet), sheet.own_marks(), band)
 
   // A band that other notices may print has nothing in it but the form.
   claim if sheet.bands[band].source is :form(strip) { @is_strip(buffer, strip) }
@@ -326,14 +344,22 @@ pub fn Library.draw(self, edit buffer: [u8], sheet: Sheet, band: Size) {
     @grid.shows(buffer, @marks_of(sheet.form), [], band)
   }
 
-  own = if sheet.bands[band].source is :own { sheet.own.select(band) } else { no_marks() }
-  raster.draw(edit buffer, @grid.paper, @grid.band(band), @form_marks(sheet.form, band), own)
-  proof only_touching_marks_matter(@marks_of(sheet.form), @grid, band)
+  own = if sheet.bands[band].source is :own {
+    sheet.own.select(no_replacements, band)
+  } else {
+    no_marks()
+  }
+
+  form = @form_marks(sheet.form, sheet.filled, band)
+  raster.draw(edit buffer, @grid.paper, @grid.band(band), form, own)
+  proof only_touching_marks_matter(@form_on(sheet), @grid, band)
   proof only_touching_marks_matter(sheet.own.marks, @grid, band)
 }
 
-fn Library.form_marks(self, form: Size?, band: Size) -> Selection {
-  if form is some(index) { @forms[index].layer.select(band) } else { no_marks() }
+fn Library.form_marks(self, form: Size?, filled: Replacements, band: Size) -> Selection {
+  if form is some(index) { @forms[index].layer.select(filled, band) } else { no_marks() }
 }
 
-fn no_marks() -> Selection { Selection { marks: [], chosen: [] } }
+fn no_marks() -> Selection {
+  Selection { marks: [], replacements: no_replacements, chosen: [] }
+}

@@ -31,6 +31,26 @@ test "a band is shared unless the page draws in it" {
   expect library.sources(none, [fill(9, 2)]) == [:own, :own, :blank, :blank, :blank, :blank, :blank]
 }
 
+// A text in the second and third bands.
+fn text(words: Str) -> Mark {
+  Mark { x: 0, y: 18, width: 6 * words.size - 1, height: 9, ink: :text(1, words.bytes) }
+}
+
+test "a filled-in text is drawn and charged in its place, and only its bands aren't shared" {
+  (under, over, own) = (fill(0, 60, 3), fill(21, 30, 0), fill(25, 1))
+  library = library_of([[under, text("?"), over], [under, text("A-17"), over]])
+  sheet = library.lay_out(Page { form: 0, filled: Map.of_pairs([(1, text("A-17"))]), marks: [own] })
+  typed = library.lay_out(Page { form: 1, marks: [own] })
+  expected = reference.render(library.grid.paper, [under, text("A-17"), over, own])
+  for band, rows in expected.chunks(library.grid.buffer_bytes()).list() {
+    var buffer = List.filled(library.grid.buffer_bytes(), u8(0xff))
+    library.draw(edit buffer, sheet, band)
+    expect buffer[..rows.size] == rows
+    expect sheet.bands[band].cost == typed.bands[band].cost
+    expect sheet.bands[band].source == if band is 1 | 2 { :own } else { typed.bands[band].source }
+  }
+}
+
 test "rules that repeat share a strip, even between forms" {
   library = library_of([[fill(2, 1), fill(13, 1), fill(22, 1)], [fill(53, 1)]])
   expect library.sources(0)[..3] == [:form(0), :form(1), :form(0)]

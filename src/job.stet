@@ -1,9 +1,10 @@
 // Reads a job a line at a time, so that only one notice is in memory. README.md has the format.
 import ./font
-import ./page { Digit, Image, Ink, Length, Mark, Paper, Position, Shade }
+import ./page { Digit, Image, Ink, Length, Mark, Paper, Position, Replacements, Shade }
 
-// `form` counts the job's forms from 0. Its marks are drawn before the page's own.
-pub data Page { form: Size?, marks: List<Mark> }
+// `form` counts the job's forms from 0. Its marks are drawn before the page's own, and those in
+// `filled` take the places of its texts that have fields.
+pub data Page { form: Size?, filled: Replacements = Map(), marks: List<Mark> }
 pub data Notice { id: Text, pages: List<Page> }
 
 // A notice that can't be printed, and its first mistake.

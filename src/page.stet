@@ -57,3 +57,13 @@ pub fn Mark.bottom(self) -> Int { @y + @height }
 pub fn Mark.touches(self, band: Band) -> Bool { @y < band.bottom() and band.top < @bottom() }
 
 pub fn Paper.holds(self, mark: Mark) -> Bool { mark.right() <= @width and mark.bottom() <= @height }
+
+// Marks that stand in for some of a list's, by their positions in it.
+pub type Replacements = Map<Size, Mark>
+
+pub spec fn replaced(marks: [Mark], replacements: Replacements) -> [Mark] {
+  claim result.size == marks.size
+  claim every index, mark in result { mark == (replacements.get(index) else marks[index]) }
+
+  range_list(0, marks.size).map(index => replacements.get(index) else marks[index])
+}

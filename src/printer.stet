@@ -93,7 +93,7 @@ pub fn Printer.print<E>(
 
   // The paper gets each band of the page once, in order, and dot for dot.
   claim before fire(rows, _) {
-    library.grid.are_rows_of(rows, library.marks_of(sheet.form), sheet.own_marks(), fire.calls.size)
+    library.grid.are_rows_of(rows, library.form_on(sheet), sheet.own_marks(), fire.calls.size)
   }
 
   claim if succeeds { fire.calls.size == sheet.bands.size }

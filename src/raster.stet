@@ -3,7 +3,7 @@ part proofs/raster
 
 import ./dots { is_set, is_set_in }
 import ./font
-import ./page { Band, Length, Mark, Paper, Shade, max_dots }
+import ./page { Band, Length, Mark, Paper, Replacements, Shade, max_dots, replaced }
 
 // A dot of a fill is black if its number here is below the shade. The pattern is anchored to the
 // paper, so that fills join without a seam.
@@ -11,10 +11,19 @@ const thresholds = [[0, 8, 2, 10], [12, 4, 14, 6], [3, 11, 1, 9], [15, 7, 13, 5]
 pub const pattern_rows = 4
 
 // The marks that touch one band. `chosen` has their positions in `marks`, in drawing order.
-pub data Selection { marks: [Mark], chosen: [Size] }
+pub data Selection { marks: [Mark], replacements: read Replacements, chosen: [Size] }
+
+pub spec fn Selection.drawn(self) -> [Mark] { replaced(@marks, @replacements) }
+
+pub fn Selection.mark(self, index: Size) -> read Mark {
+  require index < @marks.size
+  claim result == @drawn()[index]
+
+  @replacements.get(index) else @marks[index]
+}
 
 pub spec fn Selection.is_on(self, paper: Paper) -> Bool {
-  every index in @chosen { index < @marks.size and paper.holds(@marks[index]) }
+  every index in @chosen { index < @marks.size and paper.holds(@drawn()[index]) }
 }
 
 // What a dot is after the chosen marks.
@@ -36,9 +45,9 @@ pub fn draw(edit buffer: [u8], paper: Paper, band: Band, form: Selection, own: S
   claim every row in 0..max_dots {
     every x in 0..paper.row_bytes() * 8 {
       y = band.top + row
-      under = after_chosen(false, form.marks, form.chosen, x, y)
+      under = after_chosen(false, form.drawn(), form.chosen, x, y)
       is_set_in(buffer, paper.row_bytes(), x, row)
-        == (row < band.rows and after_chosen(under, own.marks, own.chosen, x, y))
+        == (row < band.rows and after_chosen(under, own.drawn(), own.chosen, x, y))
     }
   }
 
@@ -50,12 +59,19 @@ pub fn draw(edit buffer: [u8], paper: Paper, band: Band, form: Selection, own: S
 simd fn paint(edit buffer: [u8], paper: Paper, band: Band, selection: Selection) {
   proved require band.rows * paper.row_bytes() <= buffer.size and selection.is_on(paper)
   claim never panics
-  claim has_painted(buffer, old buffer, paper.row_bytes(), band, selection.marks, selection.chosen)
+  claim has_painted(
+    buffer,
+    old buffer,
+    paper.row_bytes(),
+    band,
+    selection.drawn(),
+    selection.chosen,
+  )
 
   row_bytes = paper.row_bytes()
   var line = [u8(0); line_bytes]
   for index in selection.chosen {
-    mark = selection.marks[index]
+    mark = selection.mark(index)
     match mark.ink {
       :fill(shade) => fill_box(edit buffer, row_bytes, band, mark, shade)
       :text(scale, characters) => {

@@ -8,7 +8,9 @@ fn draw_by_bands(paper: Paper, band_rows: Int, marks: [Mark]) -> List<u8> {
   for top in 0..paper.height by band_rows {
     band = Band { top, rows: min(band_rows, paper.height - top) }
     chosen = List<Size>.filled_by(marks.size, i => i).filter(i => marks[i].touches(band))
-    draw(edit buffer, paper, band, Selection { marks, chosen }, Selection { marks, chosen: [] })
+    replacements = Replacements()
+    form = Selection { marks, replacements, chosen }
+    draw(edit buffer, paper, band, form, Selection { ..form, chosen: [] })
     dots.extend(buffer[..band.rows * paper.row_bytes()])
   }
 

@@ -5,7 +5,7 @@ part of printer
 spec fn Printer.has_own_bands(self, library: Library, sheet: Sheet) -> Bool {
   every buffer in @buffers {
     if buffer.label is :own(number, band) and number == @sheet_count {
-      library.grid.shows(buffer.dots, library.marks_of(sheet.form), sheet.own_marks(), band)
+      library.grid.shows(buffer.dots, library.form_on(sheet), sheet.own_marks(), band)
     }
   }
 }
@@ -17,15 +17,10 @@ proof fn has_the_band(library: Library, sheet: Sheet, band: Size, buffer: [u8], 
   require match sheet.bands[band].source {
     :blank => library.grid.is_white(buffer)
     :form(strip) => library.is_strip(buffer, strip)
-    :own => library.grid.shows(buffer, library.marks_of(sheet.form), sheet.own_marks(), band)
+    :own => library.grid.shows(buffer, library.form_on(sheet), sheet.own_marks(), band)
   }
 
-  claim library.grid.are_rows_of(
-    buffer[..size],
-    library.marks_of(sheet.form),
-    sheet.own_marks(),
-    band,
-  )
+  claim library.grid.are_rows_of(buffer[..size], library.form_on(sheet), sheet.own_marks(), band)
 
   match sheet.bands[band].source {
     :blank => library.blank_is_white(buffer, sheet, band)
