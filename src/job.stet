@@ -1,4 +1,5 @@
 // Reads a job a line at a time, so that only one notice is in memory. README.md has the format.
+import ./fields { Values }
 import ./font
 import ./page { Digit, Image, Ink, Length, Mark, Paper, Position, Replacements, Shade }
 
@@ -58,12 +59,21 @@ pub table Problem.message(self) -> Text {
   :cut_short            => "the job stops in the middle of a form or a notice"
 }
 
-type Open = nothing | form(List<Mark>) | notice(Notice) | faulty(Faulty)
+// A notice that's still being read. Its texts that have fields wait for its end, in the order of
+// their lines, since only then is its number of pages known.
+data Draft { id: Text, pages: List<Page> = [], unfilled: List<Unfilled> = [] }
+
+// A text with fields, where it goes, and the line to blame if it doesn't fit.
+data Unfilled { mark: Mark, page: Size, slot: Slot, line_number: Int }
+type Slot = form(Size) | own(Size)
+
+type Open = nothing | form(List<Mark>) | notice(Draft) | faulty(Faulty)
 
 pub type Reader {
   pub readonly line_number: Int = 0,
   paper: Paper? = none,
   forms: Map<Text, Size> = Map(),
+  field_texts: List<Map<Size, Mark>> = [],  // Each form's texts that have fields, by position.
   open: Open = :nothing,
 }
   claim @open is :nothing or @paper is not none
@@ -94,6 +104,7 @@ fn Reader.read_words(edit self, keyword: [u8], edit words: Words) -> Part? {
   claim if succeeds and old @open is :notice(_) | :faulty(_) {
     @paper == old @paper
       and identical(@forms, old @forms)
+      and identical(@field_texts, old @field_texts)
       and if keyword == "end" {
         result is some(:notice(_) | :faulty(_)) and @open is :nothing
       } else {
@@ -116,7 +127,7 @@ fn Reader.read_words(edit self, keyword: [u8], edit words: Words) -> Part? {
     @hold_notice(problem)
   }
 
-  if keyword == "end" { @close() } else { none }
+  if keyword == "end" { @close(paper) } else { none }
 }
 
 fn Reader.apply(edit self, keyword: [u8], edit words: Words, paper: Paper) {
@@ -127,7 +138,7 @@ fn Reader.apply(edit self, keyword: [u8], edit words: Words, paper: Paper) {
     "text" => @add(read_text(edit words, paper))
     "image" => @add(read_image(edit words, paper))
     "form" => @open_form(words.last_name())
-    "notice" => @begin(:notice(Notice { id: words.last_name(), pages: [] }))
+    "notice" => @begin(:notice(Draft { id: words.last_name() }))
     "page" => @open_page(if words.is_done() { none } else { words.last_name() })
     "end" => {
       if not words.is_done() { fail Problem.extra_words }
@@ -181,6 +192,17 @@ fn Reader.open_page(edit self, form_name: Text?) {
   var form: Size? = none
   if form_name is some(name) { form = @forms.get(name) else fail Problem.unknown_form }
   if edit @open is :notice(notice) {
+    if form is some(number) {
+      for index, mark in @field_texts[number] {
+        notice.unfilled.push(Unfilled {
+          mark,
+          page: notice.pages.size,
+          slot: :form(index),
+          line_number: @line_number,
+        })
+      }
+    }
+
     notice.pages.push(Page { form, marks: [] })
   } else {
     fail Problem.stray_page
@@ -192,20 +214,52 @@ fn Reader.add(edit self, take mark: Mark) {
     :nothing => fail Problem.stray_mark
     :form(marks) => marks.push(mark)
     :notice(notice) => {
-      edit last_page = notice.pages.last() else fail Problem.stray_mark
-      last_page.marks.push(mark)
+      page = Size.of(notice.pages.size - 1) else fail Problem.stray_mark
+      edit marks = notice.pages[page].marks
+      if fields.are_in(mark) {
+        notice.unfilled.push(Unfilled {
+          mark,
+          page,
+          slot: :own(marks.size),
+          line_number: @line_number,
+        })
+      }
+
+      marks.push(mark)
     }
     :faulty(_) => {}
   }
 }
 
-fn Reader.close(edit self) -> Part {
+fn Reader.close(edit self, paper: Paper) -> Part {
   match replace(edit @open, :nothing) {
     :nothing => fail Problem.stray_end
-    :form(marks) => :form(marks)
-    :notice(notice) => :notice(notice)
+    :form(marks) => {
+      var texts = Map<Size, Mark>()
+      for index, mark in marks {
+        if fields.are_in(mark) { texts[index] = mark }
+      }
+
+      @field_texts.push(texts)
+      :form(marks)
+    }
+    :notice(notice) => notice.fill_in(paper)
     :faulty(faulty) => :faulty(faulty)
   }
+}
+
+fn Draft.fill_in(take self, paper: Paper) -> Part {
+  for text in @unfilled {
+    mark = fields.fill_in(text.mark, Values.new(@id, text.page, @pages.size), paper)
+      else return :faulty(Faulty { id: @id, line_number: text.line_number, problem: :off_paper })
+
+    match text.slot {
+      :form(index) => @pages[text.page].filled[index] = mark
+      :own(index) => @pages[text.page].marks[index] = mark
+    }
+  }
+
+  :notice(Notice { id: @id, pages: @pages })
 }
 
 fn read_fill(edit words: Words, paper: Paper) -> Mark {
@@ -220,7 +274,7 @@ fn read_fill(edit words: Words, paper: Paper) -> Mark {
 fn read_text(edit words: Words, paper: Paper) -> Mark {
   (x, y) = (words.position(:bad_text), words.position(:bad_text))
   scale = words.length(:bad_text)
-  characters = in_font(words.rest.trim())
+  characters = fields.collapse(in_font(words.rest.trim()))
   if characters.is_empty() { fail Problem.bad_text }
   columns = Length.of((characters.size - 1) * font.pitch + font.width) else fail Problem.off_paper
   place(paper, x, y, columns * scale, font.height * scale, :text(scale, characters))

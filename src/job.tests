@@ -148,8 +148,66 @@ test "a mark may reach the edge of the paper, but not cross it" {
   expect problem_with_mark("image 0 0 65535 f") == :off_paper
 }
 
+const with_fields = [
+  "paper 100 50",
+  "form foot",
+  "fill 0 0 9 9",
+  `text 0 40 1 {id} {page}/{pages}`,
+  "end",
+  "notice A-1",
+  "page foot",
+  "page",
+  "fill 0 0 9 9",
+  `text 0 40 1 {id} {page}/{pages}`,
+  "page foot",
+  "end",
+].join("\n")
+
+fn footer(words: Str) -> Mark {
+  Mark { x: 0, y: 40, width: 41, height: 9, ink: :text(1, words.bytes) }
+}
+
+test "each page has its own texts and its form's filled in" {
+  box = Mark { x: 0, y: 0, width: 9, height: 9, ink: :fill(16) }
+  pages: List<Page> = [
+    Page { form: 0, filled: Map.of_pairs([(1, footer("A-1 1/3"))]), marks: [] },
+    Page { form: none, marks: [box, footer("A-1 2/3")] },
+    Page { form: 0, filled: Map.of_pairs([(1, footer("A-1 3/3"))]), marks: [] },
+  ]
+  expect read_all(with_fields)[2] == :notice(Notice { id: "A-1", pages })
+}
+
+test "a field is one character wide when its line is read" {
+  expect problem_with_mark(`text 83 41 1 {id}é{pages}`) is none
+  expect problem_with_mark(`text 84 41 1 {id}é{pages}`) == :off_paper
+  expect problem_with_mark(`text 0 42 1 {page}`) == :off_paper
+
+  // Spelled out, this would be wider than any paper.
+  words = `{pages}`.repeat(10_922)
+  expect read_all("paper 65535 9\nnotice a\npage\ntext 0 0 1 {words}\nend")[1] is :notice(_)
+}
+
+// The notice's tenth page is the first whose number doesn't fit, and begins on line 15.
+fn overhang_in(lines: Str) -> (Int, Problem)? {
+  job = "paper 100 50\nform f\nedge\nend\nnotice a\n{"page f\n".repeat(9)}{lines}"
+  :faulty(faulty) = read_all(job.replace("edge", `text 95 0 1 {page}`))[2] else return none
+  (faulty.line_number, faulty.problem)
+}
+
+test "a text that overhangs once it's filled in holds its notice, at the earliest line" {
+  expect overhang_in("edge\npage\nend") is none
+  expect overhang_in("page f\nedge\nend") == (15, :off_paper)
+  expect overhang_in("page\n\nedge\nedge\npage f\nend") == (17, :off_paper)
+  expect overhang_in("edge\npage\npage f\npage f\nend") == (17, :off_paper)
+}
+
+test "any other mistake is reported instead of such an overhang" {
+  expect overhang_in("page f\noops\nend") == (16, :unknown_word)
+  expect overhang_in("page f\nend now") == (16, :extra_words)
+}
+
 test "a damaged job is read or refused, and never panics" (position: u16, new_byte: u8?) {
-  var text = copy sample.bytes
+  var text = copy each(sample, with_fields).bytes
   index = Int(position) % text.size
   if new_byte is some(byte) { text[index] = byte } else { text.truncate(index) }
   _ = read_all(text) catch _ { return }
