@@ -38,6 +38,11 @@ faulty = (piece.replace("Okafor", "Şahin") if number % 2 else piece for number,
 run("long job, held", "--buffers 1 --held held", faulty, 1, [f"Held back {count:,} ", f" {count // 2:,} of them"])
 run("long job, run again", "held", [], 1, [f"Printed {count // 2:,} notices", f"Held back {count // 2:,} "])
 
+# The same job with a footer in each form.
+footer = "\ntext 2400 6670 8 {id} page {page} of {pages}\nend"
+with_footers = (piece if number else piece.replace("\nend", footer) for number, piece in enumerate(long_job(count)))
+run("long job, with footers", "", with_footers, 0, [f"{count:,} notices on {2 * count:,} sheets", " 0 pauses"])
+
 # The largest paper, in the most bands, with every band too heavy to draw while the paper moves.
 black = ["paper 65535 65535\nnotice black\npage\nfill 0 0 65535 65535\nend\n"]
 slow = "--band-rows 16 --row-time 1 --fill-rate 1"
@@ -54,3 +59,11 @@ run("repeated strips, printed", f"{slow} --buffers 2048", repeats, 0, ["on 2 she
 crowded = ["paper 4960 7016\nnotice crowded\npage\n"]
 crowded += [f"text {i * 7 % 4000} {i * 13 % 7000} 1 {i}\n" for i in range(300_000)] + ["end\n"]
 run("crowded page", "--buffers 55", crowded, 0, ["on 1 sheet"])
+
+texts = [f"text {i * 7 % 4000} {i * 13 % 7000} 1 {{id}}\n" for i in range(300_000)]
+crowded = ["paper 4960 7016\nform f\n", *texts, "end\nnotice crowded\npage f\n", *texts, "end\n"]
+run("crowded page, with fields", "--buffers 55", crowded, 0, ["on 1 sheet"])
+
+# Filled in, this text would take 100 GB.
+long_id = ["paper 65535 9\nnotice ", "x" * 10_000_000, "\npage\ntext 0 0 1 ", "{id}" * 10_000, "\nend\n"]
+run("long id", "", long_id, 1, ["line 4: this mark doesn't fit"])
