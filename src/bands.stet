@@ -305,11 +305,9 @@ pub fn Library.lay_out(self, take page: Page) -> Sheet {
   Page { form, filled, marks } = take page
   own = Layer.new(marks, @grid, @costs)
   wipe = @costs.wipe(@grid.paper, @grid.band_rows)
-  bands = List.filled_by(@grid.band_count(), band => {
+  var bands = List.filled_by(@grid.band_count(), band => {
     (strip, form_cost) = @form_band(form, band)
-    if filled.any((_, mark) => mark.touches(@grid.band(band))) {
-      Work { source: :own, cost: wipe + @filled_cost(form, filled, band) + own.costs[band] }
-    } else if not own.by_band[band].is_empty() {
+    if not own.by_band[band].is_empty() {
       Work { source: :own, cost: wipe + form_cost + own.costs[band] }
     } else if strip is some(shared) {
       Work { source: :form(shared), cost: wipe + form_cost }
@@ -317,6 +315,15 @@ pub fn Library.lay_out(self, take page: Page) -> Sheet {
       Work { source: :blank, cost: 0 }
     }
   })
+
+  if not filled.is_empty() {
+    for band in 0..bands.size {
+      if filled.any((_, mark) => mark.touches(@grid.band(band))) {
+        cost = wipe + @filled_cost(form, filled, band) + own.costs[band]
+        bands[band] = Work { source: :own, cost }
+      }
+    }
+  }
 
   Sheet { bands, form, filled, own }
 }
