@@ -77,6 +77,18 @@ spec fn has_row_in(mark: Mark, grid: Grid, band: Int) -> Bool {
   mark.y < (band + 1) * grid.band_rows and band * grid.band_rows < mark.y + mark.height
 }
 
+spec fn is_filled_in(filled: Replacements, grid: Grid, band: Int) -> Bool {
+  any _, mark in filled { has_row_in(mark, grid, band) }
+}
+
+// Each filled-in text is on the paper, in the same rows as the mark that it replaces, so a form is
+// only cut into bands once.
+spec fn keeps_rows(marks: [Mark], filled: Replacements, paper: Paper) -> Bool {
+  every index, mark in filled {
+    index < marks.size and mark.has_rows_of(marks[index]) and paper.holds(mark)
+  }
+}
+
 // The stated cost of drawing these marks in one band.
 pub spec fn cost_in(marks: [Mark], grid: Grid, costs: Costs, band: Int) -> Int {
   claim result >= 0
@@ -178,11 +190,13 @@ pub spec fn Library.has_laid_out(self, sheet: Sheet) -> Bool {
   sheet.bands.size == @grid.band_count()
     and sheet.own.is_cut(@grid)
     and (if sheet.form is some(index) { index < @forms.size })
+    and keeps_rows(@marks_of(sheet.form), sheet.filled, @grid.paper)
     and every band, work in sheet.bands {
+      is_own = not sheet.own.by_band[band].is_empty() or is_filled_in(sheet.filled, @grid, band)
       match work.source {
-        :own => not sheet.own.by_band[band].is_empty()
-        :form(strip) => sheet.own.by_band[band].is_empty() and @strip_at(sheet.form, band) == strip
-        :blank => sheet.own.by_band[band].is_empty() and @strip_at(sheet.form, band) is none
+        :own => is_own
+        :form(strip) => not is_own and @strip_at(sheet.form, band) == strip
+        :blank => not is_own and @strip_at(sheet.form, band) is none
       }
     }
 }
@@ -221,6 +235,7 @@ pub proof fn Library.strips_are_alike(self, buffer: [u8], strip: Strip, sheet: S
     }
   }
 
+  filling_leaves_band(@marks_of(sheet.form), sheet.filled, @grid, band)
   only_touching_marks_matter(sheet.own.marks, @grid, band)
 }
 
@@ -229,7 +244,8 @@ pub proof fn Library.blank_is_white(self, buffer: [u8], sheet: Sheet, band: Size
   require @has_laid_out(sheet) and band < sheet.bands.size and sheet.bands[band].source is :blank
   claim @grid.shows(buffer, @form_on(sheet), sheet.own_marks(), band) == @grid.is_white(buffer)
 
-  only_touching_marks_matter(@form_on(sheet), @grid, band)
+  filling_leaves_band(@marks_of(sheet.form), sheet.filled, @grid, band)
+  only_touching_marks_matter(@marks_of(sheet.form), @grid, band)
   only_touching_marks_matter(sheet.own.marks, @grid, band)
 }
 
@@ -293,6 +309,11 @@ pub fn Library.lay_out(self, take page: Page) -> Sheet {
     if (old page).marks.any(mark => has_row_in(mark, @grid, band)) { work.source is :own }
   }
 
+  // Nor is one that has any of a filled-in text.
+  claim every band, work in result.bands {
+    if is_filled_in((old page).filled, @grid, band) { work.source is :own }
+  }
+
   // A band that isn't blank costs a wipe, and what's stated for the form's marks and the page's.
   claim every band, work in result.bands {
     work.source is :blank
@@ -317,12 +338,39 @@ pub fn Library.lay_out(self, take page: Page) -> Sheet {
   })
 
   if not filled.is_empty() {
+    unfilled = @forms[form else panic("only a form is filled in")].layer.marks
+    if not filled.all(
+      (index, mark) => mark.has_rows_of(unfilled[index]) and @grid.paper.holds(mark)
+    ) {
+      panic("filling in a text only changes its width")
+    }
+
+    spec plain = bands
     for band in 0..bands.size {
+      invariant bands.size == plain.size and every at, work in bands {
+        if at < band and is_filled_in(filled, @grid, at) {
+          work.source is :own
+            and work.cost
+              == wipe + cost_in(replaced(unfilled, filled), @grid, @costs, at) + own.costs[at]
+        } else {
+          work == plain[at]
+        }
+      }
+
       if filled.any((_, mark) => mark.touches(@grid.band(band))) {
         cost = wipe + @filled_cost(form, filled, band) + own.costs[band]
         bands[band] = Work { source: :own, cost }
       }
     }
+  }
+
+  prove every band in 0..bands.size {
+    if not is_filled_in(filled, @grid, band) {
+      cost_in(replaced(@marks_of(form), filled), @grid, @costs, band)
+        == cost_in(@marks_of(form), @grid, @costs, band)
+    }
+  } by {
+    filling_leaves_band(@marks_of(form), filled, @grid, band)
   }
 
   Sheet { bands, form, filled, own }
@@ -334,8 +382,20 @@ fn Library.form_band(self, form: Size?, band: Size) -> (Strip?, Int) {
 }
 
 fn Library.filled_cost(self, form: Size?, filled: Replacements, band: Size) -> Int {
+  proved require keeps_rows(@marks_of(form), filled, @grid.paper) and band < @grid.band_count()
+  proved require if form is some(index) { index < @forms.size }
+  claim result == cost_in(replaced(@marks_of(form), filled), @grid, @costs, band)
+
   selection = @form_marks(form, filled, band)
-  selection.chosen.sum(index => @costs.mark(selection.mark(index), @grid.band(band)))
+  proof only_touching_marks_cost(selection.drawn(), selection.marks.size, @grid, @costs, band)
+  var cost = 0
+  for done, index in selection.chosen {
+    invariant cost == cost_of(selection.drawn(), selection.chosen[..done], @grid, @costs, band)
+
+    cost += @costs.mark(selection.mark(index), @grid.band(band))
+  }
+
+  cost
 }
 
 // Replaces all that's in the buffer with one band of a sheet.
@@ -345,7 +405,7 @@ pub fn Library.draw(self, edit buffer: [u8], sheet: Sheet, band: Size) {
   claim never panics
   claim @grid.shows(buffer, @form_on(sheet), sheet.own_marks(), band)
 
-  // A band that other notices may print has nothing in it but the form.
+  // A band that other notices may print has nothing in it but the form, with nothing filled in.
   claim if sheet.bands[band].source is :form(strip) { @is_strip(buffer, strip) }
   claim if sheet.bands[band].source is not :own {
     @grid.shows(buffer, @marks_of(sheet.form), [], band)
@@ -359,11 +419,23 @@ pub fn Library.draw(self, edit buffer: [u8], sheet: Sheet, band: Size) {
 
   form = @form_marks(sheet.form, sheet.filled, band)
   raster.draw(edit buffer, @grid.paper, @grid.band(band), form, own)
+  prove form.drawn() == @form_on(sheet)
+  prove own.drawn() == own.marks
   proof only_touching_marks_matter(@form_on(sheet), @grid, band)
   proof only_touching_marks_matter(sheet.own.marks, @grid, band)
+  prove @grid.shows(buffer, @form_on(sheet), sheet.own_marks(), band)
+  prove if sheet.bands[band].source is not :own {
+    @grid.shows(buffer, @marks_of(sheet.form), [], band)
+  } by {
+    filling_leaves_band(@marks_of(sheet.form), sheet.filled, @grid, band)
+  }
 }
 
 fn Library.form_marks(self, form: Size?, filled: Replacements, band: Size) -> Selection {
+  proved require keeps_rows(@marks_of(form), filled, @grid.paper)
+  claim result.chosen == touching(result.drawn(), result.marks.size, @grid, band)
+
+  proof filling_touches_the_same(@marks_of(form), filled, @marks_of(form).size, @grid, band)
   if form is some(index) { @forms[index].layer.select(filled, band) } else { no_marks() }
 }
 

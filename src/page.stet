@@ -56,6 +56,8 @@ pub fn Mark.bottom(self) -> Int { @y + @height }
 
 pub fn Mark.touches(self, band: Band) -> Bool { @y < band.bottom() and band.top < @bottom() }
 
+pub fn Mark.has_rows_of(self, other: Mark) -> Bool { @y == other.y and @height == other.height }
+
 pub fn Paper.holds(self, mark: Mark) -> Bool { mark.right() <= @width and mark.bottom() <= @height }
 
 // Marks that stand in for some of a list's, by their positions in it.

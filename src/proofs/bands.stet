@@ -32,6 +32,79 @@ proof fn skips_others(
   if count > 0 { skips_others(was_black, marks, count - 1, grid, band, x, y) }
 }
 
+spec fn cost_of(marks: [Mark], chosen: [Size], grid: Grid, costs: Costs, band: Int) -> Int {
+  last = chosen.last() else return 0
+  others = cost_of(marks, chosen[..chosen.size - 1], grid, costs, band)
+  mark = marks.get(last) else return others
+  others + costs.stated(mark, grid.top(band), grid.top(band + 1))
+}
+
+proof fn only_touching_marks_cost(
+  marks: [Mark],
+  count: Size,
+  grid: Grid,
+  costs: Costs,
+  band: Size,
+) {
+  require count <= marks.size
+  claim cost_in(marks[..count], grid, costs, band)
+    == cost_of(marks, touching(marks, count, grid, band), grid, costs, band)
+  decreases count
+
+  if count > 0 {
+    only_touching_marks_cost(marks, count - 1, grid, costs, band)
+  }
+}
+
+proof fn filling_touches_the_same(
+  marks: [Mark],
+  filled: Replacements,
+  count: Size,
+  grid: Grid,
+  band: Size,
+) {
+  require count <= marks.size and keeps_rows(marks, filled, grid.paper)
+  claim touching(replaced(marks, filled), count, grid, band) == touching(marks, count, grid, band)
+  decreases count
+
+  if count > 0 {
+    filling_touches_the_same(marks, filled, count - 1, grid, band)
+  }
+}
+
+// A band that no filled-in text touches looks and costs the same on every sheet.
+proof fn filling_leaves_band(marks: [Mark], filled: Replacements, grid: Grid, band: Size) {
+  require keeps_rows(marks, filled, grid.paper) and not is_filled_in(filled, grid, band)
+  claim are_alike_in(replaced(marks, filled), marks, grid, band)
+
+  others_may_differ(replaced(marks, filled), marks, grid, band)
+}
+
+spec fn are_alike_in(one: [Mark], other: [Mark], grid: Grid, band: Int) -> Bool {
+  (every costs: Costs {
+    cost_in(one, grid, costs, band) == cost_in(other, grid, costs, band)
+  })
+    and every y in grid.top(band)..grid.top(band + 1) {
+      every x in 0..grid.paper.row_bytes() * 8 {
+        dots.is_black(one, x, y) == dots.is_black(other, x, y)
+      }
+    }
+}
+
+proof fn others_may_differ(one: [Mark], other: [Mark], grid: Grid, band: Size) {
+  require one.size == other.size and every index, mark in one {
+    mark == other[index]
+      or not (has_row_in(mark, grid, band) or has_row_in(other[index], grid, band))
+  }
+
+  claim are_alike_in(one, other, grid, band)
+  decreases one.size
+
+  if one.size > 0 {
+    others_may_differ(one[..one.size - 1], other[..other.size - 1], grid, band)
+  }
+}
+
 // Each key's number is its position, so no two have the same.
 spec fn is_numbered<K: Key>(numbers: Map<K, Size>) -> Bool {
   every index, entry in numbers.entry_list() { entry.value == index }
