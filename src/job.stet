@@ -248,8 +248,26 @@ fn Reader.close(edit self, paper: Paper) -> Part {
   }
 }
 
+spec fn Draft.overhangs(self, text: Unfilled, paper: Paper) -> Bool {
+  fields.would_overhang(text.mark, Values.new(@id, text.page, @pages.size), paper)
+}
+
 fn Draft.fill_in(take self, paper: Paper) -> Part {
-  for text in @unfilled {
+  // Every text fits, or the notice is held for the first that doesn't.
+  claim match result {
+    :notice(_) => every text in old @unfilled { not (old self).overhangs(text, paper) }
+    :faulty(faulty) => any at, text in old @unfilled {
+      faulty.line_number == text.line_number
+        and (old self).overhangs(text, paper)
+        and every earlier in (old @unfilled)[..at] { not (old self).overhangs(earlier, paper) }
+    }
+    :paper(_) | :form(_) => false
+  }
+
+  for done, text in @unfilled {
+    invariant @pages.size == (old @pages).size
+    invariant every earlier in @unfilled[..done] { not (old self).overhangs(earlier, paper) }
+
     mark = fields.fill_in(text.mark, Values.new(@id, text.page, @pages.size), paper)
       else return :faulty(Faulty { id: @id, line_number: text.line_number, problem: :off_paper })
 
