@@ -129,6 +129,7 @@ fn Layer.new(take marks: List<Mark>, grid: Grid, costs: Costs) -> Layer {
   var by_band = List.filled(grid.band_count(), List<Size>())
   var totals = List.filled(grid.band_count(), 0)
   for index, mark in marks {
+    // Each band has the cost and the positions of the marks so far.
     invariant every band, cost in totals { cost == cost_in(marks[..index], grid, costs, band) }
     invariant every band, chosen in by_band { chosen == touching(marks, index, grid, band) }
 
@@ -435,7 +436,6 @@ fn Library.form_marks(self, form: Size?, filled: Replacements, band: Size) -> Se
   proved require keeps_rows(@marks_of(form), filled, @grid.paper)
   claim result.chosen == touching(result.drawn(), result.marks.size, @grid, band)
 
-  proof filling_touches_the_same(@marks_of(form), filled, @marks_of(form).size, @grid, band)
   if form is some(index) { @forms[index].layer.select(filled, band) } else { no_marks() }
 }
 

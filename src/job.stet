@@ -264,10 +264,7 @@ fn Draft.fill_in(take self, paper: Paper) -> Part {
     :paper(_) | :form(_) => false
   }
 
-  for done, text in @unfilled {
-    invariant @pages.size == (old @pages).size
-    invariant every earlier in @unfilled[..done] { not (old self).overhangs(earlier, paper) }
-
+  for text in @unfilled {
     mark = fields.fill_in(text.mark, Values.new(@id, text.page, @pages.size), paper)
       else return :faulty(Faulty { id: @id, line_number: text.line_number, problem: :off_paper })
 

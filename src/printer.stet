@@ -105,6 +105,8 @@ pub fn Printer.print<E>(
   for band in 0..sheet.bands.size {
     invariant fire.calls.size == band
       and rows_left == library.grid.paper.height - library.grid.top(band)
+
+    // A buffer that this sheet may print has nothing of another notice's.
     invariant @has_only_forms(library) and @has_own_bands(library, sheet)
     invariant now == plan.start + @machine.time_past(band) and next_draw <= plan.draws.size
     invariant @is_partway(status, sheet.bands, plan, band, next_draw)

@@ -56,22 +56,6 @@ proof fn only_touching_marks_cost(
   }
 }
 
-proof fn filling_touches_the_same(
-  marks: [Mark],
-  filled: Replacements,
-  count: Size,
-  grid: Grid,
-  band: Size,
-) {
-  require count <= marks.size and keeps_rows(marks, filled, grid.paper)
-  claim touching(replaced(marks, filled), count, grid, band) == touching(marks, count, grid, band)
-  decreases count
-
-  if count > 0 {
-    filling_touches_the_same(marks, filled, count - 1, grid, band)
-  }
-}
-
 // A band that no filled-in text touches looks and costs the same on every sheet.
 proof fn filling_leaves_band(marks: [Mark], filled: Replacements, grid: Grid, band: Size) {
   require keeps_rows(marks, filled, grid.paper) and not is_filled_in(filled, grid, band)

@@ -151,7 +151,6 @@ proof fn Proposal.draw_is_safe(self, turn: Int) {
   claim safety.is_safe_draw(@machine, @status, @bands, @plan, @plan.draws[turn])
 
   draw = @plan.draws[turn]
-  prove @tasks.serves(@order[turn], draw.band)
 
   prove every above in 0..draw.band {
     if @plan.feeds[above] == draw.buffer {

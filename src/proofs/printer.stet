@@ -141,7 +141,6 @@ proof fn Printer.may_read(self, status: Status, bands: [Work], plan: Plan, band:
     bands[band].source is :blank
   }
 
-  @machine.time_goes_on(band, band + 1)
   prove every turn in made..plan.draws.size { plan.draws[turn].band > band } by {
     safety.draws_are_in_order(@machine, status, bands, plan, made, turn)
   }
@@ -177,12 +176,5 @@ proof fn Printer.has_read(
   claim @is_partway(status, bands, plan, band + 1, made)
 
   before.may_read(status, bands, plan, band, made)
-  @machine.time_goes_on(band, band + 1)
   @machine.time_goes_on(band + 1, band + 2)
-
-  prove every index in 0..@buffers.size {
-    if plan.feeds[band] != index and is_waiting(plan, band, made, index) {
-      is_waiting(plan, band + 1, made, index)
-    }
-  }
 }
