@@ -66,6 +66,16 @@ A text's words are UTF-8. The font has printable ASCII, the letters from Ã€ to Ã
 other character is a mistake. Ordinary spaces before and after the words are dropped, so pad an amount
 with no-break spaces (U+00A0), which are kept. Ids and form names are ASCII.
 
+In a text's words, in a form or on a page, the fields `{id}`, `{page}` and `{pages}` stand for the
+notice's id, the page's number in it, from 1, and its number of pages:
+
+    text 400 6670 8 {id} page {page} of {pages}
+
+Any other braces are printed, and what's filled in isn't searched again. The text looks and costs as if
+it had been typed out on that line. When the line is read, it has to fit with each field as one
+character. If it overhangs once it's filled in, and the notice has no other mistake, the notice is held
+for the earliest such line, which for a form's text is the `page` line. `--held` saves fields as written.
+
 A mistake inside a notice holds back just that notice, and the report gives its first:
 
       held  B: line 8: this mark doesn't fit on the paper
@@ -81,11 +91,14 @@ buffer is free again after its last.
 - A blank band takes no buffer and no work.
 - A band with only a form's marks is shared by identical neighbors. The costliest such bands stay in
   their buffers, for the rest of the page and for later sheets, as far as the ring can spare them.
+- The bands that a form's text with fields touches are drawn for each sheet. The form's other bands
+  are still shared.
 - A band that's too heavy to draw in its turn gets one of the sheet's first buffers, and is drawn
   ahead of lighter ones above it. Drawing for a sheet begins while the one before it is still printing.
 
 A million two-page A4 notices take about a minute. Only the forms and one notice are in memory, however
-many are held back. Each page of that notice takes about 60 bytes for each band, besides its marks.
+many are held back. Each page of that notice takes about 60 bytes for each band, besides its marks and
+its form's texts that have fields.
 
 ## What's proved, and what isn't
 Most of the proofs begin with the parsed options and marks, and end where the simulated printer hands over a
@@ -101,9 +114,14 @@ Proved, for every job and all settings:
   printed, from one sheet to the next too. The simulated printer keeps its own clock and still checks
   all this on every sheet, and it's proved never to find a fault.
 - **The dots are right, and nothing is left from another notice.** The printer hands over each band
-  of a page once, in order, with exactly the dots of that page's form and its own marks, and hands
-  over nothing else. That covers blank bands, shared ones, and those kept from earlier sheets. The
-  font's table is taken as given, though no two characters share a place in it.
+  of a page once, in order, with exactly the dots of that page's form, as filled in for it, and its own
+  marks, and hands over nothing else. That covers blank bands, shared ones, and those kept from earlier
+  sheets. No band with any of a filled-in text is shared. The font's table is taken as given, though no
+  two characters share a place in it.
+- **An id or a page number is never cut off.** A text that's filled in keeps its place and has the whole
+  of each value, on the paper. Of the texts with fields that were found in a notice, the first that would
+  overhang holds it, and one that fits never does. Finding the fields, working out their values and
+  putting each text on its page are only tested.
 - **A notice is printed whole and in order, or not at all.** A held notice sends nothing to the
   printer. Any other is laid out and planned in full before the paper moves, and nothing can panic
   from its first band to its last. A failure to write `--out`, a lack of memory or a signal can still
@@ -123,8 +141,9 @@ Proved, for every job and all settings:
   timetable starts as early as it can. That the planner adds no needless wait to those is only tested.
 
 Reading, layout and planning aren't proved to finish, or to be free of panics. Their indexes and sums
-are checked at run time, as is that each mark fits its box and the paper. A fault there would stop
-the job between notices, and `--out` would save nothing.
+are checked at run time, as is that each mark fits its box and the paper, and that a filled-in text has
+the rows of the one that it replaces. A fault there would stop the job between notices, and `--out`
+would save nothing.
 
 Only tested:
 - Reading the options, the job and the font, and which form a page's name refers to.
@@ -133,6 +152,9 @@ Only tested:
   for byte, that they print the same dots when run again, and that taking out the notices with
   mistakes changes no other's dots or times. After a failing read or write, it has what was finished,
   or the error says otherwise. It can't be the job, the report or `--out`, under any name.
+- Fields, from the job to the paper. On random jobs, `test/fields.py` compares the dots, the costs and
+  the shared bands with those of the job typed out, and checks the held lines and the `--held` file.
+  That a job with no fields has the same report and speed as before was checked by hand.
 - That no two characters look the same, but for the two spaces. Legibility was judged by eye.
 - The report and the `--out` file. `test/timetable.py` audits the reports of random jobs against the
   costs above, and `test/sheets.py` compares the saved sheets of the example and of random jobs with
