@@ -339,30 +339,7 @@ pub fn Library.lay_out(self, take page: Page) -> Sheet {
   })
 
   if not filled.is_empty() {
-    unfilled = @forms[form else panic("only a form is filled in")].layer.marks
-    if not filled.all(
-      (index, mark) => mark.has_rows_of(unfilled[index]) and @grid.paper.holds(mark)
-    ) {
-      panic("filling in a text only changes its width")
-    }
-
-    spec plain = bands
-    for band in 0..bands.size {
-      invariant bands.size == plain.size and every at, work in bands {
-        if at < band and is_filled_in(filled, @grid, at) {
-          work.source is :own
-            and work.cost
-              == wipe + cost_in(replaced(unfilled, filled), @grid, @costs, at) + own.costs[at]
-        } else {
-          work == plain[at]
-        }
-      }
-
-      if filled.any((_, mark) => mark.touches(@grid.band(band))) {
-        cost = wipe + @filled_cost(form, filled, band) + own.costs[band]
-        bands[band] = Work { source: :own, cost }
-      }
-    }
+    @add_filled(edit bands, form else panic("only a form is filled in"), filled, own)
   }
 
   prove every band in 0..bands.size {
@@ -380,6 +357,33 @@ pub fn Library.lay_out(self, take page: Page) -> Sheet {
 fn Library.form_band(self, form: Size?, band: Size) -> (Strip?, Int) {
   index = form else return (none, 0)
   (@forms[index].strips[band], @forms[index].layer.costs[band])
+}
+
+// Makes each band that a filled-in text touches the sheet's own, at its new cost.
+fn Library.add_filled(self, edit bands: [Work], form: Size, filled: Replacements, own: Layer) {
+  require form < @forms.size and bands.size == own.costs.size == @grid.band_count()
+  require filled.all((index, mark) => mark.has_rows_of(@forms[form].layer.marks[index]))
+  require filled.all((_, mark) => @grid.paper.holds(mark))
+  claim keeps_rows(@marks_of(form), filled, @grid.paper)
+  claim every band, work in bands {
+    if is_filled_in(filled, @grid, band) {
+      work.source is :own
+        and work.cost
+          == @costs.stated_wipe(@grid.paper, @grid.band_rows)
+            + cost_in(replaced(@marks_of(form), filled), @grid, @costs, band)
+            + own.costs[band]
+    } else {
+      work == (old bands)[band]
+    }
+  }
+
+  wipe = @costs.wipe(@grid.paper, @grid.band_rows)
+  for band in 0..bands.size {
+    if filled.any((_, mark) => mark.touches(@grid.band(band))) {
+      cost = wipe + @filled_cost(form, filled, band) + own.costs[band]
+      bands[band] = Work { source: :own, cost }
+    }
+  }
 }
 
 fn Library.filled_cost(self, form: Size?, filled: Replacements, band: Size) -> Int {
