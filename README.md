@@ -104,7 +104,8 @@ its form's texts that have fields.
 Most of the proofs begin with the parsed options and marks, and end where the simulated printer hands over a
 band's rows. They rest on a few definitions, which are the part to read: `src/dots.stet` says which
 dots are black, `src/safety.stet` what a safe plan is, `Costs.stated` and `Costs.stated_wipe` what
-drawing costs, and `Machine.time_past` when the paper reaches a band.
+drawing costs, `Machine.time_past` when the paper reaches a band, and `Values.type_out` and
+`Library.form_on` what a text and a form are once they're filled in.
 
 Proved, for every job and all settings:
 - **The stated costs are used.** Each setting of the printer's reaches it unchanged, and a band that
@@ -154,7 +155,7 @@ Only tested:
   or the error says otherwise. It can't be the job, the report or `--out`, under any name.
 - Fields, from the job to the paper. On random jobs, `test/fields.py` compares the dots, the costs and
   the shared bands with those of the job typed out, and checks the held lines and the `--held` file.
-  That a job with no fields has the same report and speed as before was checked by hand.
+  Jobs with no fields were compared by hand with the program from before fields, for reports and speed.
 - That no two characters look the same, but for the two spaces. Legibility was judged by eye.
 - The report and the `--out` file. `test/timetable.py` audits the reports of random jobs against the
   costs above, and `test/sheets.py` compares the saved sheets of the example and of random jobs with
