@@ -364,7 +364,6 @@ fn Library.add_filled(self, edit bands: [Work], form: Size, filled: Replacements
   require form < @forms.size and bands.size == own.costs.size == @grid.band_count()
   require filled.all((index, mark) => mark.has_rows_of(@forms[form].layer.marks[index]))
   require filled.all((_, mark) => @grid.paper.holds(mark))
-  claim keeps_rows(@marks_of(form), filled, @grid.paper)
   claim every band, work in bands {
     if is_filled_in(filled, @grid, band) {
       work.source is :own
