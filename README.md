@@ -101,45 +101,47 @@ many are held back. Each page of that notice takes about 60 bytes for each band,
 its form's texts that have fields.
 
 ## What's proved, and what isn't
-Most of the proofs begin with the parsed options and marks, and end where the simulated printer hands over a
-band's rows. They rest on a few definitions, which are the part to read: `src/dots.stet` says which
-dots are black, `src/safety.stet` what a safe plan is, `Costs.stated` and `Costs.stated_wipe` what
-drawing costs, `Machine.time_past` when the paper reaches a band, and `Values.type_out` and
-`Library.form_on` what a text and a form are once they're filled in.
+Most of the proofs begin with a notice as it was read, and end where the simulated printer hands over a
+band's rows. Reading the job and writing the files are only tested. So it isn't proved that what was read
+is one taxpayer's whole notice: a stray `end` cuts one short, and overwriting the job during a run can
+mix two (see REVIEWS.md).
 
 Proved, for every job and all settings:
-- **The stated costs are used.** Each setting of the printer's reaches it unchanged, and a band that
-  isn't blank is charged just what "Costs and planning" says.
+- **The stated costs are used.** The printer gets each setting unchanged, and a band that isn't blank
+  is charged just what "Costs and planning" says.
 - **No sheet is spoiled.** Every band is drawn by the time the paper reaches its first row, one at a
   time, in one of the buffers that the printer was given. No buffer is drawn in until it has been
   printed, from one sheet to the next too. The simulated printer keeps its own clock and still checks
   all this on every sheet, and it's proved never to find a fault.
-- **The dots are right, and nothing is left from another notice.** The printer hands over each band
-  of a page once, in order, with exactly the dots of that page's form, as filled in for it, and its own
-  marks, and hands over nothing else. That covers blank bands, shared ones, and those kept from earlier
-  sheets. No band with any of a filled-in text is shared. The font's table is taken as given, though no
-  two characters share a place in it.
-- **An id or a page number is never cut off.** A text that's filled in keeps its place and has the whole
-  of each value, on the paper. Of the texts with fields that were found in a notice, the first that would
-  overhang holds it, and one that fits never does. Finding the fields, working out their values and
-  putting each text on its page are only tested.
+- **The dots are right, and nothing is left from another notice.** Each band of a page is printed once,
+  in order, with just the dots of that page's filled-in form and its own marks. That covers blank bands,
+  shared ones, and those kept from earlier sheets. A band that a filled-in text touches is never shared.
+  The shapes of the characters are taken as given.
+- **An id or a page number is never cut off at the paper's edge.** The proved part is that filling in a
+  text keeps its place and the whole of each value, and holds the notice just when the text would
+  overhang. Finding the fields, working out their values, putting each text on its page and blaming the
+  earliest line are only tested. A later fill can still hide part of an id.
 - **A notice is printed whole and in order, or not at all.** A held notice sends nothing to the
-  printer. Any other is laid out and planned in full before the paper moves, and nothing can panic
-  from its first band to its last. A failure to write `--out`, a lack of memory or a signal can still
-  stop it.
-- **A notice with no mistake is only held back for a page that doesn't fit,** by the planner's own
-  measure. The page fits in the N buffers that it's said to need, and not in N - 1. The planner never
-  gives up on a page that fits, whatever the sheets before it left in the buffers.
-- **A notice is printed or handed back, once, and never both.** Unless the job stops there, each
-  notice that has been read is either printed or passed on for `--held`. Gathering its lines and
-  writing them to the file are only tested.
-- **A mistake stays in its own notice.** Inside a notice, only a `paper`, `form` or `notice` line is
-  refused, and no other changes the paper or the forms. Once a mistake is found, the notice stays held
-  for it, and leaves the planner and the printer just as they were. Finding mistakes is only tested.
+  printer. Any other is planned in full before the paper moves, and nothing can panic from its first
+  band to its last. A failure to write `--out`, a lack of memory or a signal can still stop it.
+- **A notice with no mistake or overhanging text is only held for want of buffers.** The planner can fit
+  the page in the N buffers that it's said to need, and can't in N - 1, whatever was printed before it.
+  A plan that the planner doesn't try may need fewer.
+- **A notice is printed or passed on for `--held`, once, and never both,** unless the job stops there.
+- **A mistake stays in its own notice.** No line of a notice changes the paper or the forms, and only a
+  `paper`, `form` or `notice` line there stops the job. But any line whose first word is `end` ends the
+  notice, so what follows a stray one can stop the job too. Once a mistake is found, the notice stays
+  held for it, and leaves the planner and the printer just as they were. Finding mistakes is only tested.
 - **No sheet is printed that would end more than 2,000 years into the job.** A notice is only refused
   on that ground if one of its planned sheets would, and before any of it is printed.
-- Given an order of drawing, with each band's cost, deadline and the time its buffer comes free, the
-  timetable starts as early as it can. That the planner adds no needless wait to those is only tested.
+- **A sheet's timetable starts as early as the planner's choices allow.** Those are the order of drawing,
+  and when each buffer counts as free. They're only tested, and can cause pauses that a better plan would
+  avoid (see REVIEWS.md).
+
+The proofs rest on a few definitions, which are the part to read: `src/dots.stet` says which dots are
+black, `src/safety.stet` what a safe plan is, `Costs.stated` and `Costs.stated_wipe` what drawing costs,
+`Machine.time_past` when the paper reaches a band, and `Values.type_out` and `Library.form_on` what a
+text and a form are once they're filled in.
 
 Reading, layout and planning aren't proved to finish, or to be free of panics. Their indexes and sums
 are checked at run time, as is that each mark fits its box and the paper, and that a filled-in text has
