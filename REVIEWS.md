@@ -76,3 +76,65 @@ These follow from what README.md or NOTES.md says, but could hurt a user. Each w
   runs at once.
 - A notice of 100,000 pages, 50,000 forms, 5,500 fields in a form, an id of 10 MB, and the largest paper
   and longest text. None took much over a second.
+
+## 2027-01-08, a second review, at b077cd1
+Two more bugs, both minor. Neither prints a wrong dot or makes a band late. The code hasn't changed since
+the review above, so its two bugs are still open.
+
+### Bug 3 (minor): after a signal, the hidden files lack held notices and the end of the sheets
+
+    (cat examples/notices.job; sleep 3) | timeout 2 bandplan --out o.pbm --held h.job
+    wc -c .*.saving~
+
+**Right:** 1,805 bytes beside h.job, with A-1004, and 26,099,598 beside o.pbm. The report shows six
+sheets printed and A-1004 held, and NOTES.md says that after a signal, "what they would have had so far
+stays in a hidden file beside each".
+
+**Seen,** every time, and with SIGINT and SIGHUP too: the held file is empty. The other has 25,955,758
+bytes, so it stops partway through the second sheet of A-1003. Someone who recovers from these files
+loses held notices, and gets part of a printed one.
+
+The pipe only makes it repeatable. A run on a file of 200,000 notices, stopped after 3 s, had reported
+53 as held, and its hidden file was empty.
+
+### Bug 4 (minor): a form's identical bands aren't shared if they're in one image, so the notice is held
+This form has only a bar code, which is 16 bands tall:
+
+    rows() { for i in $(seq $1); do printf ' %s' $2; done; }
+    printf 'paper 4960 7016\nform f\nimage 400 1280 128%s\nend\nnotice N\npage f\nend\n' \
+      "$(rows 16 a5c3a5c3)" | bandplan
+
+**Right:** it prints, with one band drawn and 15 shared. The 16 bands have the same dots. README.md says
+that "a band with only a form's marks is shared by identical neighbors", and SPEC.md that repeated form
+bands are shared.
+
+**Seen:** "held  N: page 1 needs 15 buffers". With 15, it draws all 16 and starts at 742 ms. Written as
+16 images of one row each, it prints the same dots with one buffer, and starts at 12 ms.
+
+### For the owner to decide
+These follow from what README.md or NOTES.md says, but could hurt a user. Each was tried.
+- **More buffers can make a job slower.** This one has 1 pause with 18 or 22 buffers, but 40 with 19, 20
+  or 21, and takes up to 8% longer. Of 2,000 random jobs, 20 were over 1% slower with more buffers. The
+  worst in any search was 15%.
+
+      { printf 'paper 4960 7016\nform f\nimage 0 3840 128%s\nimage 0 5120 128%s\nend\n' \
+          "$(rows 11 ffff)" "$(rows 6 f)"
+        printf 'form g\nimage 0 0 128%s\nend\n' "$(rows 10 ffff)"
+        for i in $(seq 40); do printf 'notice N\npage f\npage g\nend\n'; done; } | bandplan -b 19
+
+- **A notice can end up in neither file.** If `--out` runs out of room in the example's second notice,
+  no sheets are saved, but `--held` is still replaced, and has no notices. It exits with 3, and says only
+  that the sheets weren't saved.
+- **An earlier run's `--held` file survives a job that stops before its first notice.** It exits with 2,
+  but a script that goes on to run that file would print the old notices again.
+- **A notice that's in the job twice is printed twice,** with no warning, since ids needn't be unique.
+
+### Tried, with nothing wrong
+- 11,000 random A4 jobs, each with 12 to 24 different numbers of buffers, without a panic. In the 2,000
+  that were checked for it, more buffers never held a notice that fewer had printed.
+- Bands of 2 to 128 rows, with up to 4,096 buffers. The slowest took 8 s for 1,000 notices.
+- A million notices with footers (84 s, 13 MB), a form that's a full-page scan, a line of 268 MB, a form
+  for each of 100,000 notices, and a notice of five million lines with no `end`.
+- Options that are empty, repeated, misspelled or `-`. File names that are long or aren't UTF-8, the job
+  as /dev/fd/3 or as a partly read standard input, and the mode and owner of a saved file.
+- Texts that end in à, Å, a no-break space or a control character.
