@@ -1,10 +1,7 @@
 # Notes
 
 ## Open questions
-- **Should a form's band that has a field in it be shared when two sheets fill it in alike?** It isn't.
-  The bands that such a text touches are drawn for each sheet, as if the text were on the page, and the
-  form's other bands are shared. Sharing "page 1 of 2" would save a little drawing, but would keep what
-  one notice filled in for the next to print, against rule 3.
+None.
 
 ## Rules that must always hold
 1. No sheet is spoiled. It starts only when the plan has every band drawn before the paper gets
@@ -44,6 +41,7 @@
 - A mark that overhangs the paper is a mistake, and isn't cut to fit.
 - A form's text that has fields keeps its place among the form's marks, so a later fill hides it. It has
   to fit even then. `--plan` calls the bands that it touches `own`.
+- A band with a field in it is never shared, even if two sheets fill it in alike.
 - There's no way to print `{id}`, `{page}` or `{pages}` as it's spelled in one text, except from an id.
 - The buffers in "With 2,048 buffers" have a comma, like every count in the summary, though a held
   page's line and `--buffers` have none.
@@ -57,8 +55,9 @@
   else goes there.
 - For `--held`, a notice is finished once it has been printed or held, even if it couldn't be reported.
   The lines that it saves keep their endings, and the `paper` line keeps a byte-order mark.
-- A signal ends the program at once, and leaves `--out` and `--held` as they were. What they would have
-  had so far stays in a hidden file beside each, `.NAME.*.saving~`, until the next save.
+- A signal ends the program at once, and leaves `--out` and `--held` as they were. A hidden file,
+  `.NAME.*.saving~`, stays beside each until the next save. Don't recover from those: they can lack held
+  notices, and stop partway through a printed one.
 - Times count from when drawing begins, and the first sheet's wait isn't a pause. Reading and planning
   take no simulated time.
 - A notice that would end more than 2,000 years into the job stops it, and is neither printed nor held.
