@@ -689,3 +689,23 @@ test "a form's field with no room for one character stops the job" with scenario
       == CommandResult { exit_code: 2, stdout: report.heading, stderr }
   })
 }
+
+test "a form feed or a carriage return around a text's words holds its notice" with scenarios {
+  input = "paper 600 256\nnotice A\npage\ntext 0 0 4 Ann\u{c}\nend\n"
+    + "notice B\npage\ntext 0 0 4 \u{c}Ann\nend\n"
+    + "notice C\npage\ntext 0 0 4 \rAnn\nend\n"
+    + "notice D\npage\ntext 0 0 4  \tAnn\t \r\nend\n"
+  stdout = """
+     sheet      start ms    pause ms  drawn  shared  blank  page
+      held  A: line 4: the font doesn't have U+000C
+      held  B: line 8: the font doesn't have U+000C
+      held  C: line 12: the font doesn't have U+000D
+         1         0.084           -      1       0      1  D/1
+    Printed 1 notice on 1 sheet in 8.276 ms, with 0 pauses.
+    Held back 3 notices.
+
+    """
+  with_tool(() => {
+    expect run_command("", input: input) == CommandResult { exit_code: 1, stdout }
+  })
+}
