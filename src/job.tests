@@ -140,6 +140,23 @@ test "each character is one cell wide, and no-break spaces are kept at both ends
   expect parts[1] == :form([Mark { x: 0, y: 0, width: 29, height: 9, ink }])
 }
 
+test "no byte but a space or a tab is passed over, anywhere in a line" {
+  line = each("page f", "fill 1 1 2 2 8", "text 1 1 1 a b", "image 1 1 1 f0 0f")
+  padding = each(" ", "")
+  before = "paper 100 50\nform f\nend\nnotice a\npage\n"
+  clean = read_all("{before}{line}\nend")
+  padded = "{padding}{line}{padding}"
+  for at in 0..=padded.size {
+    for code in 0..256 {
+      byte = u8(code)
+
+      // A line feed isn't in a line, and a number may begin with 0.
+      if byte is ' ' | '\t' | '\n' | '0' { continue }
+      expect read_all(concat([before, padded[..at], [byte], padded[at..], "\nend"])) != clean
+    }
+  }
+}
+
 test "a mark may reach the edge of the paper, but not cross it" {
   expect problem_with_mark("text 89 41 1 ab") is none
   expect problem_with_mark("text 90 41 1 ab") == :off_paper
