@@ -31,6 +31,8 @@ None.
   printed or held, and `--out` and `--held` save them, but no part of the unfinished one.
 - A text whose words aren't UTF-8 is reported as that, even if a character before the bad bytes isn't in
   the font. A letter followed by a combining accent is two characters, and the font lacks the second.
+- Only spaces and tabs separate words, or an image's rows. A form feed, or a carriage return that isn't
+  part of a CR LF, is a mistake anywhere but in a comment.
 - A job has no last line, so one that's cut off just after a notice's `end` looks complete.
 - If the job can't be read or the report can't be written, it stops between notices, and `--out` saves
   those that were printed. A notice is printed before it's reported, so the report may lack the last.

@@ -63,8 +63,8 @@ Sizes are in dots, from the top left corner. Blank lines, and those that begin w
 | `image X Y SCALE ROW…` | Each row is hex digits, in which a 1 bit is a black square of side SCALE |
 
 A text's words are UTF-8. The font has printable ASCII, the letters from À to ÿ, and £, § and €. Any
-other character is a mistake. Ordinary spaces before and after the words are dropped, so pad an amount
-with no-break spaces (U+00A0), which are kept. Ids and form names are ASCII.
+other character is a mistake. Only ordinary spaces and tabs before and after the words are dropped, so
+pad an amount with no-break spaces (U+00A0), which are kept. Ids and form names are ASCII.
 
 In a text's words, in a form or on a page, the fields `{id}`, `{page}` and `{pages}` stand for the
 notice's id, the page's number in it, from 1, and its number of pages:

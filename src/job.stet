@@ -289,7 +289,7 @@ fn read_fill(edit words: Words, paper: Paper) -> Mark {
 fn read_text(edit words: Words, paper: Paper) -> Mark {
   (x, y) = (words.position(:bad_text), words.position(:bad_text))
   scale = words.length(:bad_text)
-  characters = fields.collapse(in_font(words.rest.trim()))
+  characters = fields.collapse(in_font(words.rest.trim_chars(blanks)))
   if characters.is_empty() { fail Problem.bad_text }
   columns = Length.of((characters.size - 1) * font.pitch + font.width) else fail Problem.off_paper
   place(paper, x, y, columns * scale, font.height * scale, :text(scale, characters))
@@ -298,7 +298,8 @@ fn read_text(edit words: Words, paper: Paper) -> Mark {
 fn read_image(edit words: Words, paper: Paper) -> Mark {
   (x, y) = (words.position(:bad_image), words.position(:bad_image))
   scale = words.length(:bad_image)
-  rows = words.rest.words().list()
+  var rows = List<[u8]>()
+  while words.next() is some(row) { rows.push(row) }
   first_row = rows.first() else fail Problem.bad_image
   digits_per_row = Length.of(first_row.size) else fail Problem.off_paper
   row_count = Length.of(rows.size) else fail Problem.off_paper
