@@ -709,3 +709,83 @@ test "a form feed or a carriage return around a text's words holds its notice" w
     expect run_command("", input: input) == CommandResult { exit_code: 1, stdout }
   })
 }
+
+test "a notice with an end in its middle is held and saved whole" with scenarios {
+  input = """
+    paper 600 256
+    notice A
+    page
+    text 0 0 4 \{page} of \{pages}
+    end
+
+    # the back
+    page
+    end
+    notice B
+    page
+    text 0 0 4 Pay by the
+    end of May
+    text 0 128 4 Bob
+    end
+    notice C
+    page
+    text 0 0 4 Ann
+    end
+    # between notices
+    notice D
+    page
+    end
+    end
+
+    """
+  first = """
+     sheet      start ms    pause ms  drawn  shared  blank  page
+      held  A: line 5: this end is in the middle of the notice
+      held  B: line 13: there's more on this line than expected
+         1         0.084           -      1       0      1  C/1
+      held  D: line 23: this end is in the middle of the notice
+    Printed 1 notice on 1 sheet in 8.276 ms, with 0 pauses.
+    Held back 3 notices.
+
+    """
+  second = """
+     sheet      start ms    pause ms  drawn  shared  blank  page
+      held  A: line 5: this end is in the middle of the notice
+      held  B: line 13: there's more on this line than expected
+      held  D: line 18: this end is in the middle of the notice
+    Printed 0 notices on 0 sheets in 0.000 ms, with 0 pauses.
+    Held back 3 notices.
+
+    """
+  with_tool(() => {
+    expect run_command("--held held.job", input: input)
+      == CommandResult { exit_code: 1, stdout: first }
+    expect read_file("held.job")
+      == input.replace("notice C\npage\ntext 0 0 4 Ann\nend\n# between notices\n", "")
+    expect run_command("held.job") == CommandResult { exit_code: 1, stdout: second }
+  })
+}
+
+test "a notice is printed before the line after it stops the job" with scenarios {
+  input = "paper 600 256\nnotice Z\nend\npage\nend\n"
+    + "notice A\npage\ntext 0 0 4 Ann\nend\nnotcie B\npage\nend\n"
+  stdout = """
+     sheet      start ms    pause ms  drawn  shared  blank  page
+      held  Z: line 3: a notice needs at least one page
+         1         0.084           -      1       0      1  A/1
+
+    """
+  stderr = "bandplan: line 10: expected paper, form, notice, page, fill, text, image or end\n"
+  with_tool(() => {
+    expect run_command("", input: input) == CommandResult { exit_code: 2, stdout, stderr }
+  })
+}
+
+test "a notice that's cut short after an end in its middle isn't printed" with scenarios {
+  input = "paper 600 256\nnotice A\npage\ntext 0 0 4 Ann\nend\npage\n"
+  stderr = "bandplan: line 6: the job stops in the middle of a form or a notice\n"
+  with_tool(() => {
+    expect run_command("", input: input)
+      == CommandResult { exit_code: 2, stdout: report.heading, stderr }
+  })
+}
