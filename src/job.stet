@@ -25,6 +25,7 @@ pub type Problem =
   | unknown_form
   | missing_end
   | stray_end
+  | early_end
   | stray_page
   | stray_mark
   | no_pages
@@ -47,6 +48,7 @@ pub table Problem.message(self) -> Text {
   :unknown_form         => "no form with this name has been defined"
   :missing_end          => "the form or notice before this has no end"
   :stray_end            => "there's no form or notice to end"
+  :early_end            => "this end is in the middle of the notice"
   :stray_page           => "a page has to be in a notice"
   :stray_mark           => "a mark has to be in a form or a page"
   :no_pages             => "a notice needs at least one page"

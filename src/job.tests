@@ -88,6 +88,23 @@ test "a mistake in a notice holds just that notice" {
   expect mistake_in("page\ncircle\npage\nfill 0 0 1 1\nfill 0 0 999 1\nend a") == (4, :unknown_word)
 }
 
+test "an end anywhere inside a notice holds all of it, and the next is read as usual" {
+  lines = ["page", "fill 0 0 1 1", "text 0 0 1 a", "page", "image 0 0 1 f", "end"]
+  at = each(0..lines.size)
+  stray = each("end", " end ", "end of May")
+  skipped = each("", "\n \t\n", "# notice c\n", "end\n")
+  problem: Problem = if stray == "end of May" {
+    :extra_words
+  } else if at == 0 {
+    :no_pages
+  } else {
+    :early_end
+  }
+
+  above = lines[..at].map(line => "{line}\n").join("")
+  expect mistake_in("{above}{stray}\n{skipped}{lines[at..].join("\n")}") == (3 + at, problem)
+}
+
 test "a notice with no end stops the job, even if it already has a mistake" {
   begun = "form f\nend\nnotice a\n{each("", "page", "oops")}"
   expect problem_with("{begun}\npaper 100 50\nend") == :second_paper

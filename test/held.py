@@ -14,6 +14,7 @@ HEADER = b"P4\n64 40\n"
 SHEET_BYTES = len(HEADER) + 8 * 40
 NOISE = [b"", b"  \t", b"# end", b" #notice x \xff"]
 MISTAKES = [b"page later", b"page a b", b"fill 1 0 64 1", b"image 0 0 1 g", b"ending", b"text 0 0 1 \xfc", b"\xef\xbb\xbfend"]
+STRAY_ENDS = [b" end", b"end\t", b"end of May"]
 seen = Counter()
 
 
@@ -40,10 +41,10 @@ def random_notice(rng, name, forms):
     lines = with_noise(rng, [*lines, b"end"])
     if rng.random() < 0.3:
         for _ in range(rng.randint(0, 2)):
-            lines.insert(rng.randint(1, len(lines) - 1), rng.choice(MISTAKES))
+            lines.insert(rng.randint(1, len(lines) - 1), rng.choice(MISTAKES + STRAY_ENDS))
         if rng.random() < 0.3:
             lines[-1] = b"end now"
-        mistake = next((at for at, line in enumerate(lines) if line in [*MISTAKES, b"end now"]), None)
+        mistake = next((at for at, line in enumerate(lines) if line in [*MISTAKES, *STRAY_ENDS, b"end now"]), None)
     return Piece(name, joined(rng, lines), pages, mistake)
 
 
