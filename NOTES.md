@@ -26,9 +26,11 @@ None.
 - "Needs N buffers" is the least for this planner, which draws in page order once the paper is moving,
   and keeps form bands costliest first. A search of every set of bands would sometimes save one.
 - A mistake after a `notice` line, up to and including its `end`, holds that notice. An `end` with more
-  words after it is such a mistake, and still ends the notice.
+  words after it, or before any page, is reported as that, even in the middle of the notice.
 - Any other mistake stops the job at that line, with no summary. The notices before it have been
   printed or held, and `--out` and `--held` save them, but no part of the unfinished one.
+- A notice is unfinished until the line after its `end`, or the job's end, has been read. It's printed or
+  held even if that line then stops the job.
 - A text whose words aren't UTF-8 is reported as that, even if a character before the bad bytes isn't in
   the font. A letter followed by a combining accent is two characters, and the font lacks the second.
 - Only spaces and tabs separate words, or an image's rows. A form feed, or a carriage return that isn't

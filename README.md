@@ -82,6 +82,15 @@ A mistake inside a notice holds back just that notice, and the report gives its 
 
 A mistake anywhere else, or in the `notice` line itself, stops the job. So does a notice with no `end`.
 
+In a notice, a line whose first word is `end` doesn't end it if the next line's first word is `page`,
+`fill`, `text`, `image` or `end`, skipping blank lines and comments. It's then a mistake like any other:
+
+      held  A: line 5: this end is in the middle of the notice
+
+So a notice waits for the next line, or the job's end, before it prints. A form ends at its first `end`.
+The rule looks no further than that line. If a stray `end` is followed by any other word, such as `pgae`,
+or the job is cut off just there, what came before it is taken for the whole notice, and may print.
+
 ## Costs and planning
 One processor draws one band at a time. A band costs a wipe of the buffer, and for each mark that
 touches it, `--mark-time` plus the area of the mark's box in that band at the rate for its kind. Each
@@ -103,8 +112,7 @@ its form's texts that have fields.
 ## What's proved, and what isn't
 Most of the proofs begin with a notice as it was read, and end where the simulated printer hands over a
 band's rows. Reading the job and writing the files are only tested. So it isn't proved that what was read
-is one taxpayer's whole notice: a stray `end` cuts one short, and overwriting the job during a run can
-mix two (see REVIEWS.md).
+is one taxpayer's whole notice: overwriting the job during a run can mix two (see REVIEWS.md).
 
 Proved, for every job and all settings:
 - **The stated costs are used.** The printer gets each setting unchanged, and a band that isn't blank
@@ -129,9 +137,11 @@ Proved, for every job and all settings:
   A plan that the planner doesn't try may need fewer.
 - **A notice is printed or passed on for `--held`, once, and never both,** unless the job stops there.
 - **A mistake stays in its own notice.** No line of a notice changes the paper or the forms, and only a
-  `paper`, `form` or `notice` line there stops the job. But any line whose first word is `end` ends the
-  notice, so what follows a stray one can stop the job too. Once a mistake is found, the notice stays
+  `paper`, `form` or `notice` line there stops the job. Once a mistake is found, the notice stays
   held for it, and leaves the planner and the printer just as they were. Finding mistakes is only tested.
+- **An `end` in the middle of a notice holds it.** The reader closes a notice just when the rule above
+  says, and holds one that goes on after an `end`. What follows a stray `end` that the rule misses is
+  outside the notice. Finding a line's first word, and giving the reader each line, are only tested.
 - **No sheet is printed that would end more than 2,000 years into the job.** A notice is only refused
   on that ground if one of its planned sheets would, and before any of it is printed.
 - **A sheet's timetable starts as early as the planner's choices allow.** Those are the order of drawing,

@@ -77,28 +77,57 @@ pub type Reader {
   forms: Map<Text, Size> = Map(),
   field_texts: List<Map<Size, Mark>> = [],  // Each form's texts that have fields, by position.
   open: Open = :nothing,
+
+  // Where the open notice has an `end`, until a later line shows whether that was its last.
+  end_line: Int? = none,
 }
   claim @open is :nothing or @paper is not none
+  claim @end_line is none or @open is :notice(_) | :faulty(_)
 
 pub fn Reader.new() -> Reader { Reader {} }
 
 const byte_order_mark = "\u{feff}"
 
-// Returns the part that this line finishes, if there is one. It fails for a mistake that stops the
-// job.
+// Call this with each line before it's read. It returns the notice above, if the line shows that it
+// has ended. That notice is whole even if the line then stops the job.
+pub fn Reader.close_before(edit self, line: [u8]) -> Part? {
+  // A notice is closed just when it has an end, and the next line isn't more of it.
+  claim (result is not none)
+    == (old @end_line is not none
+      and keyword_of(line) is some(keyword)
+      and keyword is not "page" | "fill" | "text" | "image" | "end")
+
+  claim if result is none { identical(self, old self) } else { @has_closed(old self, result) }
+
+  if @end_line is none { return none }
+  match try keyword_of(line) {
+    "page" | "fill" | "text" | "image" | "end" => none
+    else => @close_notice()
+  }
+}
+
+// The reader has handed over its notice, which is still held for any mistake that was found in it.
+spec fn Reader.has_closed(self, before: Reader, part: Part?) -> Bool {
+  identical(self, Reader { ..before, open: :nothing, end_line: none })
+    and part is some(:notice(_) | :faulty(_))
+    and if before.open is :faulty(first) { part == :faulty(first) }
+}
+
+// Returns the paper or the form that this line finishes, if there is one. It fails for a mistake
+// that stops the job.
 pub fn Reader.read(edit self, line: [u8]) -> Part? {
   @line_number += 1
   var words = Words {
     rest: if @line_number == 1 { line.strip_prefix(byte_order_mark) else line } else { line },
   }
 
-  keyword = try words.next()
-  if keyword[0] == '#' { none } else { @read_words(keyword, edit words) }
+  keyword = try words.keyword()
+  @read_words(keyword, edit words)
 }
 
 fn Reader.read_words(edit self, keyword: [u8], edit words: Words) -> Part? {
   // Inside a notice, only these three lines stop the job. No other changes the paper or the forms,
-  // and nothing but its end closes the notice.
+  // or closes the notice, and only an end leaves it ready to be closed.
   claim if old @open is :notice(_) | :faulty(_) {
     fails == (keyword == "paper" or keyword == "form" or keyword == "notice")
   }
@@ -107,29 +136,29 @@ fn Reader.read_words(edit self, keyword: [u8], edit words: Words) -> Part? {
     @paper == old @paper
       and identical(@forms, old @forms)
       and identical(@field_texts, old @field_texts)
-      and if keyword == "end" {
-        result is some(:notice(_) | :faulty(_)) and @open is :nothing
-      } else {
-        result is none and @open is :notice(_) | :faulty(_)
-      }
+      and result is none
+      and @open is :notice(_) | :faulty(_)
+      and @end_line == if keyword == "end" { some(@line_number) } else { none }
   }
 
   // A notice that has a mistake stays held, for that first one.
-  claim if succeeds and old @open is :faulty(first) {
-    @open == :faulty(first) or result == :faulty(first)
-  }
+  claim if succeeds and old @open is :faulty(first) { @open == :faulty(first) }
+
+  // One that goes on after an end is held.
+  claim if succeeds and old @end_line is not none { @open is :faulty(_) }
 
   if keyword == "paper" { return :paper(@set_paper(edit words)) }
 
   paper = @paper else fail Problem.no_paper
+  if @end_line.take() is some(end_line) { @hold_notice(:early_end, end_line) }
   @apply(keyword, edit words, paper) catch problem {
     // Inside a notice, these mean that its end is missing, so there's no telling whose lines are
     // whose.
     if keyword == "form" or keyword == "notice" { fail problem }
-    @hold_notice(problem)
+    @hold_notice(problem, @line_number)
   }
 
-  if keyword == "end" { @close(paper) } else { none }
+  if keyword == "end" { @read_end() } else { none }
 }
 
 fn Reader.apply(edit self, keyword: [u8], edit words: Words, paper: Paper) {
@@ -151,20 +180,31 @@ fn Reader.apply(edit self, keyword: [u8], edit words: Words, paper: Paper) {
 }
 
 // Fails with the problem if there's no notice to hold.
-fn Reader.hold_notice(edit self, problem: Problem) {
+fn Reader.hold_notice(edit self, problem: Problem, line_number: Int) {
   match @open {
     :nothing | :form(_) => fail problem
-    :notice(notice) => @open = :faulty(Faulty { id: notice.id, line_number: @line_number, problem })
+    :notice(notice) => @open = :faulty(Faulty { id: notice.id, line_number, problem })
     :faulty(_) => {}
   }
 }
 
 pub fn Reader.is_between_parts(self) -> Bool { @open is :nothing }
 
-// Call this at the end of the input.
-pub fn Reader.finish(self) {
+// Whether a notice's `end` has been followed by blank lines or comments, and nothing else yet.
+pub fn Reader.is_past_end(self) -> Bool { @end_line is some(end_line) and end_line < @line_number }
+
+// Call this at the end of the input. It returns the job's last part, if that's a notice.
+pub fn Reader.finish(edit self) -> Part? {
+  claim if old @end_line is none {
+    fails or result is none
+  } else {
+    succeeds and @has_closed(old self, result)
+  }
+
+  if @end_line is not none { return @close_notice() }
   if @paper is none { fail Problem.no_paper }
   if @open is not :nothing { fail Problem.cut_short }
+  none
 }
 
 fn Reader.set_paper(edit self, edit words: Words) -> Paper {
@@ -233,19 +273,30 @@ fn Reader.add(edit self, take mark: Mark) {
   }
 }
 
-fn Reader.close(edit self, paper: Paper) -> Part {
-  match replace(edit @open, :nothing) {
-    :nothing => fail Problem.stray_end
-    :form(marks) => {
-      var texts = Map<Size, Mark>()
-      for index, mark in marks {
-        if fields.are_in(mark) { texts[index] = mark }
-      }
+// A form ends at once, but a notice waits for the next line.
+fn Reader.read_end(edit self) -> Part? {
+  if @open is :notice(_) | :faulty(_) {
+    @end_line = @line_number
+    return none
+  }
 
-      @field_texts.push(texts)
-      :form(marks)
-    }
-    :notice(notice) => notice.fill_in(paper)
+  :form(marks) = replace(edit @open, :nothing) else fail Problem.stray_end
+  var texts = Map<Size, Mark>()
+  for index, mark in marks {
+    if fields.are_in(mark) { texts[index] = mark }
+  }
+
+  @field_texts.push(texts)
+  :form(marks)
+}
+
+fn Reader.close_notice(edit self) -> Part {
+  proved require @end_line is not none
+
+  @end_line = none
+  match replace(edit @open, :nothing) {
+    :nothing | :form(_) => never
+    :notice(notice) => notice.fill_in(@paper else never)
     :faulty(faulty) => :faulty(faulty)
   }
 }
@@ -350,6 +401,17 @@ fn Words.next(edit self) -> [u8]? {
   end = from_word.find_in(blanks) else from_word.size
   @rest = from_word[end..]
   if end == 0 { none } else { from_word[..end] }
+}
+
+// Reads a line's first word. A blank line or a comment has none.
+fn Words.keyword(edit self) -> [u8]? {
+  word = try @next()
+  if word[0] == '#' { none } else { word }
+}
+
+fn keyword_of(line: [u8]) -> [u8]? {
+  var words = Words { rest: line }
+  words.keyword()
 }
 
 fn Words.number(edit self, problem: Problem) -> Int {

@@ -1,10 +1,11 @@
 fn read_all(text: [u8]) -> List<Part> {
   var reader = Reader.new(), parts = List<Part>()
   for line in text.split('\n') {
+    if reader.close_before(line) is some(part) { parts.push(part) }
     if reader.read(line) is some(part) { parts.push(part) }
   }
 
-  reader.finish()
+  if reader.finish() is some(part) { parts.push(part) }
   parts
 }
 
@@ -60,6 +61,9 @@ test "lines that are out of place" {
   expect problem_with("form a\nend\nform a") == :repeated_form
   expect problem_with("notice a\npage\nnotice b") == :missing_end
   expect problem_with("end") == :stray_end
+  expect problem_with("form a\nend\nend") == :stray_end
+  expect problem_with("form a\nend\nfill 0 0 1 1\nend") == :stray_mark
+  expect problem_with("notice a\npage\nend\nending\nend") == :unknown_word
   expect problem_with("form a\nend a") == :extra_words
   expect problem_with("form a\npage") == :stray_page
   expect problem_with("fill 0 0 1 1") == :stray_mark

@@ -95,21 +95,25 @@ fn Options.press(self, paper: Paper) -> Press {
   Press.new(Machine { grid, buffers: @buffers, row_time: @row_time, gap: @gap }, costs)
 }
 
-// Calls `handle` with each part of the job, as soon as all of that part has been read. With --held,
+// Calls `handle` with each part of the job, as soon as that part is known to be whole. With --held,
 // it's also given the part's lines, byte for byte.
 fn read_job(options: Options, handle: fn(take job.Part, [u8]) fails Failure) {
   var reader = job.Reader.new()
   var lines = streams.LineReader.new(system.no_limit)
-  var source = List<u8>()
+
+  // The lines that are skipped after an `end` only count in `part_size` if the notice goes on.
+  var source = List<u8>(), part_size = 0
   {
     var input = io.reader_or_stdin(options.job?.path())
     while lines.next(() => input.next()) {
+      if reader.close_before(lines.line()) is some(part) { handle(part, source[..part_size]) }
+      if reader.is_between_parts() { source.clear() }
       if options.held is not none { source.extend(lines.line_with_ending()) }
       if reader.read(lines.line()) is some(part) { handle(part, source) }
-      if reader.is_between_parts() { source.clear() }
+      if not reader.is_past_end() { part_size = source.size }
     }
 
-    reader.finish()
+    if reader.finish() is some(part) { handle(part, source[..part_size]) }
   } catch e {
     fail match e {
       job.Problem(problem) =>

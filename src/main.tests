@@ -248,7 +248,7 @@ test "a report that breaks off says how many sheets were printed" with scenarios
     process.type_text("paper 9 9\n")
     scenarios.wait_for(1m, () => not process.stdout().is_empty())
     process.close_output()
-    process.type_text("notice a\npage\npage\nend\n")
+    process.type_text("notice a\npage\npage\nend\nnotice b\n")
     expect process.wait_for_exit(1m) == 3 and process.stderr().contains("printed 2 sheets")
   })
 }

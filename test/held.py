@@ -34,6 +34,11 @@ def joined(rng, lines):
     return b"".join(line + rng.choice([b"\n", b"\r\n"]) for line in lines)
 
 
+# An end before any other lines would end the notice.
+def goes_on(lines):
+    return next(line for line in lines if line not in NOISE).split()[0] in [b"page", b"fill", b"text", b"image", b"end"]
+
+
 def random_notice(rng, name, forms):
     lines, pages, mistake = [f"notice {name}".encode()], rng.randint(1, 3), None
     for _ in range(pages):
@@ -41,7 +46,10 @@ def random_notice(rng, name, forms):
     lines = with_noise(rng, [*lines, b"end"])
     if rng.random() < 0.3:
         for _ in range(rng.randint(0, 2)):
-            lines.insert(rng.randint(1, len(lines) - 1), rng.choice(MISTAKES + STRAY_ENDS))
+            lines.insert(rng.randint(1, len(lines) - 1), rng.choice(MISTAKES))
+        for _ in range(rng.randint(0, 2)):
+            places = [at for at in range(1, len(lines)) if goes_on(lines[at:])]
+            lines.insert(rng.choice(places), rng.choice(STRAY_ENDS))
         if rng.random() < 0.3:
             lines[-1] = b"end now"
         mistake = next((at for at, line in enumerate(lines) if line in [*MISTAKES, *STRAY_ENDS, b"end now"]), None)
