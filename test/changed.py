@@ -13,7 +13,7 @@ def notices(letter, amount):
     ]
 
 
-PAPER, FIRST, SECOND = "paper 96 20\n", notices("A", 100), notices("B", 999)
+PAPER, FIRST, SECOND = "# Today\npaper 96 20\n", notices("A", 100), notices("B", 999)
 CHANGED = "bandplan: the job changed while it was being read\n"
 
 
@@ -34,8 +34,38 @@ def run(job, command="bandplan job", change="true"):
 def check_stops(command, change):
     code, errors, report, *saved = run(FIRST, command, change)
     assert (code, errors) == (2, CHANGED), (command, change, code, errors)
-    _, _, short_report, *short_saved = run(FIRST[: len(report) - 1])
+    _, _, short_report, *short_saved = run(FIRST[: len(report) - 1], command)
     assert report == short_report[:-2] and saved == short_saved, (command, change)
 
 
-check_stops("bandplan job", "dd if=next of=job conv=notrunc 2> /dev/null")
+COMMANDS = [
+    "bandplan job",
+    "bandplan < job",
+    "bandplan <> job",
+    "{ read comment; bandplan; } < job",
+    "bandplan /dev/stdin < job",
+    "bandplan /dev/fd/3 3< job",
+]
+WRITES = [
+    "dd if=next of=job conv=notrunc 2> /dev/null",
+    "cp next job",
+    "cp -p next job",
+    "printf 'notice C\\npage\\nend\\n' >> job",
+    ": > job",
+    "mv job moved; cp next moved",
+]
+HARMLESS = ["mv next job", "mv next job; echo >> job", "rm job", "mv job moved", "chmod 600 job"]
+
+for command in COMMANDS:
+    for change in WRITES:
+        check_stops(command, change)
+
+    undisturbed = run(FIRST, command)
+    assert undisturbed[:2] == (1, ""), command
+    for change in HARMLESS:
+        assert run(FIRST, command, change) == undisturbed, (command, change)
+
+# A named pipe's time changes with each write, but what it gives is only written once.
+os.mkfifo("pipe")
+for source in ["pipe", "< pipe"]:
+    assert run(FIRST, f"cat job > pipe & bandplan {source}") == run(FIRST), source
