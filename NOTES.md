@@ -18,6 +18,7 @@ None.
 9. A notice with a mistake changes nothing about how any other is printed, in dots or in times.
 10. A job with no fields is printed and reported exactly as it was before there were fields, and as fast.
 11. An id or a page number is never cut off at the paper's edge. It fits, or its notice is held.
+12. No sheet ever mixes two versions of a job, within README.md's stated limit.
 
 ## Other rules
 - Whether a page fits depends only on that page and the settings, and not on the rest of the job.
@@ -36,6 +37,8 @@ None.
 - Only spaces and tabs separate words, or an image's rows. A form feed, or a carriage return that isn't
   part of a CR LF, is a mistake anywhere but in a comment.
 - A job has no last line, so one that's cut off just after a notice's `end` looks complete.
+- A job is read up to 64 KB ahead, so the notices that were read before it changed are still printed.
+  Any new modification time counts as a change, even from `touch`.
 - If the job can't be read or the report can't be written, it stops between notices, and `--out` saves
   those that were printed. A notice is printed before it's reported, so the report may lack the last.
   The error then says how many sheets were printed.

@@ -34,6 +34,16 @@ can't be the job, `--out`, or where the report or the errors go.
     $ tmp/bandplan --held tmp/held.job examples/notices.job
     $ tmp/bandplan --buffers 16 tmp/held.job
 
+If the job's file is written to before it has all been read, the job stops between notices with exit 2,
+and says that it changed. What's printed and saved was all read before the change. That goes for a file
+on standard input too. Renaming another file over the job, or deleting it, is harmless. A change is
+noticed by the file's size and modification time, so these can't be:
+- One that keeps both: a write of the same size whose time is put back, or that's made through a memory
+  mapping, or in the same tick of the disk's clock as the last (a few milliseconds, or 2 s on FAT).
+- One that's under way when the run starts, until it next alters the size or the time.
+- One that a network disk hasn't reported yet.
+- Any change to a file behind a pipe, as in `cat job | bandplan`.
+
 It exits with 0 if every notice was printed, 1 if some were held back, 2 for a mistake in the options
 or one that stops the job, and 3 if the report, the sheets or the held notices couldn't be written.
 
@@ -112,7 +122,7 @@ its form's texts that have fields.
 ## What's proved, and what isn't
 Most of the proofs begin with a notice as it was read, and end where the simulated printer hands over a
 band's rows. Reading the job and writing the files are only tested. So it isn't proved that what was read
-is one taxpayer's whole notice: overwriting the job during a run can mix two (see REVIEWS.md).
+is one taxpayer's whole notice, from one version of the job.
 
 Proved, for every job and all settings:
 - **The stated costs are used.** The printer gets each setting unchanged, and a band that isn't blank
@@ -160,7 +170,9 @@ would save nothing.
 
 Only tested:
 - Reading the options, the job and the font, and which form a page's name refers to.
-- That each form and notice that's read is dealt with, once, and that each band goes to `--out`.
+- That a job which changes is stopped, with nothing of the new version printed or saved. A simulation
+  writes to it before each file operation, and `test/changed.py` changes real files in several ways.
+ is dealt with, once, and that each band goes to `--out`.
 - The `--held` file. On random jobs, `test/held.py` checks that it has just the unprinted notices, byte
   for byte, that they print the same dots when run again, and that taking out the notices with
   mistakes changes no other's dots or times. After a failing read or write, it has what was finished,

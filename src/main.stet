@@ -8,6 +8,7 @@ import streams
 import system
 import ./bands { Grid }
 import ./costs { Costs, Micros, Rate }
+import ./input { Changed, Input }
 import ./job
 import ./machine { Machine, RowTime, max_years }
 import ./page { Length, Paper }
@@ -104,7 +105,7 @@ fn read_job(options: Options, handle: fn(take job.Part, [u8]) fails Failure) {
   // The lines that are skipped after an `end` only count in `part_size` if the notice goes on.
   var source = List<u8>(), part_size = 0
   {
-    var input = io.reader_or_stdin(options.job?.path())
+    var input = Input.open(options.job?.path())
     while lines.next(() => input.next()) {
       if reader.close_before(lines.line()) is some(part) { handle(part, source[..part_size]) }
       if reader.is_between_parts() { source.clear() }
@@ -118,6 +119,7 @@ fn read_job(options: Options, handle: fn(take job.Part, [u8]) fails Failure) {
     fail match e {
       job.Problem(problem) =>
         Failure.bad_input("line {max(reader.line_number, 1)}: {problem.message()}")
+      Changed(_) => Failure.bad_input("the job changed while it was being read")
       io.Error(reason) => Failure.bad_input("{reason}")
       streams.LineTooLong(_) => panic("lines have no limit")
       Failure(failure) => failure
