@@ -109,3 +109,51 @@ test "a page is never held back if the planner could print it" (seed: u32) {
     expect planner.best_plan(bands, workload.savings(bands)) is none
   }
 }
+
+// The pause before each sheet but the first.
+fn pauses_in(buffers: Size, sheets: [List<Work>]) -> List<Int> {
+  plans = plan_all(buffers, sheets)
+  List.filled_by(
+    plans.size - 1,
+    at => plans[at + 1].start - plans[at].start - 10 * sheets[0].size - 5,
+  )
+}
+
+// Light and heavy bands, of which some may be a form's.
+fn uneven_page(edit rng: random.Rng, size: Int) -> List<Work> {
+  form_share = [0.0, 0.4][rng.below(2)]
+  List.filled_by(size, band => {
+    cost = 1 + rng.below(if rng.chance(0.2) { 60 } else { 4 })
+    if rng.chance(form_share) { form(size + band, cost) } else { own(cost) }
+  })
+}
+
+test "sheets that can keep up stop pausing once they've lost what an idle form is worth" {
+  var delayed = 0
+  for seed in 0..1000 {
+    var rng = random.new(u32(seed))
+    (size, buffers) = (12 + rng.below(12), 4 + rng.below(8))
+    page = uneven_page(edit rng, size)
+    if not memory.fits(machine_of(size, buffers), page) { continue }
+    run = List.filled(40, page)
+    if pauses_in(buffers, run).sum() > 0 { continue }
+
+    (strips, cost) = (1 + rng.below(buffers), 20 + rng.below(60))
+    idle = List.filled_by(size, band => if band < strips { form(band, cost) } else { blank })
+    pauses = pauses_in(buffers, [idle] + run).filter(pause => pause > 0)
+    delayed += Int(pauses.size >= 4)
+
+    // The sheet that gives the form up may have to pause too.
+    if pauses.size > 5 { expect pauses[..pauses.size - 2].sum() < strips * cost }
+  }
+
+  expect delayed > 30
+}
+
+test "a form stays through a few long pauses, or many short ones, that it didn't cause" {
+  (cost, count) = each((500, 4), (27, 30))
+  letter: List<Work> = [form(0, 90), blank, blank]
+  sheets = [letter] + List<List<Work>>.filled(count, [own(cost + 10), blank, blank]) + [letter]
+  expect pauses_in(4, sheets).count(pause => pause > 0) == count
+  expect plan_all(4, sheets)[count + 1].draws.is_empty()
+}
