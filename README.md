@@ -110,6 +110,10 @@ buffer is free again after its last.
 - A blank band takes no buffer and no work.
 - A band with only a form's marks is shared by identical neighbors. The costliest such bands stay in
   their buffers, for the rest of the page and for later sheets, as far as the ring can spare them.
+- A kept band that a sheet doesn't use is given up once the paper has paused at least four times since
+  it was last printed, and for as long in all as it would take to draw all such bands again. What comes
+  later can't be known, so a job can lose those pauses, and the drawing too if the form then comes back.
+  Pauses count whatever caused them.
 - The bands that a form's text with fields touches are drawn for each sheet. The form's other bands
   are still shared.
 - A band that's too heavy to draw in its turn gets one of the sheet's first buffers, and is drawn
@@ -189,4 +193,5 @@ Only tested:
   That every page of a held notice that doesn't fit is listed. That the planner's own search finds no
   plan for a held page, on pages of up to 55 bands.
 - That the plans are good ones: the choice of bands to draw ahead matches a search of every choice on
-  small pages, and bands are shared and kept on examples.
+  small pages, and bands are shared and kept on examples. Random sheets that can keep up alone stop
+  pausing for an idle form when the rule above says, and `test/pauses.py` times some A4 jobs.

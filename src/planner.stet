@@ -12,17 +12,24 @@ import ./timing { Step }
 // A form's strip isn't worth a buffer once this many sheets have gone by without it.
 const max_idle_sheets = 32
 
+// Fewer pauses than this never cost a strip its buffer, so forms that take turns aren't disturbed.
+const min_idle_pauses = 4
+
 // About how many choices of strips to keep are tried for a sheet, however many buffers there are.
 const max_trials = 16
 
-// A strip that's in a buffer, and the last sheet that printed it.
-type Stored { saving: Saving, last_sheet: Int }
+// How often the paper has waited, and for how long in all.
+data Pauses { count: Int = 0, time: Int = 0 }
+
+// A strip that's in a buffer, the last sheet that printed it, and the pauses up to then.
+type Stored { saving: Saving, last_sheet: Int, pauses: Pauses }
 type Buffer { free_at: Int = 0, stored: Stored? = none }
 
 pub type Planner {
   pub readonly machine: Machine,
   buffers: List<Buffer>,
   sheet_count: Int = 0,
+  pauses: Pauses = Pauses {},
   processor_free: Int = 0,
   paper_ready: Int = 0,
 }
@@ -74,8 +81,11 @@ fn Planner.best_plan(self, bands: [Work], savings: Map<Strip, Saving>) -> Plan? 
   claim if result is some(plan) { safety.is_safe(@machine, @status(), bands, plan) }
 
   var candidates = Map<Strip, Saving>(), stored_in = Map<Strip, Size>()
+  idle_cost = @idle_cost(savings)
   for index, buffer in @buffers {
-    if buffer.stored is some(stored) and @sheet_count - stored.last_sheet < max_idle_sheets {
+    stored = buffer.stored else continue
+    if @sheet_count - stored.last_sheet >= max_idle_sheets { continue }
+    if savings.has(stored.saving.strip) or not @has_paused_too_long(stored, idle_cost) {
       candidates[stored.saving.strip] = stored.saving
       stored_in[stored.saving.strip] = index
     }
@@ -104,6 +114,21 @@ fn Planner.best_plan(self, bands: [Work], savings: Map<Strip, Saving>) -> Plan? 
   }
 
   best
+}
+
+// What it would cost to draw again all the stored strips that this sheet doesn't use.
+fn Planner.idle_cost(self, savings: Map<Strip, Saving>) -> Int {
+  @buffers.sum(buffer => match buffer.stored {
+    some(stored) if not savings.has(stored.saving.strip) => stored.saving.cost
+    else => 0
+  })
+}
+
+// Each pause may be shorter than drawing the idle strips again, but they add up. Every pause
+// counts, since a small ring can delay the next sheet without delaying this one.
+fn Planner.has_paused_too_long(self, stored: Stored, idle_cost: Int) -> Bool {
+  @pauses.count - stored.pauses.count >= min_idle_pauses
+    and @pauses.time - stored.pauses.time >= idle_cost
 }
 
 // The costliest strips may not be the ones that this page has to keep in order to fit.
@@ -261,6 +286,11 @@ fn Planner.commit(edit self, bands: [Work], savings: Map<Strip, Saving>, plan: P
 
   spec before = @status()
   @sheet_count += 1
+  if plan.start > @paper_ready {
+    @pauses.count += 1
+    @pauses.time += plan.start - @paper_ready
+  }
+
   if plan.draws.last() is some(draw) { @processor_free = draw.begin + bands[draw.band].cost }
 
   // Each buffer is left with the last band that was printed from it.
@@ -271,7 +301,7 @@ fn Planner.commit(edit self, bands: [Work], savings: Map<Strip, Saving>, plan: P
 
     index = feed else continue
     stored = if bands[band].source is :form(strip) {
-      some(Stored { saving: savings[strip], last_sheet: @sheet_count })
+      some(Stored { saving: savings[strip], last_sheet: @sheet_count, pauses: @pauses })
     } else {
       none
     }
