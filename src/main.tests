@@ -835,3 +835,47 @@ test "whenever the job is written to, what's printed and saved is of one version
     expect saved == (read_file_bytes("sheets"), read_file_bytes("held"))
   })
 }
+
+test "a form's bar code is drawn in one band, and shared by the rest" with scenarios {
+  input = "paper 4960 7016\nform f\nimage 400 1280 128{" a5c3a5c3".repeat(16)}\nend\n"
+    + "notice N\npage f\nend\n"
+  stdout = """
+     sheet      start ms    pause ms  drawn  shared  blank  page
+         1        11.807           -      1      15     39  N/1
+    Printed 1 notice on 1 sheet in 236.319 ms, with 0 pauses.
+
+    """
+  with_tool(() => {
+    expect run_command("", input: input) == CommandResult { stdout }
+    expect run_command("--buffers 1", input: input) == CommandResult { stdout }
+  })
+}
+
+test "an image's bands are shared if all of their rows are the same" with scenarios {
+  input = "paper 96 16\nform f\nimage 0 0 1 a5 c3 a5 ff a5 c3 a5 ff a5 c3 a5 ff a5 c3 a5 fe\nend\n"
+    + "notice N\npage f\nend\n"
+  stdout = """
+     sheet      start ms    pause ms  drawn  shared  blank  page
+         1         0.025           -      2       2      0  N/1
+    Printed 1 notice on 1 sheet in 0.537 ms, with 0 pauses.
+
+    """
+  with_tool(() => {
+    expect run_command("--band-rows 4", input: input) == CommandResult { stdout }
+  })
+}
+
+test "an image's band isn't shared if it has a field in it" with scenarios {
+  input = "paper 600 512\nform f\nimage 0 0 64 a5 c3 a5 c3 a5 c3 a5 c3\ntext 0 400 4 \{id}\nend\n"
+    + "notice A\npage f\nend\nnotice B\npage f\nend\n"
+  stdout = """
+     sheet      start ms    pause ms  drawn  shared  blank  page
+         1         6.613           -      2       2      0  A/1
+         2        52.997       0.000      1       3      0  B/1
+    Printed 2 notices on 2 sheets in 69.381 ms, with 0 pauses.
+
+    """
+  with_tool(() => {
+    expect run_command("--buffers 2", input: input) == CommandResult { stdout }
+  })
+}
