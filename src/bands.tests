@@ -1,4 +1,5 @@
 import random
+import ./page { Digit, Image }
 import ./reference
 
 const prices = Costs { mark_time: 10, wipe_rate: 100, fill_rate: 4, text_rate: 2, image_rate: 1 }
@@ -82,6 +83,32 @@ test "each band matches the whole page, and so does any band with the same strip
         :form(strip) => expect seen.get_or_insert(strip, buffer) == buffer
         :own => {}
       }
+    }
+  }
+}
+
+test "an image's bands share a strip just when they have the same dots, at any scale" (seed: u32) {
+  var rng = random.new(seed)
+  (scale, y, row_count) = (1 + rng.below(9), rng.below(9), 1 + rng.below(12))
+
+  // No row is white, so the dots also show which rows of a band the image is in.
+  pattern = List<Digit>.filled_by(1 + rng.below(3), _ => Digit(1 + rng.below(2)))
+  var digits = List<Digit>()
+  for row in 0..row_count {
+    digits.extend([9, if rng.chance(0.1) { 3 } else { pattern[row % pattern.size] }])
+  }
+
+  ink = Ink.image(scale, Image { digits_per_row: 2, digits })
+  mark = Mark { x: 0, y, width: 8 * scale, height: row_count * scale, ink }
+  paper = Paper { width: mark.width, height: mark.bottom() + rng.below(3) }
+  grid = Grid { paper, band_rows: each(1..=8) }
+  var library = Library.new(grid, prices), rendered = reference.render(paper, [mark])
+  library.add_form([mark])
+  rendered.grow_to(grid.band_count() * grid.buffer_bytes(), 0)
+  (sources, rows) = (library.sources(0), rendered.chunks(grid.buffer_bytes()).list())
+  for band in 0..rows.size {
+    for above in 0..band {
+      expect (sources[above] == sources[band]) == (rows[above] == rows[band])
     }
   }
 }

@@ -879,3 +879,15 @@ test "an image's band isn't shared if it has a field in it" with scenarios {
     expect run_command("--buffers 2", input: input) == CommandResult { stdout }
   })
 }
+
+// The top image's first band comes back, and is the costliest. But keeping it would take one of the
+// three buffers that the small images need.
+test "a page isn't held because more of its bands could be shared" with scenarios {
+  var input = "paper 4960 7016\nform f\nimage 0 0 128 111111111 222222222 111111111\n"
+  for band in 30..39 { input.add("image 0 {128 * band} 128 fff{band % 3}\n") }
+  input.add("end\nnotice N\npage f\nend\n")
+  with_tool(() => {
+    expect run_command("--buffers 3", input: input).exit_code == 0
+    expect run_command("--buffers 2", input: input).stdout.contains("page 1 needs 3 buffers")
+  })
+}
