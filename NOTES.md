@@ -16,9 +16,12 @@ None.
 8. A saved notice with no mistake, run again with enough buffers, prints just the dots that it would
    have in the original job.
 9. A notice with a mistake changes nothing about how any other is printed, in dots or in times.
-10. A job with no fields is printed and reported exactly as it was before there were fields, and as fast.
+10. A job with no fields is printed and reported exactly as it would be if there were no such thing, and
+    as fast.
 11. An id or a page number is never cut off at the paper's edge. It fits, or its notice is held.
 12. No sheet ever mixes two versions of a job, within README.md's stated limit.
+13. Sharing more bands, or giving them up sooner, never changes a dot, makes a band late, or holds a
+    notice that would otherwise print.
 
 ## Other rules
 - Whether a page fits depends only on that page and the settings, and not on the rest of the job.

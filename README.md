@@ -110,6 +110,9 @@ buffer is free again after its last.
 - A blank band takes no buffer and no work.
 - A band with only a form's marks is shared by identical neighbors. The costliest such bands stay in
   their buffers, for the rest of the page and for later sheets, as far as the ring can spare them.
+- At any scale, a form's image is shared as if it were cut into one image for each band. Rarely, the
+  extra bands that could then be kept crowd out others, and the page no longer fits. It's then planned with
+  its images uncut, so that their bands are only shared where a whole image is repeated.
 - A kept band that a sheet doesn't use is given up once the paper has paused at least four times since
   it was last printed, and for as long in all as it would take to draw all such bands again. What comes
   later can't be known, so a job can lose those pauses, and the drawing too if the form then comes back.
@@ -148,7 +151,8 @@ Proved, for every job and all settings:
   band to its last. A failure to write `--out`, a lack of memory or a signal can still stop it.
 - **A notice with no mistake or overhanging text is only held for want of buffers.** The planner can fit
   the page in the N buffers that it's said to need, and can't in N - 1, whatever was printed before it.
-  A plan that the planner doesn't try may need fewer.
+  It's only held if it fits neither with its form's images cut into bands nor with them uncut. A plan that
+  the planner doesn't try may need fewer.
 - **A notice is printed or passed on for `--held`, once, and never both,** unless the job stops there.
 - **A mistake stays in its own notice.** No line of a notice changes the paper or the forms, and only a
   `paper`, `form` or `notice` line there stops the job. Once a mistake is found, the notice stays
@@ -184,6 +188,7 @@ Only tested:
 - Fields, from the job to the paper. On random jobs, `test/fields.py` compares the dots, the costs and
   the shared bands with those of the job typed out, and checks the held lines and the `--held` file.
   Jobs with no fields were compared by hand with the program from before fields, for reports and speed.
+- That an image's bands with the same dots are found, on random images, scales and heights of band.
 - That no two characters look the same, but for the two spaces. Legibility was judged by eye.
 - The report and the `--out` file. `test/timetable.py` audits the reports of random jobs against the
   costs above, and `test/sheets.py` compares the saved sheets of the example and of random jobs with

@@ -6,6 +6,7 @@ import ./dots
 import ./job { Page }
 import ./page { Band, Ink, Length, Mark, Paper, Replacements, max_dots, replaced }
 import ./raster { Selection }
+import ./stripes { Stripe }
 
 // How the paper is cut. The last band may be shorter than the others.
 pub data Grid { paper: Paper, band_rows: Length }
@@ -148,10 +149,19 @@ fn Layer.select(self, replacements: Replacements, band: Size) -> Selection {
   Selection { marks: @marks, replacements, chosen: @by_band[band] }
 }
 
-type Form { layer: Layer, strips: List<Strip?> }
+type Form { layer: Layer, strips: List<Strips?> }
+
+// A band's two names. `cut` goes by just the rows of each image that are in the band, and `uncut`
+// by the whole image and where it began, so that fewer bands share it.
+data Strips { cut: Strip, uncut: Strip }
+
+spec fn is_named(strips: Strips?, strip: Strip) -> Bool {
+  strips is some(both) and (both.cut == strip or both.uncut == strip)
+}
 
 // All that decides what one mark draws in a band, wherever that band is on the paper.
-data Piece { ink: Size, x: Int, width: Int, top: Int, bottom: Int, pattern_row: Int }
+data Piece { look: Look, x: Int, width: Int, top: Int, bottom: Int, pattern_row: Int }
+type Look = ink(Size) | stripes(scale: Length, stripes: List<Stripe>)
 
 // A job's forms.
 pub type Library {
@@ -196,13 +206,13 @@ pub spec fn Library.has_laid_out(self, sheet: Sheet) -> Bool {
       is_own = not sheet.own.by_band[band].is_empty() or is_filled_in(sheet.filled, @grid, band)
       match work.source {
         :own => is_own
-        :form(strip) => not is_own and @strip_at(sheet.form, band) == strip
-        :blank => not is_own and @strip_at(sheet.form, band) is none
+        :form(strip) => not is_own and is_named(@strips_at(sheet.form, band), strip)
+        :blank => not is_own and @strips_at(sheet.form, band) is none
       }
     }
 }
 
-pub spec fn Library.strip_at(self, form: Size?, band: Int) -> Strip? {
+spec fn Library.strips_at(self, form: Size?, band: Int) -> Strips? {
   found = try @forms.get(try form)
   try found.strips.get(band)
 }
@@ -211,7 +221,7 @@ pub spec fn Library.strip_at(self, form: Size?, band: Int) -> Strip? {
 pub spec fn Library.is_strip(self, buffer: [u8], strip: Strip) -> Bool {
   any form in @forms {
     any band, other in form.strips {
-      other == strip and @grid.shows(buffer, form.layer.marks, [], band)
+      is_named(other, strip) and @grid.shows(buffer, form.layer.marks, [], band)
     }
   }
 }
@@ -227,12 +237,12 @@ pub proof fn Library.strips_are_alike(self, buffer: [u8], strip: Strip, sheet: S
   if sheet.form is some(index) {
     prove every form in @forms {
       every other_band, other in form.strips {
-        if other == strip and @grid.shows(buffer, form.layer.marks, [], other_band) {
+        if is_named(other, strip) and @grid.shows(buffer, form.layer.marks, [], other_band) {
           @grid.shows(buffer, @forms[index].layer.marks, [], band)
         }
       }
     } by {
-      @shows_both(buffer, form, other_band, @forms[index], band)
+      @shows_both(buffer, strip, form, other_band, @forms[index], band)
     }
   }
 
@@ -248,6 +258,12 @@ pub proof fn Library.blank_is_white(self, buffer: [u8], sheet: Sheet, band: Size
   filling_leaves_band(@marks_of(sheet.form), sheet.filled, @grid, band)
   only_touching_marks_matter(@marks_of(sheet.form), @grid, band)
   only_touching_marks_matter(sheet.own.marks, @grid, band)
+  prove touching(@marks_of(sheet.form), @marks_of(sheet.form).size, @grid, band).is_empty()
+  prove every row in 0..@grid.band_rows {
+    every x in 0..@grid.paper.row_bytes() * 8 {
+      not @grid.is_black(@form_on(sheet), sheet.own_marks(), band, x, row)
+    }
+  }
 }
 
 pub fn Library.new(grid: Grid, costs: Costs) -> Library { Library { grid, costs } }
@@ -264,14 +280,27 @@ pub fn Library.add_form(edit self, take marks: List<Mark>) {
 
   layer = Layer.new(marks, @grid, @costs)
   inks = number_inks(edit @inks, layer.marks)
-  var strips = List<Strip?>()
+  var strips = List<Strips?>()
   spec before = @strips
   for band, chosen in layer.by_band {
     invariant is_numbered(@strips) and has_grown(@strips, before) and strips.size == band
-    invariant every done, strip in strips { layer.has_strip(@grid, done, strip, @inks, @strips) }
+    invariant every done, both in strips { layer.has_strips(@grid, done, both, @inks, @strips) }
+
+    if chosen.is_empty() {
+      strips.push(none)
+      continue
+    }
 
     pieces = chosen.map(index => piece(layer.marks[index], inks[index], @grid.band(band)))
-    strips.push(if pieces.is_empty() { none } else { @strips.get_or_insert(pieces, @strips.size) })
+    uncut = @strips.get_or_insert(pieces, @strips.size)
+    cut = if chosen.any(index => layer.marks[index].ink is :image(_, _)) {
+      cut_pieces = chosen.map(index => cut_piece(layer.marks[index], inks[index], @grid.band(band)))
+      @strips.get_or_insert(cut_pieces, @strips.size)
+    } else {
+      uncut
+    }
+
+    strips.push(Strips { cut, uncut })
   }
 
   @forms.push(Form { layer, strips })
@@ -288,17 +317,28 @@ fn number_inks(edit numbers: Map<Ink, Size>, marks: [Mark]) -> List<Size> {
 }
 
 fn piece(mark: Mark, ink: Size, band: Band) -> Piece {
-  claim result.ink == ink and result.is_cut_from(mark, band.top, band.top + band.rows)
+  claim result.look == :ink(ink) and result.is_cut_from(mark, band.top, band.top + band.rows)
 
   top = mark.y - band.top
   bottom = min(mark.bottom() - band.top, band.rows)
-  whole = Piece { ink, x: mark.x, width: mark.width, top, bottom, pattern_row: 0 }
+  whole = Piece { look: :ink(ink), x: mark.x, width: mark.width, top, bottom, pattern_row: 0 }
   match mark.ink {
     // It doesn't matter how far above the band a fill began, but a gray's pattern has to line up.
     :fill(0) | :fill(16) => Piece { ..whole, top: max(top, 0) }
     :fill(_) => Piece { ..whole, top: max(top, 0), pattern_row: band.top % raster.pattern_rows }
     :text(_, _) | :image(_, _) => whole
   }
+}
+
+// Like `piece`, but as if an image had been cut into one for each band.
+fn cut_piece(mark: Mark, ink: Size, band: Band) -> Piece {
+  claim result.look is :stripes(_, _) or result.look == :ink(ink)
+  claim result.is_cut_from(mark, band.top, band.top + band.rows)
+
+  uncut = piece(mark, ink, band)
+  :image(scale, picture) = mark.ink else return uncut
+  look = Look.stripes(scale, stripes.cut(picture, scale, uncut.top, uncut.bottom))
+  Piece { ..uncut, look, top: max(uncut.top, 0) }
 }
 
 pub fn Library.lay_out(self, take page: Page) -> Sheet {
@@ -328,11 +368,11 @@ pub fn Library.lay_out(self, take page: Page) -> Sheet {
   own = Layer.new(marks, @grid, @costs)
   wipe = @costs.wipe(@grid.paper, @grid.band_rows)
   var bands = List.filled_by(@grid.band_count(), band => {
-    (strip, form_cost) = @form_band(form, band)
+    (strips, form_cost) = @form_band(form, band)
     if not own.by_band[band].is_empty() {
       Work { source: :own, cost: wipe + form_cost + own.costs[band] }
-    } else if strip is some(shared) {
-      Work { source: :form(shared), cost: wipe + form_cost }
+    } else if strips is some(both) {
+      Work { source: :form(both.cut), cost: wipe + form_cost }
     } else {
       Work { source: :blank, cost: 0 }
     }
@@ -354,7 +394,23 @@ pub fn Library.lay_out(self, take page: Page) -> Sheet {
   Sheet { bands, form, filled, own }
 }
 
-fn Library.form_band(self, form: Size?, band: Size) -> (Strip?, Int) {
+// Returns the same sheet, but with an image's bands only shared where the whole image is repeated.
+pub fn Library.uncut(self, take sheet: Sheet) -> Sheet {
+  proved require @has_laid_out(sheet)
+  claim @has_laid_out(result) and identical(result, Sheet { ..old sheet, bands: result.bands })
+  claim every band, work in result.bands { work.cost == (old sheet).bands[band].cost }
+
+  form = sheet.form else return sheet
+  for band, strips in @forms[form].strips {
+    if sheet.bands[band].source is :form(_) and strips is some(both) {
+      sheet.bands[band].source = :form(both.uncut)
+    }
+  }
+
+  sheet
+}
+
+fn Library.form_band(self, form: Size?, band: Size) -> (Strips?, Int) {
   index = form else return (none, 0)
   (@forms[index].strips[band], @forms[index].layer.costs[band])
 }

@@ -34,25 +34,32 @@ pub fn is_feasible(machine: Machine, bands: [Work], kept: Set<Strip>) -> Bool {
 
 pub fn fits(machine: Machine, bands: [Work]) -> Bool { strips_to_keep(machine, bands) is not none }
 
-// Returns how many buffers the page needs, or none if the machine has enough.
-pub fn shortage(machine: Machine, bands: [Work]) -> Size? {
-  claim (result is none) == fits(machine, bands)
+fn either_fits(machine: Machine, bands: [Work], other: [Work]) -> Bool {
+  claim result == (fits(machine, bands) or fits(machine, other))
+
+  fits(machine, bands) or (other != bands and fits(machine, other))
+}
+
+// Returns how many buffers a page needs, given two ways to share its bands that both don't fit.
+pub fn buffers_needed(machine: Machine, bands: [Work], other: [Work]) -> Size {
+  proved require not fits(machine, bands) and not fits(machine, other)
+  proved require machine.buffers < bands.size
 
   // The page fits in the number that's reported, and doesn't fit in one fewer. That it fits with a
   // buffer for each band is a claim of `strips_to_keep`.
-  claim if result is some(buffers) {
-    buffers > machine.buffers
-      and (buffers == bands.size or fits(Machine { ..machine, buffers }, bands))
-      and not fits(Machine { ..machine, buffers: buffers - 1 }, bands)
-  }
-
-  if fits(machine, bands) { return none }
+  claim result > machine.buffers
+    and (result == bands.size or either_fits(Machine { ..machine, buffers: result }, bands, other))
+    and not either_fits(Machine { ..machine, buffers: result - 1 }, bands, other)
 
   // With a buffer for each band, the whole page is drawn before it starts.
   var too_few = machine.buffers, enough = bands.size
   while enough - too_few > 1 {
     buffers = (too_few + enough) / 2
-    if fits(Machine { ..machine, buffers }, bands) { enough = buffers } else { too_few = buffers }
+    if either_fits(Machine { ..machine, buffers }, bands, other) {
+      enough = buffers
+    } else {
+      too_few = buffers
+    }
   }
 
   enough

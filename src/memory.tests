@@ -7,7 +7,8 @@ fn form(strip: Size, cost: Int) -> Work { Work { source: :form(strip), cost } }
 // Each band takes 10 to print.
 fn needed(bands: [Work]) -> Size {
   grid = Grid { paper: Paper { width: 8, height: bands.size }, band_rows: 1 }
-  shortage(Machine { grid, buffers: 1, row_time: 10, gap: 0 }, bands) else 1
+  machine = Machine { grid, buffers: 1, row_time: 10, gap: 0 }
+  if fits(machine, bands) { 1 } else { buffers_needed(machine, bands, bands) }
 }
 
 expect needed([own(99)]) == 1

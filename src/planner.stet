@@ -56,7 +56,7 @@ pub fn Planner.new(machine: Machine) -> Planner {
   Planner { machine, buffers: List.filled(machine.buffers, Buffer {}) }
 }
 
-// Plans the next sheet, which must have no `memory.shortage`.
+// Plans the next sheet, which has to fit in the buffers.
 pub fn Planner.plan(edit self, bands: [Work]) -> Plan {
   proved require bands.size == @machine.grid.band_count()
   proved require memory.fits(@machine, bands)

@@ -1,7 +1,7 @@
 // Takes each notice through layout, planning and the simulated printer.
 import ./bands { Library, Sheet }
 import ./costs { Costs }
-import ./job { Notice }
+import ./job { Notice, Page }
 import ./machine { Machine, Plan, Time, max_time }
 import ./memory
 import ./page { Mark }
@@ -72,7 +72,7 @@ pub fn Press.print<E>(edit self, take notice: Notice, emit: fn([u8], Bool) fails
   claim if succeeds and result is :held(shortages) {
     not shortages.is_empty() and every shortage in shortages {
       (old notice).pages.get(shortage.page - 1) is some(page)
-        and memory.shortage(@machine, @library.lay_out(page).bands) == shortage.buffers
+        and fit(@library, @machine, page) == :needs(shortage.buffers)
     }
   }
 
@@ -94,27 +94,26 @@ pub fn Press.print<E>(edit self, take notice: Notice, emit: fn([u8], Bool) fails
   claim before Library.lay_out { Printer.print never called }
   claim before Planner.plan { Printer.print never called }
 
-  var sheets = List<Sheet>()
+  var sheets = List<Sheet>(), shortages = List<Shortage>()
   spec pages = notice.pages
   for index, page in take notice.pages {
-    invariant sheets.size == index and every at, sheet in sheets { sheet.is_of(pages[at]) }
-    invariant every at, sheet in sheets { sheet.bands == @library.lay_out(pages[at]).bands }
-
-    sheets.push(@library.lay_out(page))
-  }
-
-  var shortages = List<Shortage>()
-  for index, sheet in sheets {
-    invariant shortages.is_empty()
-      == every done in sheets[..index] { memory.fits(@machine, done.bands) }
-
-    invariant every shortage in shortages {
-      sheets.get(shortage.page - 1) is some(held)
-        and memory.shortage(@machine, held.bands) == shortage.buffers
+    invariant if shortages.is_empty() {
+      sheets.size == index and every at, sheet in sheets { sheet.is_of(pages[at]) }
     }
 
-    buffers = memory.shortage(@machine, sheet.bands) else continue
-    shortages.push(Shortage { page: index + 1, buffers })
+    invariant every sheet in sheets {
+      @library.has_laid_out(sheet) and memory.fits(@machine, sheet.bands)
+    }
+
+    invariant every shortage in shortages {
+      pages.get(shortage.page - 1) is some(held)
+        and fit(@library, @machine, held) == :needs(shortage.buffers)
+    }
+
+    match fit(@library, @machine, page) {
+      :fits(sheet) => sheets.push(sheet)
+      :needs(buffers) => shortages.push(Shortage { page: index + 1, buffers })
+    }
   }
 
   if not shortages.is_empty() { return :held(shortages) }
@@ -136,6 +135,33 @@ pub fn Press.print<E>(edit self, take notice: Notice, emit: fn([u8], Bool) fails
   printed = @print_sheets(planned, emit)
   @is_in_notice = false
   :printed(printed)
+}
+
+type Fit = fits(Sheet) | needs(Size)
+
+// Lays a page out so that it fits, or says how many buffers it needs. Cutting its form's images
+// into bands nearly always helps. But the costliest strips that come back are kept first, so
+// finding more of those can crowd out the ones that the page has to keep. It's then left uncut.
+fn fit(library: Library, machine: Machine, take page: Page) -> Fit {
+  claim match result {
+    :fits(sheet) =>
+      sheet.is_of(old page) and library.has_laid_out(sheet) and memory.fits(machine, sheet.bands)
+    :needs(buffers) => {
+      cut = library.lay_out(old page)
+      uncut = library.uncut(cut)
+      not memory.fits(machine, cut.bands)
+        and not memory.fits(machine, uncut.bands)
+        and buffers == memory.buffers_needed(machine, cut.bands, uncut.bands)
+    }
+  }
+
+  sheet = library.lay_out(page)
+  if memory.fits(machine, sheet.bands) { return :fits(sheet) }
+
+  cut_bands = copy sheet.bands
+  uncut = library.uncut(sheet)
+  if uncut.bands != cut_bands and memory.fits(machine, uncut.bands) { return :fits(uncut) }
+  :needs(memory.buffers_needed(machine, cut_bands, uncut.bands))
 }
 
 // How the printer should be before one of the sheets, or after them all.

@@ -56,6 +56,10 @@ slow = "--band-rows 1 --row-time 1 --mark-time 9999"
 run("repeated strips, held", f"{slow} --buffers 2047", repeats, 1, ["needs 2048 buffers"])
 run("repeated strips, printed", f"{slow} --buffers 2048", repeats, 0, ["on 2 sheets", " 0 pauses"])
 
+# An image as large as the paper, whose equal rows don't line up with the bands.
+bars = ["paper 65535 65535\nform f\nimage 0 0 15", f" {'a5c3' * 273}" * 4368, "\nend\nnotice n\npage f\nend\n"]
+run("largest bar code", "--band-rows 16 --buffers 1", bars, 0, ["1    4094      1  n/1"])
+
 crowded = ["paper 4960 7016\nnotice crowded\npage\n"]
 crowded += [f"text {i * 7 % 4000} {i * 13 % 7000} 1 {i}\n" for i in range(300_000)] + ["end\n"]
 run("crowded page", "--buffers 55", crowded, 0, ["on 1 sheet"])

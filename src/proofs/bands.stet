@@ -105,10 +105,14 @@ spec fn Piece.is_cut_from(self, mark: Mark, top: Int, bottom: Int) -> Bool {
   @x == mark.x
     and @width == mark.width
     and @bottom == min(mark.y + mark.height, bottom) - top
-    and match mark.ink {
-      :fill(shade) =>
+    and match (@look, mark.ink) {
+      (:ink(_), :fill(shade)) =>
         @top == max(mark.y - top, 0) and (shade == 0 or shade == 16 or @pattern_row == top % 4)
-      :text(_, _) | :image(_, _) => @top == mark.y - top
+      (:ink(_), _) => @top == mark.y - top
+      (:stripes(scale, cut), :image(image_scale, picture)) => @top == max(mark.y - top, 0)
+        and scale == image_scale
+        and stripes.show(cut, picture, scale, mark.y - top, @bottom)
+      (:stripes(_, _), _) => false
     }
 }
 
@@ -123,21 +127,24 @@ spec fn Layer.is_described_by(
     and pieces.size == @by_band[band].size
     and every at, index in @by_band[band] {
       index < @marks.size
-        and inks.get(@marks[index].ink) == pieces[at].ink
+        and (if pieces[at].look is :ink(number) { inks.get(@marks[index].ink) == number })
         and pieces[at].is_cut_from(@marks[index], grid.top(band), grid.top(band + 1))
     }
 }
 
-spec fn Layer.has_strip(
+spec fn Layer.has_strips(
   self,
   grid: Grid,
   band: Int,
-  strip: Strip?,
+  named: Strips?,
   inks: Map<Ink, Size>,
   strips: Map<List<Piece>, Strip>,
 ) -> Bool {
-  number = strip else return @by_band.get(band) is some(chosen) and chosen.is_empty()
-  number < strips.size and @is_described_by(strips.entry_list()[number].key, grid, band, inks)
+  both = named else return @by_band.get(band) is some(chosen) and chosen.is_empty()
+  both.cut < strips.size
+    and both.uncut < strips.size
+    and @is_described_by(strips.entry_list()[both.cut].key, grid, band, inks)
+    and @is_described_by(strips.entry_list()[both.uncut].key, grid, band, inks)
 }
 
 spec fn Form.has_true_strips(
@@ -147,7 +154,7 @@ spec fn Form.has_true_strips(
   strips: Map<List<Piece>, Strip>,
 ) -> Bool {
   @strips.size == grid.band_count()
-    and every band, strip in @strips { @layer.has_strip(grid, band, strip, inks, strips) }
+    and every band, both in @strips { @layer.has_strips(grid, band, both, inks, strips) }
 }
 
 // A dot of a band after the first `count` of its marks. It's white if it's below a short band.
@@ -156,6 +163,36 @@ spec fn Layer.is_black(self, grid: Grid, band: Int, count: Int, x: Int, row: Int
 
   y = grid.top(band) + row
   y < grid.top(band + 1) and raster.after_chosen(false, @marks, @by_band[band][..count], x, y)
+}
+
+// Two marks that give the same piece do the same to a dot.
+proof fn Piece.draws_alike(
+  self,
+  grid: Grid,
+  one: Mark,
+  band: Size,
+  other: Mark,
+  other_band: Size,
+  x: Size,
+  row: Size,
+) {
+  require @is_cut_from(one, grid.top(band), grid.top(band + 1))
+    and @is_cut_from(other, grid.top(other_band), grid.top(other_band + 1))
+  require @look is :stripes(_, _) or one.ink == other.ink
+  claim every was_black: Bool {
+    if row < @bottom {
+      dots.after_mark(was_black, one, x, grid.top(band) + row)
+        == dots.after_mark(was_black, other, x, grid.top(other_band) + row)
+    }
+  }
+
+  if @look is :stripes(scale, cut) and @x <= x < @x + @width and @top <= row < @bottom {
+    column = (x - @x) / scale
+    prove 0 <= column < max_dots
+    prove dots.after_mark(false, one, x, grid.top(band) + row) == stripes.is_black(cut, column, row)
+    prove dots.after_mark(false, other, x, grid.top(other_band) + row)
+      == stripes.is_black(cut, column, row)
+  }
 }
 
 proof fn same_pieces_draw_alike(
@@ -178,12 +215,16 @@ proof fn same_pieces_draw_alike(
 
   if count > 0 {
     same_pieces_draw_alike(pieces, inks, grid, one, band, other, other_band, count - 1, x, row)
+    mark = one.marks[one.by_band[band][count - 1]]
+    other_mark = other.marks[other.by_band[other_band][count - 1]]
+    pieces[count - 1].draws_alike(grid, mark, band, other_mark, other_band, x, row)
   }
 }
 
 proof fn Library.shows_both(
   self,
   buffer: [u8],
+  strip: Strip,
   one: Form,
   band: Size,
   other: Form,
@@ -192,11 +233,11 @@ proof fn Library.shows_both(
   require one.layer.is_cut(@grid) and one.has_true_strips(@grid, @inks, @strips)
   require other.layer.is_cut(@grid) and other.has_true_strips(@grid, @inks, @strips)
   require band < one.strips.size and other_band < other.strips.size
-  require one.strips[band] is not none and one.strips[band] == other.strips[other_band]
+  require is_named(one.strips[band], strip) and is_named(other.strips[other_band], strip)
   require @grid.shows(buffer, one.layer.marks, [], band)
   claim @grid.shows(buffer, other.layer.marks, [], other_band)
 
-  pieces = @strips.entry_list()[one.strips[band] else 0].key
+  pieces = @strips.entry_list()[strip].key
   only_touching_marks_matter(one.layer.marks, @grid, band)
   only_touching_marks_matter(other.layer.marks, @grid, other_band)
   prove every row in 0..@grid.band_rows {
