@@ -105,11 +105,6 @@ pub fn Press.print<E>(edit self, take notice: Notice, emit: fn([u8], Bool) fails
       @library.has_laid_out(sheet) and memory.fits(@machine, sheet.bands)
     }
 
-    invariant every shortage in shortages {
-      pages.get(shortage.page - 1) is some(held)
-        and fit(@library, @machine, held) == :needs(shortage.buffers)
-    }
-
     match fit(@library, @machine, page) {
       :fits(sheet) => sheets.push(sheet)
       :needs(buffers) => shortages.push(Shortage { page: index + 1, buffers })

@@ -27,6 +27,7 @@ pub fn cut(picture: Image, scale: Length, top: Int, bottom: Int) -> List<Stripe>
 
   var stripes = List<Stripe>(), y = max(top, 0)
   while y < bottom {
+    // The stripes so far have the rows above y.
     invariant y >= max(top, 0) and show(stripes, picture, scale, top, y)
     invariant every stripe in stripes { stripe.top <= y }
 

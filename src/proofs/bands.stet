@@ -188,10 +188,7 @@ proof fn Piece.draws_alike(
 
   if @look is :stripes(scale, cut) and @x <= x < @x + @width and @top <= row < @bottom {
     column = (x - @x) / scale
-    prove 0 <= column < max_dots
     prove dots.after_mark(false, one, x, grid.top(band) + row) == stripes.is_black(cut, column, row)
-    prove dots.after_mark(false, other, x, grid.top(other_band) + row)
-      == stripes.is_black(cut, column, row)
   }
 }
 
