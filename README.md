@@ -157,9 +157,9 @@ Proved, for every job and all settings:
 - **A mistake stays in its own notice.** No line of a notice changes the paper or the forms, and only a
   `paper`, `form` or `notice` line there stops the job. Once a mistake is found, the notice stays
   held for it, and leaves the planner and the printer just as they were. Finding mistakes is only tested.
-- **An `end` in the middle of a notice holds it.** The reader closes a notice just when the rule above
-  says, and holds one that goes on after an `end`. What follows a stray `end` that the rule misses is
-  outside the notice. Finding a line's first word, and giving the reader each line, are only tested.
+- **A notice that goes on after an `end` is held.** The reader closes a notice just when the rule in
+  "A job" says, so what follows a stray `end` that the rule misses is outside the notice. Finding a line's
+  first word, and giving the reader each line, are only tested.
 - **No sheet is printed that would end more than 2,000 years into the job.** A notice is only refused
   on that ground if one of its planned sheets would, and before any of it is printed.
 - **A sheet's timetable starts as early as the planner's choices allow.** Those are the order of drawing,
@@ -180,7 +180,7 @@ Only tested:
 - Reading the options, the job and the font, and which form a page's name refers to.
 - That a job which changes is stopped, with nothing of the new version printed or saved. A simulation
   writes to it before each file operation, and `test/changed.py` changes real files in several ways.
- is dealt with, once, and that each band goes to `--out`.
+- That each form and notice that's read is dealt with, once, and that each band goes to `--out`.
 - The `--held` file. On random jobs, `test/held.py` checks that it has just the unprinted notices, byte
   for byte, that they print the same dots when run again, and that taking out the notices with
   mistakes changes no other's dots or times. After a failing read or write, it has what was finished,
