@@ -886,8 +886,140 @@ test "a page isn't held because more of its bands could be shared" with scenario
   var input = "paper 4960 7016\nform f\nimage 0 0 128 111111111 222222222 111111111\n"
   for band in 30..39 { input.add("image 0 {128 * band} 128 fff{band % 3}\n") }
   input.add("end\nnotice N\npage f\nend\n")
+  stdout = """
+     sheet      start ms    pause ms  drawn  shared  blank  page
+      held  N: page 1 needs 3 buffers
+    Printed 0 notices on 0 sheets in 0.000 ms, with 0 pauses.
+    Held back 1 notice.
+    With 3 buffers, 1 of them would print.
+
+    """
   with_tool(() => {
     expect run_command("--buffers 3", input: input).exit_code == 0
-    expect run_command("--buffers 2", input: input).stdout.contains("page 1 needs 3 buffers")
+    expect run_command("--buffers 2", input: input) == CommandResult { exit_code: 1, stdout }
+  })
+}
+
+test "--plan shows a heavy band drawn ahead, and the pause for it" with scenarios {
+  page = "page\nfill 0 0 8 640\nimage 0 640 128 f\n"
+  input = "paper 600 768\nnotice A\n{page}{page}end\n"
+  stdout = """
+     sheet      start ms    pause ms  drawn  shared  blank  page
+         1        57.589           -      6       0      0  A/1
+            band 0: own, buffer 0, due 57.589, drawn 0.000 to 0.062
+            band 1: own, buffer 1, due 61.685, drawn 0.062 to 0.124
+            band 2: own, buffer 0, due 65.781, drawn 65.719 to 65.781
+            band 3: own, buffer 1, due 69.877, drawn 65.781 to 65.843
+            band 4: own, buffer 0, due 73.973, drawn 69.877 to 69.939
+            band 5: own, buffer 2, due 78.069, drawn 0.124 to 65.719
+         2       139.630      27.465      6       0      0  A/2
+            band 0: own, buffer 1, due 139.630, drawn 73.973 to 74.035
+            band 1: own, buffer 0, due 143.726, drawn 78.069 to 78.131
+            band 2: own, buffer 1, due 147.822, drawn 147.760 to 147.822
+            band 3: own, buffer 0, due 151.918, drawn 147.822 to 147.884
+            band 4: own, buffer 1, due 156.014, drawn 151.918 to 151.980
+            band 5: own, buffer 2, due 160.110, drawn 82.165 to 147.760
+    Printed 1 notice on 2 sheets in 164.206 ms, with 1 pause (27.465 ms).
+
+    """
+  with_tool(() => {
+    expect run_command("--plan --buffers 3 --image-rate 1", input: input)
+      == CommandResult { stdout }
+  })
+}
+
+test "every setting shows in the plan" with scenarios {
+  options = "--plan --band-rows 10 --row-time 50 --gap 7 --mark-time 3"
+    + " --wipe-rate 7 --fill-rate 3 --text-rate 2 --image-rate 5"
+  input = "\u{feff}paper 100 25\r\nnotice A\r\npage\r\nfill 0 0 10 10 8\r\ntext 0 5 1 ab\r\n"
+    + "image 0 23 1 f 1\r\npage\r\nend"
+  stdout = """
+     sheet      start ms    pause ms  drawn  shared  blank  page
+         1         0.211           -      3       0      0  A/1
+            band 0: own, buffer 0, due 0.211, drawn 0.000 to 0.211
+            band 1: own, buffer 1, due 0.711, drawn 0.211 to 0.379
+            band 2: own, buffer 2, due 1.211, drawn 0.379 to 0.527
+         2         1.468       0.000      0       0      3  A/2
+    Printed 1 notice on 2 sheets in 2.718 ms, with 0 pauses.
+
+    """
+  with_tool(() => {
+    expect run_command(options, input: input) == CommandResult { stdout }
+  })
+}
+
+test "two forms that take turns are each drawn once" with scenarios {
+  input = """
+    paper 600 256
+    form front
+    image 0 0 128 f
+    end
+    form back
+    image 0 128 128 1
+    end
+    notice A
+    page front
+    page back
+    end
+    notice B
+    page front
+    page back
+    end
+
+    """
+  stdout = """
+     sheet      start ms    pause ms  drawn  shared  blank  page
+         1         6.613           -      1       0      1  A/1
+         2        44.805       0.000      1       0      1  A/2
+         3        82.997       0.000      0       1      1  B/1
+         4       121.189       0.000      0       1      1  B/2
+    Printed 2 notices on 4 sheets in 129.381 ms, with 0 pauses.
+
+    """
+  with_tool(() => {
+    expect run_command("", input: input) == CommandResult { stdout }
+  })
+}
+
+test "each page that doesn't fit is listed" with scenarios {
+  input = "paper 600 512\nnotice A\npage\nimage 0 0 128 f f f\npage\npage\nfill 0 0 600 256\nend\n"
+  stdout = """
+     sheet      start ms    pause ms  drawn  shared  blank  page
+      held  A: page 1 needs 3 buffers
+      held  A: page 3 needs 2 buffers
+    Printed 0 notices on 0 sheets in 0.000 ms, with 0 pauses.
+    Held back 1 notice.
+    With 3 buffers, 1 of them would print.
+
+    """
+  with_tool(() => {
+    expect run_command("--buffers 1", input: input) == CommandResult { exit_code: 1, stdout }
+  })
+}
+
+const blank_job = "paper 600 256\nnotice A\npage\nend\n"
+
+test "--out can't be the job under another name" with scenarios {
+  with_tool(() => {
+    scenarios.write_file("job", blank_job)
+    expect run_command("--out ./job job")
+      == CommandResult { exit_code: 2, stderr: "bandplan: --out is the job itself\n" }
+    expect read_file("job") == blank_job
+  })
+}
+
+test "nothing is printed or saved if --out can't be begun" with scenarios {
+  with_tool(() => {
+    result = run_command("--out nowhere/sheets.pbm --held held.job", input: blank_job)
+    expect result.exit_code == 3 and result.stdout == "" and read_file("held.job") is none
+    expect result.stderr.starts_with("bandplan: the sheets weren't saved: ")
+  })
+}
+
+test "a page with too many bands is refused before the report begins" with scenarios {
+  input = "paper 9 4097\nnotice A\npage\nend\n"
+  stderr = "bandplan: a page can't have more than 4096 bands, so raise --band-rows\n"
+  with_tool(() => {
+    expect run_command("--band-rows 1", input: input) == CommandResult { exit_code: 2, stderr }
   })
 }
