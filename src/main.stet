@@ -8,12 +8,14 @@ import streams
 import system
 import ./bands { Grid }
 import ./costs { Costs, Micros, Rate }
+import ./failure { Failure }
 import ./input { Changed, Input }
 import ./job
 import ./machine { Machine, RowTime, max_years }
 import ./page { Length, Paper }
 import ./press { OutOfTime, Press }
 import ./report { Totals }
+import ./saving { Ending, Files, Output }
 
 // These keep the planner's tables and the buffers within an ordinary computer's memory.
 const max_bands = 4096
@@ -46,14 +48,6 @@ claim never uses Press.new except [Options.press]
 
 claim before Options.press(given, _) {
   any cli.read<Options>(_, _, _, _, _) returned options { identical(given, options) }
-}
-
-type Failure = bad_input(Text) | lost_report(Text) | lost_file(Text)
-
-fn Failure.message(self) -> Str {
-  match self {
-    :bad_input(message) | :lost_report(message) | :lost_file(message) => message
-  }
 }
 
 fn Options.press(self, paper: Paper) -> Press {
@@ -147,7 +141,6 @@ fn print_job(
   })
 
   say(totals.summary(), totals)
-  totals.is_complete = true
 }
 
 fn run_part(
@@ -206,73 +199,32 @@ fn run_part(
 fn hand_back(lines: [u8], keep: fn([u8]) fails Failure) { keep(lines) }
 
 fn run(options: Options) -> Totals {
+  files = Files { sheets: options.out?.path(), held: options.held?.path() }
   refuse_files_in_use(options)
 
-  // The held notices are finished first, so that if they fill the disk, the sheets get that room.
   var totals = Totals.new()
-  save_output(:sheets, options.out?.path(), edit totals, (edit outer, save) => {
-    save_output(:held, options.held?.path(), edit outer, (edit inner, keep) => {
-      print_job(options, edit inner, save, keep)
-    })
+  files.save((save, keep) => {
+    print_job(options, edit totals, save, keep) catch failure {
+      return Ending.early(failure, totals)
+    }
+
+    Ending.complete()
   })
 
   totals
 }
 
-// A file that the run replaces.
-table Output | option: Str | contents: Str {
-  sheets     | "--out"     | "the sheets"
-  held       | "--held"    | "the held notices"
-}
-
-// Whether a run that has failed got far enough to replace the file.
-fn Output.is_worth_saving(self, totals: Totals) -> Bool {
-  totals.is_complete or match self {
-    :sheets => totals.sheets > 0
-    :held => totals.notices + totals.held > 0
-  }
-}
-
-// Replaces the file, if there is one, with what `fill` adds to it, even if `fill` then fails.
-fn save_output(
-  output: Output,
-  file: Path?,
-  edit totals: Totals,
-  fill: fn(edit Totals, fn([u8]) fails Failure) fails Failure,
-) {
-  path = file else return fill(edit totals, _ => {})
-  var stopped: Failure? = none, is_finishing = false
-  io.save_with(path, add => {
-    var is_broken = false
-    fill(edit totals, bytes => add(bytes) catch e {
-      is_broken = true
-      fail not_saved(output, e)
-    }) catch failure {
-      if is_broken or not output.is_worth_saving(totals) { fail failure }
-      stopped = failure
-    }
-
-    is_finishing = true
-  }) catch io.Error(e) {
-    if not is_finishing { fail not_saved(output, e) }
-
-    // A save's last step is a sync, which can fail when the file has already been replaced.
-    also = if stopped is some(failure) { "{failure.message()}; and " } else { "" }
-    fail Failure.lost_file("{also}{output.contents} may not have been saved: {e}")
-  }
-
-  if stopped is some(failure) { fail failure }
-}
-
 // Saving replaces a file, which would lose whatever else this run has in it.
 fn refuse_files_in_use(options: Options) {
   if options.held is some(held) {
-    refuse_if_in_use(:held, held.path(), options.job) catch io.Error(e) { fail not_saved(:held, e) }
+    refuse_if_in_use(:held, held.path(), options.job) catch io.Error(e) {
+      fail Output.held.not_saved(e)
+    }
   }
 
   out = options.out else return
   refuse_if_in_use(:sheets, out.path(), options.job) catch io.Error(e) {
-    fail not_saved(:sheets, e)
+    fail Output.sheets.not_saved(e)
   }
 
   held = options.held else return
@@ -302,13 +254,14 @@ fn refuse_if_in_use(output: Output, path: Path, job_file: cli.File?) {
 
 // Neither file has to exist yet, and a save follows a link even to one that doesn't.
 fn is_saved_twice(out: Path, held: Path) -> Bool {
-  first = file_details.resolve_link(out) catch e { fail not_saved(:sheets, e) }
+  first = file_details.resolve_link(out) catch e { fail Output.sheets.not_saved(e) }
   {
     second = file_details.resolve_link(held)
     is_same_name = io.is_within(first, second) and io.is_within(second, first)
     (is_same_name or io.is_same_file(first, second)) and not is_null_device(second)
   } catch e {
-    fail not_saved(if e.path == first.display() { :sheets } else { :held }, e)
+    output: Output = if e.path == first.display() { :sheets } else { :held }
+    fail output.not_saved(e)
   }
 }
 
@@ -318,10 +271,6 @@ fn is_null_device(path: Path) -> Bool {
 
 fn leads_to(path: Path, file: io.Stat) -> Bool {
   io.stat(path) is some(found) and found.is_same_file(file)
-}
-
-fn not_saved(output: Output, reason: io.Error) -> Failure {
-  :lost_file("{output.contents} weren't saved: {reason}")
 }
 
 // A notice is printed before it's reported, so a report that breaks off can't show how far the job
@@ -336,8 +285,7 @@ fn say(text: Str, totals: Totals) {
 fn main() -> u8 {
   options = cli.read<Options>("bandplan") catch e { return cli.report(e) }
   totals = run(options) catch failure {
-    exit_code: u8 = if failure is :bad_input(_) { 2 } else { 3 }
-    return io.report(exit_code, "bandplan: {system.unquoted_line(failure.message())}")
+    return io.report(failure.exit_code(), "bandplan: {system.unquoted_line(failure.message())}")
   }
 
   if totals.held > 0 { 1 } else { 0 }

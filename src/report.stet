@@ -14,7 +14,6 @@ pub type Totals {
   pauses: Int = 0,
   paused_time: Int = 0,
   end: Int = 0,
-  pub is_complete: Bool = false,  // The job has run to its end.
 }
 
 pub fn Totals.new() -> Totals { Totals {} }
