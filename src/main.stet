@@ -2,11 +2,11 @@
 //
 // Reads a job, prints it on a simulated printer, and reports on each sheet.
 import cli
-import file_details
 import io
 import streams
 import system
 import ./bands { Grid }
+import ./clashes
 import ./costs { Costs, Micros, Rate }
 import ./failure { Failure }
 import ./input { Changed, Input }
@@ -15,7 +15,7 @@ import ./machine { Machine, RowTime, max_years }
 import ./page { Length, Paper }
 import ./press { OutOfTime, Press }
 import ./report { Totals }
-import ./saving { Ending, Files, Output }
+import ./saving { Ending, Files }
 
 // These keep the planner's tables and the buffers within an ordinary computer's memory.
 const max_bands = 4096
@@ -200,7 +200,7 @@ fn hand_back(lines: [u8], keep: fn([u8]) fails Failure) { keep(lines) }
 
 fn run(options: Options) -> Totals {
   files = Files { sheets: options.out?.path(), held: options.held?.path() }
-  refuse_files_in_use(options)
+  clashes.refuse_any(files, options.job?.path())
 
   var totals = Totals.new()
   files.save((save, keep) => {
@@ -212,65 +212,6 @@ fn run(options: Options) -> Totals {
   })
 
   totals
-}
-
-// Saving replaces a file, which would lose whatever else this run has in it.
-fn refuse_files_in_use(options: Options) {
-  if options.held is some(held) {
-    refuse_if_in_use(:held, held.path(), options.job) catch io.Error(e) {
-      fail Output.held.not_saved(e)
-    }
-  }
-
-  out = options.out else return
-  refuse_if_in_use(:sheets, out.path(), options.job) catch io.Error(e) {
-    fail Output.sheets.not_saved(e)
-  }
-
-  held = options.held else return
-  if is_saved_twice(out.path(), held.path()) {
-    fail Failure.bad_input("--held is the same file as --out")
-  }
-}
-
-fn refuse_if_in_use(output: Output, path: Path, job_file: cli.File?) {
-  target = io.stat(path) else return
-  is_exempt = match output {
-    :sheets => target.kind != :file
-    :held => is_null_device(path)
-  }
-
-  if is_exempt { return }
-
-  is_job = leads_to(job_file?.path() else "/dev/stdin", target) catch e {
-    fail Failure.bad_input("{e}")
-  }
-
-  if is_job { fail Failure.bad_input("{output.option} is the job itself") }
-  if leads_to("/dev/stdout", target) or leads_to("/dev/stderr", target) {
-    fail Failure.bad_input("{output.option} is where the report or its errors go")
-  }
-}
-
-// Neither file has to exist yet, and a save follows a link even to one that doesn't.
-fn is_saved_twice(out: Path, held: Path) -> Bool {
-  first = file_details.resolve_link(out) catch e { fail Output.sheets.not_saved(e) }
-  {
-    second = file_details.resolve_link(held)
-    is_same_name = io.is_within(first, second) and io.is_within(second, first)
-    (is_same_name or io.is_same_file(first, second)) and not is_null_device(second)
-  } catch e {
-    output: Output = if e.path == first.display() { :sheets } else { :held }
-    fail output.not_saved(e)
-  }
-}
-
-fn is_null_device(path: Path) -> Bool {
-  io.stat(path)?.kind == :char_device and io.real_path(path) == "/dev/null"
-}
-
-fn leads_to(path: Path, file: io.Stat) -> Bool {
-  io.stat(path) is some(found) and found.is_same_file(file)
 }
 
 // A notice is printed before it's reported, so a report that breaks off can't show how far the job

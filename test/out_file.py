@@ -63,6 +63,11 @@ terminal = os.openpty()[1]
 done = subprocess.run([os.environ["PROGRAM"], "--held", "/dev/stdout", "job"], stdout=terminal, stderr=subprocess.PIPE)
 assert done.returncode == 2 and b"--held is " in done.stderr, done
 
+# Nor can --out, but that's a failure to save and not a mistake in the options.
+for stream in ["/dev/stdin", "/dev/stdout", "/dev/stderr"]:
+    done = subprocess.run([os.environ["PROGRAM"], "--out", stream], input=JOB, capture_output=True)
+    assert done.returncode == 3 and not done.stdout and b"the sheets weren't" in done.stderr, done
+
 # Standard input isn't used if the job is named, and nothing in /dev/null can be lost.
 assert run("--out unused", "job < unused") == run("--held unused", "job < unused") == 0
 for options in ["--out /dev/null", "--held /dev/null", "--out /dev/null --held /dev/null"]:
