@@ -24,10 +24,10 @@ pub type Problem =
   | repeated_form
   | unknown_form
   | missing_end
+  | nothing_to_end
   | stray_end
-  | early_end
-  | stray_page
-  | stray_mark
+  | misplaced_page
+  | misplaced_mark
   | no_pages
   | bad_fill
   | bad_text
@@ -47,10 +47,10 @@ pub table Problem.message(self) -> Text {
   :repeated_form        => "there's already a form with this name"
   :unknown_form         => "no form with this name has been defined"
   :missing_end          => "the form or notice before this has no end"
-  :stray_end            => "there's no form or notice to end"
-  :early_end            => "this end is in the middle of the notice"
-  :stray_page           => "a page has to be in a notice"
-  :stray_mark           => "a mark has to be in a form or a page"
+  :nothing_to_end       => "there's no form or notice to end"
+  :stray_end            => "this end is in the middle of the notice"
+  :misplaced_page       => "a page has to be in a notice"
+  :misplaced_mark       => "a mark has to be in a form or a page"
   :no_pages             => "a notice needs at least one page"
   :bad_fill             => "expected: fill X Y WIDTH HEIGHT, and perhaps a shade from 0 to 16"
   :bad_text             => "expected: text X Y SCALE WORDS"
@@ -150,7 +150,7 @@ fn Reader.read_words(edit self, keyword: [u8], edit words: Words) -> Part? {
   if keyword == "paper" { return :paper(@set_paper(edit words)) }
 
   paper = @paper else fail Problem.no_paper
-  if @end_line.take() is some(end_line) { @hold_notice(:early_end, end_line) }
+  if @end_line.take() is some(end_line) { @hold_notice(:stray_end, end_line) }
   @apply(keyword, edit words, paper) catch problem {
     // Inside a notice, these mean that its end is missing, so there's no telling whose lines are
     // whose.
@@ -247,16 +247,16 @@ fn Reader.open_page(edit self, form_name: Text?) {
 
     notice.pages.push(Page { form, marks: [] })
   } else {
-    fail Problem.stray_page
+    fail Problem.misplaced_page
   }
 }
 
 fn Reader.add(edit self, take mark: Mark) {
   match edit @open {
-    :nothing => fail Problem.stray_mark
+    :nothing => fail Problem.misplaced_mark
     :form(marks) => marks.push(mark)
     :notice(notice) => {
-      page = Size.of(notice.pages.size - 1) else fail Problem.stray_mark
+      page = Size.of(notice.pages.size - 1) else fail Problem.misplaced_mark
       edit marks = notice.pages[page].marks
       if fields.are_in(mark) {
         notice.unfilled.push(Unfilled {
@@ -280,7 +280,7 @@ fn Reader.read_end(edit self) -> Part? {
     return none
   }
 
-  :form(marks) = replace(edit @open, :nothing) else fail Problem.stray_end
+  :form(marks) = replace(edit @open, :nothing) else fail Problem.nothing_to_end
   var texts = Map<Size, Mark>()
   for index, mark in marks {
     if fields.are_in(mark) { texts[index] = mark }

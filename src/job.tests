@@ -60,13 +60,13 @@ test "lines that are out of place" {
   expect problem_with("notice \u{1b}[2J") == :bad_name
   expect problem_with("form a\nend\nform a") == :repeated_form
   expect problem_with("notice a\npage\nnotice b") == :missing_end
-  expect problem_with("end") == :stray_end
-  expect problem_with("form a\nend\nend") == :stray_end
-  expect problem_with("form a\nend\nfill 0 0 1 1\nend") == :stray_mark
+  expect problem_with("end") == :nothing_to_end
+  expect problem_with("form a\nend\nend") == :nothing_to_end
+  expect problem_with("form a\nend\nfill 0 0 1 1\nend") == :misplaced_mark
   expect problem_with("notice a\npage\nend\nending\nend") == :unknown_word
   expect problem_with("form a\nend a") == :extra_words
-  expect problem_with("form a\npage") == :stray_page
-  expect problem_with("fill 0 0 1 1") == :stray_mark
+  expect problem_with("form a\npage") == :misplaced_page
+  expect problem_with("fill 0 0 1 1") == :misplaced_mark
   expect problem_with("notice a\npage") == :cut_short
 }
 
@@ -85,7 +85,7 @@ test "a mistake in a notice holds just that notice" {
   expect mistake_in("page\nend") is none
   expect mistake_in("page b\nend") == (3, :unknown_form)
   expect mistake_in("page a b\nend") == (3, :bad_name)
-  expect mistake_in("fill 0 0 1 1\nend") == (3, :stray_mark)
+  expect mistake_in("fill 0 0 1 1\nend") == (3, :misplaced_mark)
   expect mistake_in("\n# No pages\nend") == (5, :no_pages)
   expect mistake_in("page\nend a") == (4, :extra_words)
   expect mistake_in("end a") == (3, :extra_words)
@@ -102,7 +102,7 @@ test "an end anywhere inside a notice holds all of it, and the next is read as u
   } else if at == 0 {
     :no_pages
   } else {
-    :early_end
+    :stray_end
   }
 
   above = lines[..at].map(line => "{line}\n").join("")
