@@ -1,7 +1,9 @@
 // Reads a job a line at a time, so that only one notice is in memory. README.md has the format.
 import ./fields { Values }
-import ./font
-import ./page { Digit, Image, Ink, Length, Mark, Paper, Position, Replacements, Shade }
+import ./marks { read_fill, read_image, read_text }
+import ./page { Mark, Paper, Replacements }
+import ./problem { Problem }
+import ./words { Words }
 
 // `form` counts the job's forms from 0. Its marks are drawn before the page's own, and those in
 // `filled` take the places of its texts that have fields.
@@ -13,53 +15,6 @@ pub data Faulty { id: Text, line_number: Int, problem: Problem }
 
 // A finished part of a job. The paper always comes first.
 pub type Part = paper(Paper) | form(List<Mark>) | notice(Notice) | faulty(Faulty)
-
-pub type Problem =
-  | unknown_word
-  | no_paper
-  | second_paper
-  | bad_paper
-  | bad_name
-  | extra_words
-  | repeated_form
-  | unknown_form
-  | missing_end
-  | nothing_to_end
-  | stray_end
-  | misplaced_page
-  | misplaced_mark
-  | no_pages
-  | bad_fill
-  | bad_text
-  | not_utf8
-  | not_in_font(Char)
-  | bad_image
-  | off_paper
-  | cut_short
-
-pub table Problem.message(self) -> Text {
-  :unknown_word         => "expected paper, form, notice, page, fill, text, image or end"
-  :no_paper             => "a job begins with: paper WIDTH HEIGHT"
-  :second_paper         => "a job has only one paper size"
-  :bad_paper            => "expected: paper WIDTH HEIGHT, each from 1 to 65535"
-  :bad_name             => "expected one name, in printable ASCII"
-  :extra_words          => "there's more on this line than expected"
-  :repeated_form        => "there's already a form with this name"
-  :unknown_form         => "no form with this name has been defined"
-  :missing_end          => "the form or notice before this has no end"
-  :nothing_to_end       => "there's no form or notice to end"
-  :stray_end            => "this end is in the middle of the notice"
-  :misplaced_page       => "a page has to be in a notice"
-  :misplaced_mark       => "a mark has to be in a form or a page"
-  :no_pages             => "a notice needs at least one page"
-  :bad_fill             => "expected: fill X Y WIDTH HEIGHT, and perhaps a shade from 0 to 16"
-  :bad_text             => "expected: text X Y SCALE WORDS"
-  :not_utf8             => "this text isn't UTF-8"
-  :not_in_font(missing) => "the font doesn't have U+{Int(missing).hex(4).upper_ascii()}"
-  :bad_image            => "expected: image X Y SCALE, and rows of hex digits that are equally long"
-  :off_paper            => "this mark doesn't fit on the paper"
-  :cut_short            => "the job stops in the middle of a form or a notice"
-}
 
 // A notice that's still being read. Its texts that have fields wait for its end, in the order of
 // their lines, since only then is its number of pages known.
@@ -330,105 +285,7 @@ fn Draft.fill_in(take self, paper: Paper) -> Part {
   :notice(Notice { id: @id, pages: @pages })
 }
 
-fn read_fill(edit words: Words, paper: Paper) -> Mark {
-  (x, y) = (words.position(:bad_fill), words.position(:bad_fill))
-  (width, height) = (words.length(:bad_fill), words.length(:bad_fill))
-  number = if words.is_done() { 16 } else { words.number(:bad_fill) }
-  shade = Shade.of(number) else fail Problem.bad_fill
-  if not words.is_done() { fail Problem.extra_words }
-  place(paper, x, y, width, height, :fill(shade))
-}
-
-fn read_text(edit words: Words, paper: Paper) -> Mark {
-  (x, y) = (words.position(:bad_text), words.position(:bad_text))
-  scale = words.length(:bad_text)
-  characters = fields.collapse(in_font(words.rest.trim_chars(blanks)))
-  if characters.is_empty() { fail Problem.bad_text }
-  columns = Length.of((characters.size - 1) * font.pitch + font.width) else fail Problem.off_paper
-  place(paper, x, y, columns * scale, font.height * scale, :text(scale, characters))
-}
-
-fn read_image(edit words: Words, paper: Paper) -> Mark {
-  (x, y) = (words.position(:bad_image), words.position(:bad_image))
-  scale = words.length(:bad_image)
-  var rows = List<[u8]>()
-  while words.next() is some(row) { rows.push(row) }
-  first_row = rows.first() else fail Problem.bad_image
-  digits_per_row = Length.of(first_row.size) else fail Problem.off_paper
-  row_count = Length.of(rows.size) else fail Problem.off_paper
-
-  var digits = List<Digit>()
-  for row in rows {
-    if row.size != digits_per_row { fail Problem.bad_image }
-    for digit in row {
-      digits.push(u8(digit.to_digit(16) else fail Problem.bad_image))
-    }
-  }
-
-  ink = Ink.image(scale, Image { digits_per_row, digits })
-  place(paper, x, y, 4 * digits_per_row * scale, row_count * scale, ink)
-}
-
-// A mark that overhangs the paper is refused and not cut, since that could drop a digit of an
-// amount.
-fn place(paper: Paper, x: Position, y: Position, width: Int, height: Int, take ink: Ink) -> Mark {
-  claim if succeeds { paper.holds(result) }
-
-  if width > paper.width - x or height > paper.height - y { fail Problem.off_paper }
-  Mark { x, y, width, height, ink }
-}
-
-fn in_font(bytes: [u8]) -> List<font.Code> {
-  text = bytes.utf8() else fail Problem.not_utf8
-  var codes = List<font.Code>()
-  codes.reserve(text.size)
-  for character in text.chars {
-    codes.push(font.code(character) else fail Problem.not_in_font(character))
-  }
-
-  codes
-}
-
-// The part of a line that hasn't been read.
-type Words { rest: [u8] }
-
-const blanks = ascii_set(" \t")
-
-fn Words.is_done(self) -> Bool { @rest.skip(0, blanks) == @rest.size }
-
-fn Words.next(edit self) -> [u8]? {
-  from_word = @rest[@rest.skip(0, blanks)..]
-  end = from_word.find_in(blanks) else from_word.size
-  @rest = from_word[end..]
-  if end == 0 { none } else { from_word[..end] }
-}
-
-// Reads a line's first word. A blank line or a comment has none.
-fn Words.keyword(edit self) -> [u8]? {
-  word = try @next()
-  if word[0] == '#' { none } else { word }
-}
-
 fn keyword_of(line: [u8]) -> [u8]? {
   var words = Words { rest: line }
   words.keyword()
-}
-
-fn Words.number(edit self, problem: Problem) -> Int {
-  word = @next() else fail problem
-  word.parse_digits(10) else fail problem
-}
-
-fn Words.position(edit self, problem: Problem) -> Position {
-  Position.of(@number(problem)) else fail problem
-}
-
-fn Words.length(edit self, problem: Problem) -> Length {
-  Length.of(@number(problem)) else fail problem
-}
-
-fn Words.last_name(edit self) -> Text {
-  word = @next() else fail Problem.bad_name
-  if not word.all(byte => byte is ' '..='~') or not @is_done() { fail Problem.bad_name }
-  word.utf8_lossy()
 }

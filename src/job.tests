@@ -1,3 +1,5 @@
+import ./page { Image, Ink }
+
 fn read_all(text: [u8]) -> List<Part> {
   var reader = Reader.new(), parts = List<Part>()
   for line in text.split('\n') {

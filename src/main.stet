@@ -14,6 +14,7 @@ import ./job
 import ./machine { Machine, RowTime, max_years }
 import ./page { Length, Paper }
 import ./press { OutOfTime, Press }
+import ./problem { Problem }
 import ./report { Totals }
 import ./saving { Ending, Files }
 
@@ -111,7 +112,7 @@ fn read_job(options: Options, handle: fn(take job.Part, [u8]) fails Failure) {
     if reader.finish() is some(part) { handle(part, source[..part_size]) }
   } catch e {
     fail match e {
-      job.Problem(problem) =>
+      Problem(problem) =>
         Failure.bad_input("line {max(reader.line_number, 1)}: {problem.message()}")
       Changed(_) => Failure.bad_input("the job changed while it was being read")
       io.Error(reason) => Failure.bad_input("{reason}")
