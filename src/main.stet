@@ -15,6 +15,7 @@ import ./machine { Machine, RowTime, max_years }
 import ./page { Length, Paper }
 import ./press { OutOfTime, Press }
 import ./problem { Problem }
+import ./reader { Reader }
 import ./report { Totals }
 import ./saving { Ending, Files }
 
@@ -94,7 +95,7 @@ fn Options.press(self, paper: Paper) -> Press {
 // Calls `handle` with each part of the job, as soon as that part is known to be whole. With --held,
 // it's also given the part's lines, byte for byte.
 fn read_job(options: Options, handle: fn(take job.Part, [u8]) fails Failure) {
-  var reader = job.Reader.new()
+  var reader = Reader.new()
   var lines = streams.LineReader.new(system.no_limit)
 
   // The lines that are skipped after an `end` only count in `part_size` if the notice goes on.

@@ -46,3 +46,7 @@ pub table Problem.message(self) -> Text {
   :off_paper            => "this mark doesn't fit on the paper"
   :cut_short            => "the job stops in the middle of a form or a notice"
 }
+
+pub data Mistake { line_number: Int, problem: Problem }
+
+pub fn Mistake.message(self) -> Text { "line {@line_number}: {@problem.message()}" }

@@ -75,7 +75,7 @@ pub fn describe(id: Str, outcome: Outcome, machine: Machine, shows_bands: Bool) 
 }
 
 pub fn describe_faulty(faulty: Faulty) -> Text {
-  "  held  {faulty.id}: line {faulty.line_number}: {faulty.problem.message()}\n"
+  "  held  {faulty.id}: {faulty.mistake.message()}\n"
 }
 
 fn columns(printed: Printed) -> Text {

@@ -1,3 +1,4 @@
+import ./job { Notice, Page }
 import ./page { Image, Ink }
 
 fn read_all(text: [u8]) -> List<Part> {
@@ -80,7 +81,7 @@ fn mistake_in(lines: Str) -> (Int, Problem)? {
   expect parts.size == 3 and parts[2] == read_all("paper 100 50\n{next}")[1]
   :faulty(faulty) = parts[1] else return none
   expect faulty.id == "a"
-  (faulty.line_number, faulty.problem)
+  (faulty.mistake.line_number, faulty.mistake.problem)
 }
 
 test "a mistake in a notice holds just that notice" {
@@ -231,7 +232,7 @@ test "a field is one character wide when its line is read" {
 fn overhang_in(lines: Str) -> (Int, Problem)? {
   job = "paper 100 50\nform f\nedge\nend\nnotice a\n{"page f\n".repeat(9)}{lines}"
   :faulty(faulty) = read_all(job.replace("edge", `text 95 0 1 {page}`))[2] else return none
-  (faulty.line_number, faulty.problem)
+  (faulty.mistake.line_number, faulty.mistake.problem)
 }
 
 test "a text that overhangs once it's filled in holds its notice, at the earliest line" {
