@@ -3,7 +3,6 @@
 // Reads a job, prints it on a simulated printer, and reports on each sheet.
 import cli
 import io
-import streams
 import system
 import ./bands { Grid }
 import ./clashes
@@ -14,8 +13,8 @@ import ./job
 import ./machine { Machine, RowTime, max_years }
 import ./page { Length, Paper }
 import ./press { OutOfTime, Press }
-import ./problem { Problem }
-import ./reader { Reader }
+import ./problem { Mistake }
+import ./reader
 import ./report { Totals }
 import ./saving { Ending, Files }
 
@@ -92,32 +91,16 @@ fn Options.press(self, paper: Paper) -> Press {
   Press.new(Machine { grid, buffers: @buffers, row_time: @row_time, gap: @gap }, costs)
 }
 
-// Calls `handle` with each part of the job, as soon as that part is known to be whole. With --held,
-// it's also given the part's lines, byte for byte.
+// Calls `handle` with each part of the job, and with that part's lines if --held needs them.
 fn read_job(options: Options, handle: fn(take job.Part, [u8]) fails Failure) {
-  var reader = Reader.new()
-  var lines = streams.LineReader.new(system.no_limit)
-
-  // The lines that are skipped after an `end` only count in `part_size` if the notice goes on.
-  var source = List<u8>(), part_size = 0
   {
     var input = Input.open(options.job?.path())
-    while lines.next(() => input.next()) {
-      if reader.close_before(lines.line()) is some(part) { handle(part, source[..part_size]) }
-      if reader.is_between_parts() { source.clear() }
-      if options.held is not none { source.extend(lines.line_with_ending()) }
-      if reader.read(lines.line()) is some(part) { handle(part, source) }
-      if not reader.is_past_end() { part_size = source.size }
-    }
-
-    if reader.finish() is some(part) { handle(part, source[..part_size]) }
+    reader.read(() => input.next(), keeps_source: options.held is not none, handle)
   } catch e {
     fail match e {
-      Problem(problem) =>
-        Failure.bad_input("line {max(reader.line_number, 1)}: {problem.message()}")
+      Mistake(mistake) => Failure.bad_input(mistake.message())
       Changed(_) => Failure.bad_input("the job changed while it was being read")
       io.Error(reason) => Failure.bad_input("{reason}")
-      streams.LineTooLong(_) => panic("lines have no limit")
       Failure(failure) => failure
     }
   }

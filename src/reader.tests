@@ -2,13 +2,11 @@ import ./job { Notice, Page }
 import ./page { Image, Ink }
 
 fn read_all(text: [u8]) -> List<Part> {
-  var reader = Reader.new(), parts = List<Part>()
-  for line in text.split('\n') {
-    if reader.close_before(line) is some(part) { parts.push(part) }
-    if reader.read(line) is some(part) { parts.push(part) }
+  var unread: List<u8>? = text, parts = List<Part>()
+  read(() => unread.take(), keeps_source: false, (part, _) => parts.push(part)) catch mistake {
+    fail mistake.problem
   }
 
-  if reader.finish() is some(part) { parts.push(part) }
   parts
 }
 
@@ -168,7 +166,8 @@ test "no byte but a space or a tab is passed over, anywhere in a line" {
   line = each("page f", "fill 1 1 2 2 8", "text 1 1 1 a b", "image 1 1 1 f0 0f")
   padding = each(" ", "")
   before = "paper 100 50\nform f\nend\nnotice a\npage\n"
-  clean = read_all("{before}{line}\nend")
+  after = "\r\nend"  // So a carriage return that's put last is still part of the line.
+  clean = read_all("{before}{line}{after}")
   padded = "{padding}{line}{padding}"
   for at in 0..=padded.size {
     for code in 0..256 {
@@ -176,7 +175,7 @@ test "no byte but a space or a tab is passed over, anywhere in a line" {
 
       // A line feed isn't in a line, and a number may begin with 0.
       if byte is ' ' | '\t' | '\n' | '0' { continue }
-      expect read_all(concat([before, padded[..at], [byte], padded[at..], "\nend"])) != clean
+      expect read_all(concat([before, padded[..at], [byte], padded[at..], after])) != clean
     }
   }
 }
