@@ -6,9 +6,9 @@ import ./dots
 import ./job { Page }
 import ./page { Band, Ink, Length, Mark, Paper, Replacements, max_dots, replaced }
 import ./raster { Selection }
-import ./stripes { Stripe }
+import ./image_rows { ImageRow }
 
-// How the paper is cut. The last band may be shorter than the others.
+// How the paper is divided into bands. The last band may be shorter than the others.
 pub data Grid { paper: Paper, band_rows: Length }
 
 pub fn Grid.band_count(self) -> Size { @paper.height.ceil_div(@band_rows) }
@@ -83,7 +83,7 @@ spec fn is_filled_in(filled: Replacements, grid: Grid, band: Int) -> Bool {
 }
 
 // Each filled-in text is on the paper, in the same rows as the mark that it replaces, so a form is
-// only cut into bands once.
+// only indexed once.
 spec fn keeps_rows(marks: [Mark], filled: Replacements, paper: Paper) -> Bool {
   every index, mark in filled {
     index < marks.size and mark.has_rows_of(marks[index]) and paper.holds(mark)
@@ -112,7 +112,7 @@ spec fn touching(marks: [Mark], count: Int, grid: Grid, band: Int) -> [Size] {
   if has_row_in(marks[count - 1], grid, band) { above + [count - 1] } else { above }
 }
 
-spec fn Layer.is_cut(self, grid: Grid) -> Bool {
+spec fn Layer.is_indexed(self, grid: Grid) -> Bool {
   (every mark in @marks { grid.paper.holds(mark) })
     and @by_band.size == grid.band_count()
     and every band, chosen in @by_band { chosen == touching(@marks, @marks.size, grid, band) }
@@ -125,7 +125,7 @@ spec fn Layer.is_priced(self, grid: Grid, costs: Costs) -> Bool {
 
 fn Layer.new(take marks: List<Mark>, grid: Grid, costs: Costs) -> Layer {
   require marks.all(mark => grid.paper.holds(mark))
-  claim result.marks == old marks and result.is_cut(grid) and result.is_priced(grid, costs)
+  claim result.marks == old marks and result.is_indexed(grid) and result.is_priced(grid, costs)
 
   var by_band = List.filled(grid.band_count(), List<Size>())
   var totals = List.filled(grid.band_count(), 0)
@@ -149,19 +149,19 @@ fn Layer.select(self, replacements: Replacements, band: Size) -> Selection {
   Selection { marks: @marks, replacements, chosen: @by_band[band] }
 }
 
-type Form { layer: Layer, strips: List<Strips?> }
+type Form { layer: Layer, names: List<BandNames?> }
 
 // A band's two names. `cut` goes by just the rows of each image that are in the band, and `uncut`
 // by the whole image and where it began, so that fewer bands share it.
-data Strips { cut: Strip, uncut: Strip }
+data BandNames { cut: Strip, uncut: Strip }
 
-spec fn is_named(strips: Strips?, strip: Strip) -> Bool {
-  strips is some(both) and (both.cut == strip or both.uncut == strip)
+spec fn is_named(names: BandNames?, strip: Strip) -> Bool {
+  names is some(both) and (both.cut == strip or both.uncut == strip)
 }
 
 // All that decides what one mark draws in a band, wherever that band is on the paper.
 data Piece { look: Look, x: Int, width: Int, top: Int, bottom: Int, pattern_row: Int }
-type Look = ink(Size) | stripes(scale: Length, stripes: List<Stripe>)
+type Look = ink(Size) | image_rows(scale: Length, rows: List<ImageRow>)
 
 // A job's forms.
 pub type Library {
@@ -172,10 +172,10 @@ pub type Library {
   strips: Map<List<Piece>, Strip> = Map(),
 }
   claim every form in @forms {
-    form.layer.is_cut(@grid) and form.layer.is_priced(@grid, @costs)
+    form.layer.is_indexed(@grid) and form.layer.is_priced(@grid, @costs)
   }
   claim is_numbered(@inks) and is_numbered(@strips)
-  claim every form in @forms { form.has_true_strips(@grid, @inks, @strips) }
+  claim every form in @forms { form.has_true_names(@grid, @inks, @strips) }
 
 pub spec fn Library.form_count(self) -> Size { @forms.size }
 
@@ -199,28 +199,28 @@ pub spec fn Library.has_added(self, before: Library, marks: [Mark]) -> Bool {
 // Whether the sheet was laid out for this library.
 pub spec fn Library.has_laid_out(self, sheet: Sheet) -> Bool {
   sheet.bands.size == @grid.band_count()
-    and sheet.own.is_cut(@grid)
+    and sheet.own.is_indexed(@grid)
     and (if sheet.form is some(index) { index < @forms.size })
     and keeps_rows(@marks_of(sheet.form), sheet.filled, @grid.paper)
     and every band, work in sheet.bands {
       is_own = not sheet.own.by_band[band].is_empty() or is_filled_in(sheet.filled, @grid, band)
       match work.source {
         :own => is_own
-        :form(strip) => not is_own and is_named(@strips_at(sheet.form, band), strip)
-        :blank => not is_own and @strips_at(sheet.form, band) is none
+        :form(strip) => not is_own and is_named(@names_at(sheet.form, band), strip)
+        :blank => not is_own and @names_at(sheet.form, band) is none
       }
     }
 }
 
-spec fn Library.strips_at(self, form: Size?, band: Int) -> Strips? {
+spec fn Library.names_at(self, form: Size?, band: Int) -> BandNames? {
   found = try @forms.get(try form)
-  try found.strips.get(band)
+  try found.names.get(band)
 }
 
 // Whether the buffer has a band of a form, and nothing else, and that band is this strip.
 pub spec fn Library.is_strip(self, buffer: [u8], strip: Strip) -> Bool {
   any form in @forms {
-    any band, other in form.strips {
+    any band, other in form.names {
       is_named(other, strip) and @grid.shows(buffer, form.layer.marks, [], band)
     }
   }
@@ -236,7 +236,7 @@ pub proof fn Library.strips_are_alike(self, buffer: [u8], strip: Strip, sheet: S
 
   if sheet.form is some(index) {
     prove every form in @forms {
-      every other_band, other in form.strips {
+      every other_band, other in form.names {
         if is_named(other, strip) and @grid.shows(buffer, form.layer.marks, [], other_band) {
           @grid.shows(buffer, @forms[index].layer.marks, [], band)
         }
@@ -280,14 +280,14 @@ pub fn Library.add_form(edit self, take marks: List<Mark>) {
 
   layer = Layer.new(marks, @grid, @costs)
   inks = number_inks(edit @inks, layer.marks)
-  var strips = List<Strips?>()
+  var names = List<BandNames?>()
   spec before = @strips
   for band, chosen in layer.by_band {
-    invariant is_numbered(@strips) and has_grown(@strips, before) and strips.size == band
-    invariant every done, both in strips { layer.has_strips(@grid, done, both, @inks, @strips) }
+    invariant is_numbered(@strips) and has_grown(@strips, before) and names.size == band
+    invariant every done, both in names { layer.has_names(@grid, done, both, @inks, @strips) }
 
     if chosen.is_empty() {
-      strips.push(none)
+      names.push(none)
       continue
     }
 
@@ -300,10 +300,10 @@ pub fn Library.add_form(edit self, take marks: List<Mark>) {
       uncut
     }
 
-    strips.push(Strips { cut, uncut })
+    names.push(BandNames { cut, uncut })
   }
 
-  @forms.push(Form { layer, strips })
+  @forms.push(Form { layer, names })
 }
 
 // Returns the number of each mark's ink, and gives new numbers to those that have none.
@@ -317,7 +317,7 @@ fn number_inks(edit numbers: Map<Ink, Size>, marks: [Mark]) -> List<Size> {
 }
 
 fn piece(mark: Mark, ink: Size, band: Band) -> Piece {
-  claim result.look == :ink(ink) and result.is_cut_from(mark, band.top, band.top + band.rows)
+  claim result.look == :ink(ink) and result.describes(mark, band.top, band.top + band.rows)
 
   top = mark.y - band.top
   bottom = min(mark.bottom() - band.top, band.rows)
@@ -332,12 +332,12 @@ fn piece(mark: Mark, ink: Size, band: Band) -> Piece {
 
 // Like `piece`, but as if an image had been cut into one for each band.
 fn cut_piece(mark: Mark, ink: Size, band: Band) -> Piece {
-  claim result.look is :stripes(_, _) or result.look == :ink(ink)
-  claim result.is_cut_from(mark, band.top, band.top + band.rows)
+  claim result.look is :image_rows(_, _) or result.look == :ink(ink)
+  claim result.describes(mark, band.top, band.top + band.rows)
 
   uncut = piece(mark, ink, band)
   :image(scale, picture) = mark.ink else return uncut
-  look = Look.stripes(scale, stripes.cut(picture, scale, uncut.top, uncut.bottom))
+  look = Look.image_rows(scale, image_rows.cut(picture, scale, uncut.top, uncut.bottom))
   Piece { ..uncut, look, top: max(uncut.top, 0) }
 }
 
@@ -368,10 +368,10 @@ pub fn Library.lay_out(self, take page: Page) -> Sheet {
   own = Layer.new(marks, @grid, @costs)
   wipe = @costs.wipe(@grid.paper, @grid.band_rows)
   var bands = List.filled_by(@grid.band_count(), band => {
-    (strips, form_cost) = @form_band(form, band)
+    (names, form_cost) = @form_band(form, band)
     if not own.by_band[band].is_empty() {
       Work { source: :own, cost: wipe + form_cost + own.costs[band] }
-    } else if strips is some(both) {
+    } else if names is some(both) {
       Work { source: :form(both.cut), cost: wipe + form_cost }
     } else {
       Work { source: :blank, cost: 0 }
@@ -401,8 +401,8 @@ pub fn Library.uncut(self, take sheet: Sheet) -> Sheet {
   claim every band, work in result.bands { work.cost == (old sheet).bands[band].cost }
 
   form = sheet.form else return sheet
-  for band, strips in @forms[form].strips {
-    if sheet.bands[band].source is :form(_) and strips is some(both) {
+  for band, names in @forms[form].names {
+    if sheet.bands[band].source is :form(_) and names is some(both) {
       sheet.bands[band].source = :form(both.uncut)
     }
   }
@@ -410,9 +410,9 @@ pub fn Library.uncut(self, take sheet: Sheet) -> Sheet {
   sheet
 }
 
-fn Library.form_band(self, form: Size?, band: Size) -> (Strips?, Int) {
+fn Library.form_band(self, form: Size?, band: Size) -> (BandNames?, Int) {
   index = form else return (none, 0)
-  (@forms[index].strips[band], @forms[index].layer.costs[band])
+  (@forms[index].names[band], @forms[index].layer.costs[band])
 }
 
 // Makes each band that a filled-in text touches the sheet's own, at its new cost.

@@ -16,10 +16,10 @@ fn follow(plans: [Plan]) -> List<u8> {
   follow_on(grid, marks, plans)
 }
 
-fn follow_on(cut: Grid, marks: [Mark], plans: [Plan]) -> List<u8> {
-  library = Library.new(cut, prices)
+fn follow_on(layout: Grid, marks: [Mark], plans: [Plan]) -> List<u8> {
+  library = Library.new(layout, prices)
   sheet = library.lay_out(Page { form: none, marks })
-  var printer = Printer.new(Machine { grid: cut, buffers: 2, row_time: 10, gap: 5 })
+  var printer = Printer.new(Machine { grid: layout, buffers: 2, row_time: 10, gap: 5 })
   var dots = List<u8>()
   for plan in plans {
     printer.print(
@@ -69,12 +69,12 @@ test "a band can't be left out, or be taken from the sheet before" {
 // A blank band of three rows, and then a band of one row that costs 6. The plans draw it at these
 // times, for sheets that start at 0 and `second_start`.
 fn follow_short_band(first_begin: Int, second_start: Int, second_begin: Int) -> List<u8> {
-  cut = Grid { paper: Paper { width: 8, height: 4 }, band_rows: 3 }
+  layout = Grid { paper: Paper { width: 8, height: 4 }, band_rows: 3 }
   plans = [(0, first_begin), (second_start, second_begin)].map(((start, begin)) => {
     Plan { start, draws: [Draw { band: 1, buffer: 0, begin }], feeds: [none, 0] }
   })
 
-  follow_on(cut, [Mark { x: 0, y: 3, width: 8, height: 1, ink: :fill(16) }], plans)
+  follow_on(layout, [Mark { x: 0, y: 3, width: 8, height: 1, ink: :fill(16) }], plans)
 }
 
 test "a short last band is due at its first row, and is done after its last" {

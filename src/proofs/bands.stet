@@ -101,7 +101,7 @@ spec fn has_grown<K: Key>(numbers: Map<K, Size>, before: Map<K, Size>) -> Bool {
 
 // The piece has where the mark is in the rows from `top` to `bottom`, and as much as matters of
 // where it began and of where those rows are on the paper.
-spec fn Piece.is_cut_from(self, mark: Mark, top: Int, bottom: Int) -> Bool {
+spec fn Piece.describes(self, mark: Mark, top: Int, bottom: Int) -> Bool {
   @x == mark.x
     and @width == mark.width
     and @bottom == min(mark.y + mark.height, bottom) - top
@@ -109,10 +109,10 @@ spec fn Piece.is_cut_from(self, mark: Mark, top: Int, bottom: Int) -> Bool {
       (:ink(_), :fill(shade)) =>
         @top == max(mark.y - top, 0) and (shade == 0 or shade == 16 or @pattern_row == top % 4)
       (:ink(_), _) => @top == mark.y - top
-      (:stripes(scale, cut), :image(image_scale, picture)) => @top == max(mark.y - top, 0)
+      (:image_rows(scale, cut), :image(image_scale, picture)) => @top == max(mark.y - top, 0)
         and scale == image_scale
-        and stripes.show(cut, picture, scale, mark.y - top, @bottom)
-      (:stripes(_, _), _) => false
+        and image_rows.show(cut, picture, scale, mark.y - top, @bottom)
+      (:image_rows(_, _), _) => false
     }
 }
 
@@ -128,15 +128,15 @@ spec fn Layer.is_described_by(
     and every at, index in @by_band[band] {
       index < @marks.size
         and (if pieces[at].look is :ink(number) { inks.get(@marks[index].ink) == number })
-        and pieces[at].is_cut_from(@marks[index], grid.top(band), grid.top(band + 1))
+        and pieces[at].describes(@marks[index], grid.top(band), grid.top(band + 1))
     }
 }
 
-spec fn Layer.has_strips(
+spec fn Layer.has_names(
   self,
   grid: Grid,
   band: Int,
-  named: Strips?,
+  named: BandNames?,
   inks: Map<Ink, Size>,
   strips: Map<List<Piece>, Strip>,
 ) -> Bool {
@@ -147,14 +147,14 @@ spec fn Layer.has_strips(
     and @is_described_by(strips.entry_list()[both.uncut].key, grid, band, inks)
 }
 
-spec fn Form.has_true_strips(
+spec fn Form.has_true_names(
   self,
   grid: Grid,
   inks: Map<Ink, Size>,
   strips: Map<List<Piece>, Strip>,
 ) -> Bool {
-  @strips.size == grid.band_count()
-    and every band, both in @strips { @layer.has_strips(grid, band, both, inks, strips) }
+  @names.size == grid.band_count()
+    and every band, both in @names { @layer.has_names(grid, band, both, inks, strips) }
 }
 
 // A dot of a band after the first `count` of its marks. It's white if it's below a short band.
@@ -176,9 +176,9 @@ proof fn Piece.draws_alike(
   x: Size,
   row: Size,
 ) {
-  require @is_cut_from(one, grid.top(band), grid.top(band + 1))
-    and @is_cut_from(other, grid.top(other_band), grid.top(other_band + 1))
-  require @look is :stripes(_, _) or one.ink == other.ink
+  require @describes(one, grid.top(band), grid.top(band + 1))
+    and @describes(other, grid.top(other_band), grid.top(other_band + 1))
+  require @look is :image_rows(_, _) or one.ink == other.ink
   claim every was_black: Bool {
     if row < @bottom {
       dots.after_mark(was_black, one, x, grid.top(band) + row)
@@ -186,9 +186,10 @@ proof fn Piece.draws_alike(
     }
   }
 
-  if @look is :stripes(scale, cut) and @x <= x < @x + @width and @top <= row < @bottom {
+  if @look is :image_rows(scale, cut) and @x <= x < @x + @width and @top <= row < @bottom {
     column = (x - @x) / scale
-    prove dots.after_mark(false, one, x, grid.top(band) + row) == stripes.is_black(cut, column, row)
+    prove dots.after_mark(false, one, x, grid.top(band) + row)
+      == image_rows.is_black(cut, column, row)
   }
 }
 
@@ -227,10 +228,10 @@ proof fn Library.shows_both(
   other: Form,
   other_band: Size,
 ) {
-  require one.layer.is_cut(@grid) and one.has_true_strips(@grid, @inks, @strips)
-  require other.layer.is_cut(@grid) and other.has_true_strips(@grid, @inks, @strips)
-  require band < one.strips.size and other_band < other.strips.size
-  require is_named(one.strips[band], strip) and is_named(other.strips[other_band], strip)
+  require one.layer.is_indexed(@grid) and one.has_true_names(@grid, @inks, @strips)
+  require other.layer.is_indexed(@grid) and other.has_true_names(@grid, @inks, @strips)
+  require band < one.names.size and other_band < other.names.size
+  require is_named(one.names[band], strip) and is_named(other.names[other_band], strip)
   require @grid.shows(buffer, one.layer.marks, [], band)
   claim @grid.shows(buffer, other.layer.marks, [], other_band)
 
