@@ -3,48 +3,15 @@ part proofs/bands
 
 import ./costs { Costs }
 import ./dots
+import ./grid { Grid }
+import ./image_rows { ImageRow }
 import ./job { Page }
+import ./layer {
+  Layer, are_alike_in, cost_in, cost_of, has_row_in, only_touching_marks_cost,
+  only_touching_marks_matter, others_may_differ, touching,
+}
 import ./page { Band, Ink, Length, Mark, Paper, Replacements, max_dots, replaced }
 import ./raster { Selection }
-import ./image_rows { ImageRow }
-
-// How the paper is divided into bands. The last band may be shorter than the others.
-pub data Grid { paper: Paper, band_rows: Length }
-
-pub fn Grid.band_count(self) -> Size { @paper.height.ceil_div(@band_rows) }
-pub fn Grid.buffer_bytes(self) -> Size { @paper.row_bytes() * @band_rows }
-
-// The first row of a band, or the paper's height for the band after the last.
-pub spec fn Grid.top(self, band: Int) -> Int { min(band * @band_rows, @paper.height) }
-
-pub fn Grid.band(self, index: Size) -> Band {
-  claim result.top == @top(index) and result.top + result.rows == @top(index + 1)
-
-  top = index * @band_rows
-  Band { top, rows: min(@band_rows, @paper.height - top) }
-}
-
-// Whether a dot of a band is black, on a page with these marks on top of a form's.
-pub spec fn Grid.is_black(self, form: [Mark], own: [Mark], band: Int, x: Int, row: Int) -> Bool {
-  y = @top(band) + row
-  y < @top(band + 1) and dots.after_marks(dots.is_black(form, x, y), own, x, y)
-}
-
-// Whether the buffer has that band, dot for dot, and nothing else.
-pub spec fn Grid.shows(self, buffer: [u8], form: [Mark], own: [Mark], band: Int) -> Bool {
-  every row in 0..@band_rows {
-    every x in 0..@paper.row_bytes() * 8 {
-      dots.is_set_in(buffer, @paper.row_bytes(), x, row) == @is_black(form, own, band, x, row)
-    }
-  }
-}
-
-pub spec fn Grid.is_white(self, buffer: [u8]) -> Bool { @shows(buffer, [], [], 0) }
-
-// Whether these are just that band's rows.
-pub spec fn Grid.are_rows_of(self, rows: [u8], form: [Mark], own: [Mark], band: Int) -> Bool {
-  rows.size == (@top(band + 1) - @top(band)) * @paper.row_bytes() and @shows(rows, form, own, band)
-}
 
 // Names the dots of a form's band. Bands that have the same strip look the same.
 pub type Strip = Size
@@ -71,13 +38,6 @@ pub spec fn Sheet.is_of(self, page: Page) -> Bool {
   @form == page.form and @filled == page.filled and @own.marks == page.marks
 }
 
-// Marks, and for each band, which of them touch it and what they cost there.
-type Layer { marks: List<Mark>, by_band: List<List<Size>>, costs: List<Int> }
-
-spec fn has_row_in(mark: Mark, grid: Grid, band: Int) -> Bool {
-  mark.y < (band + 1) * grid.band_rows and band * grid.band_rows < mark.y + mark.height
-}
-
 spec fn is_filled_in(filled: Replacements, grid: Grid, band: Int) -> Bool {
   any _, mark in filled { has_row_in(mark, grid, band) }
 }
@@ -90,64 +50,7 @@ spec fn keeps_rows(marks: [Mark], filled: Replacements, paper: Paper) -> Bool {
   }
 }
 
-// The stated cost of drawing these marks in one band.
-pub spec fn cost_in(marks: [Mark], grid: Grid, costs: Costs, band: Int) -> Int {
-  claim result >= 0
-
-  last = marks.last() else return 0
-  cost_in(marks[..marks.size - 1], grid, costs, band)
-    + costs.stated(last, grid.top(band), grid.top(band + 1))
-}
-
-// The positions of those of the first `count` marks that have a row in the band.
-spec fn touching(marks: [Mark], count: Int, grid: Grid, band: Int) -> [Size] {
-  require 0 <= count <= marks.size and count <= Size.largest()
-  claim every index in result { index < count and has_row_in(marks[index], grid, band) }
-  claim every index in 0..count {
-    if has_row_in(marks[index], grid, band) { result.has(index) }
-  }
-
-  if count == 0 { return [] }
-  above = touching(marks, count - 1, grid, band)
-  if has_row_in(marks[count - 1], grid, band) { above + [count - 1] } else { above }
-}
-
-spec fn Layer.is_indexed(self, grid: Grid) -> Bool {
-  (every mark in @marks { grid.paper.holds(mark) })
-    and @by_band.size == grid.band_count()
-    and every band, chosen in @by_band { chosen == touching(@marks, @marks.size, grid, band) }
-}
-
-spec fn Layer.is_priced(self, grid: Grid, costs: Costs) -> Bool {
-  @costs.size == grid.band_count()
-    and every band, cost in @costs { cost == cost_in(@marks, grid, costs, band) }
-}
-
-fn Layer.new(take marks: List<Mark>, grid: Grid, costs: Costs) -> Layer {
-  require marks.all(mark => grid.paper.holds(mark))
-  claim result.marks == old marks and result.is_indexed(grid) and result.is_priced(grid, costs)
-
-  var by_band = List.filled(grid.band_count(), List<Size>())
-  var totals = List.filled(grid.band_count(), 0)
-  for index, mark in marks {
-    // Each band has the cost and the positions of the marks so far.
-    invariant every band, cost in totals { cost == cost_in(marks[..index], grid, costs, band) }
-    invariant every band, chosen in by_band { chosen == touching(marks, index, grid, band) }
-
-    for band in mark.y / grid.band_rows..mark.bottom().ceil_div(grid.band_rows) {
-      by_band[band].push(index)
-      totals[band] += costs.mark(mark, grid.band(band))
-    }
-  }
-
-  Layer { marks, by_band, costs: totals }
-}
-
 const no_replacements = Replacements()
-
-fn Layer.select(self, replacements: Replacements, band: Size) -> Selection {
-  Selection { marks: @marks, replacements, chosen: @by_band[band] }
-}
 
 type Form { layer: Layer, names: List<BandNames?> }
 
@@ -284,7 +187,7 @@ pub fn Library.add_form(edit self, take marks: List<Mark>) {
   spec before = @strips
   for band, chosen in layer.by_band {
     invariant is_numbered(@strips) and has_grown(@strips, before) and names.size == band
-    invariant every done, both in names { layer.has_names(@grid, done, both, @inks, @strips) }
+    invariant every done, both in names { has_names(layer, @grid, done, both, @inks, @strips) }
 
     if chosen.is_empty() {
       names.push(none)

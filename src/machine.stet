@@ -1,6 +1,6 @@
 // The printer's mechanics, and the plan that it's given for a sheet.
-import ./bands { Grid }
 import ./costs { Micros }
+import ./grid { Grid }
 
 pub type RowTime = Int where 1 <= it <= 1_000_000
 

@@ -4,10 +4,10 @@
 import cli
 import io
 import system
-import ./bands { Grid }
 import ./clashes
 import ./costs { Costs, Micros, Rate }
 import ./failure { Failure }
+import ./grid { Grid }
 import ./input { Changed, Input }
 import ./job
 import ./machine { Machine, RowTime, max_years }

@@ -1,4 +1,4 @@
-import ./bands { Grid }
+import ./grid { Grid }
 import ./page { Paper }
 
 fn own(cost: Int) -> Work { Work { source: :own, cost } }

@@ -1,5 +1,5 @@
 import random
-import ./bands { Grid }
+import ./grid { Grid }
 import ./page { Paper }
 
 const blank = Work { source: :blank, cost: 0 }

@@ -1,5 +1,5 @@
 import random
-import ./bands { Grid }
+import ./grid { Grid }
 import ./job { Page }
 import ./page { Paper }
 import ./reference

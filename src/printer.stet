@@ -3,7 +3,8 @@
 // they go by, and doesn't ask for the deadlines that the planner used, so one slip can't fool both.
 part proofs/printer
 
-import ./bands { Grid, Library, Sheet, Strip, Work }
+import ./bands { Library, Sheet, Strip, Work }
+import ./grid { Grid }
 import ./machine { Draw, Machine, Plan }
 import ./page { Mark }
 import ./safety { Held, Status }

@@ -1,10 +1,10 @@
-import ./bands { Grid }
 import ./costs { Costs }
+import ./grid { Grid }
 import ./job { Page }
 import ./page { Mark, Paper }
 
 // Three bands of one row each, which take 10 to print. The first two cost 4 and the last is blank.
-const grid = Grid { paper: Paper { width: 8, height: 3 }, band_rows: 1 }
+const three_bands = Grid { paper: Paper { width: 8, height: 3 }, band_rows: 1 }
 const prices = Costs { mark_time: 2, wipe_rate: 8, fill_rate: 8, text_rate: 8, image_rate: 8 }
 
 // Prints the same page once for each plan.
@@ -13,13 +13,13 @@ fn follow(plans: [Plan]) -> List<u8> {
     Mark { x: 0, y: 0, width: 4, height: 1, ink: :fill(16) },
     Mark { x: 4, y: 1, width: 4, height: 1, ink: :fill(16) },
   ]
-  follow_on(grid, marks, plans)
+  follow_on(three_bands, marks, plans)
 }
 
-fn follow_on(layout: Grid, marks: [Mark], plans: [Plan]) -> List<u8> {
-  library = Library.new(layout, prices)
+fn follow_on(grid: Grid, marks: [Mark], plans: [Plan]) -> List<u8> {
+  library = Library.new(grid, prices)
   sheet = library.lay_out(Page { form: none, marks })
-  var printer = Printer.new(Machine { grid: layout, buffers: 2, row_time: 10, gap: 5 })
+  var printer = Printer.new(Machine { grid, buffers: 2, row_time: 10, gap: 5 })
   var dots = List<u8>()
   for plan in plans {
     printer.print(
@@ -69,12 +69,12 @@ test "a band can't be left out, or be taken from the sheet before" {
 // A blank band of three rows, and then a band of one row that costs 6. The plans draw it at these
 // times, for sheets that start at 0 and `second_start`.
 fn follow_short_band(first_begin: Int, second_start: Int, second_begin: Int) -> List<u8> {
-  layout = Grid { paper: Paper { width: 8, height: 4 }, band_rows: 3 }
+  grid = Grid { paper: Paper { width: 8, height: 4 }, band_rows: 3 }
   plans = [(0, first_begin), (second_start, second_begin)].map(((start, begin)) => {
     Plan { start, draws: [Draw { band: 1, buffer: 0, begin }], feeds: [none, 0] }
   })
 
-  follow_on(layout, [Mark { x: 0, y: 3, width: 8, height: 1, ink: :fill(16) }], plans)
+  follow_on(grid, [Mark { x: 0, y: 3, width: 8, height: 1, ink: :fill(16) }], plans)
 }
 
 test "a short last band is due at its first row, and is done after its last" {

@@ -1,92 +1,12 @@
 // Why a band has the page's dots.
 part of bands
 
-proof fn only_touching_marks_matter(marks: [Mark], grid: Grid, band: Size) {
-  require marks.size <= Size.largest()
-  claim every was_black: Bool {
-    every y in grid.top(band)..grid.top(band + 1) {
-      every x in 0..grid.paper.row_bytes() * 8 {
-        raster.after_chosen(was_black, marks, touching(marks, marks.size, grid, band), x, y)
-          == dots.after_marks(was_black, marks, x, y)
-      }
-    }
-  } by {
-    skips_others(was_black, marks, marks.size, grid, band, x, y)
-  }
-}
-
-proof fn skips_others(
-  was_black: Bool,
-  marks: [Mark],
-  count: Size,
-  grid: Grid,
-  band: Size,
-  x: Int,
-  y: Int,
-) {
-  require count <= marks.size and grid.top(band) <= y < grid.top(band + 1)
-  claim raster.after_chosen(was_black, marks, touching(marks, count, grid, band), x, y)
-    == dots.after_marks(was_black, marks[..count], x, y)
-  decreases count
-
-  if count > 0 { skips_others(was_black, marks, count - 1, grid, band, x, y) }
-}
-
-spec fn cost_of(marks: [Mark], chosen: [Size], grid: Grid, costs: Costs, band: Int) -> Int {
-  last = chosen.last() else return 0
-  others = cost_of(marks, chosen[..chosen.size - 1], grid, costs, band)
-  mark = marks.get(last) else return others
-  others + costs.stated(mark, grid.top(band), grid.top(band + 1))
-}
-
-proof fn only_touching_marks_cost(
-  marks: [Mark],
-  count: Size,
-  grid: Grid,
-  costs: Costs,
-  band: Size,
-) {
-  require count <= marks.size
-  claim cost_in(marks[..count], grid, costs, band)
-    == cost_of(marks, touching(marks, count, grid, band), grid, costs, band)
-  decreases count
-
-  if count > 0 {
-    only_touching_marks_cost(marks, count - 1, grid, costs, band)
-  }
-}
-
 // A band that no filled-in text touches looks and costs the same on every sheet.
 proof fn filling_leaves_band(marks: [Mark], filled: Replacements, grid: Grid, band: Size) {
   require keeps_rows(marks, filled, grid.paper) and not is_filled_in(filled, grid, band)
   claim are_alike_in(replaced(marks, filled), marks, grid, band)
 
   others_may_differ(replaced(marks, filled), marks, grid, band)
-}
-
-spec fn are_alike_in(one: [Mark], other: [Mark], grid: Grid, band: Int) -> Bool {
-  (every costs: Costs {
-    cost_in(one, grid, costs, band) == cost_in(other, grid, costs, band)
-  })
-    and every y in grid.top(band)..grid.top(band + 1) {
-      every x in 0..grid.paper.row_bytes() * 8 {
-        dots.is_black(one, x, y) == dots.is_black(other, x, y)
-      }
-    }
-}
-
-proof fn others_may_differ(one: [Mark], other: [Mark], grid: Grid, band: Size) {
-  require one.size == other.size and every index, mark in one {
-    mark == other[index]
-      or not (has_row_in(mark, grid, band) or has_row_in(other[index], grid, band))
-  }
-
-  claim are_alike_in(one, other, grid, band)
-  decreases one.size
-
-  if one.size > 0 {
-    others_may_differ(one[..one.size - 1], other[..other.size - 1], grid, band)
-  }
 }
 
 // Each key's number is its position, so no two have the same.
@@ -116,35 +36,35 @@ spec fn Piece.describes(self, mark: Mark, top: Int, bottom: Int) -> Bool {
     }
 }
 
-spec fn Layer.is_described_by(
-  self,
+spec fn is_described_by(
+  layer: Layer,
   pieces: [Piece],
   grid: Grid,
   band: Int,
   inks: Map<Ink, Size>,
 ) -> Bool {
-  0 <= band < @by_band.size
-    and pieces.size == @by_band[band].size
-    and every at, index in @by_band[band] {
-      index < @marks.size
-        and (if pieces[at].look is :ink(number) { inks.get(@marks[index].ink) == number })
-        and pieces[at].describes(@marks[index], grid.top(band), grid.top(band + 1))
+  0 <= band < layer.by_band.size
+    and pieces.size == layer.by_band[band].size
+    and every at, index in layer.by_band[band] {
+      index < layer.marks.size
+        and (if pieces[at].look is :ink(number) { inks.get(layer.marks[index].ink) == number })
+        and pieces[at].describes(layer.marks[index], grid.top(band), grid.top(band + 1))
     }
 }
 
-spec fn Layer.has_names(
-  self,
+spec fn has_names(
+  layer: Layer,
   grid: Grid,
   band: Int,
   named: BandNames?,
   inks: Map<Ink, Size>,
   strips: Map<List<Piece>, Strip>,
 ) -> Bool {
-  both = named else return @by_band.get(band) is some(chosen) and chosen.is_empty()
+  both = named else return layer.by_band.get(band) is some(chosen) and chosen.is_empty()
   both.cut < strips.size
     and both.uncut < strips.size
-    and @is_described_by(strips.entry_list()[both.cut].key, grid, band, inks)
-    and @is_described_by(strips.entry_list()[both.uncut].key, grid, band, inks)
+    and is_described_by(layer, strips.entry_list()[both.cut].key, grid, band, inks)
+    and is_described_by(layer, strips.entry_list()[both.uncut].key, grid, band, inks)
 }
 
 spec fn Form.has_true_names(
@@ -154,15 +74,7 @@ spec fn Form.has_true_names(
   strips: Map<List<Piece>, Strip>,
 ) -> Bool {
   @names.size == grid.band_count()
-    and every band, both in @names { @layer.has_names(grid, band, both, inks, strips) }
-}
-
-// A dot of a band after the first `count` of its marks. It's white if it's below a short band.
-spec fn Layer.is_black(self, grid: Grid, band: Int, count: Int, x: Int, row: Int) -> Bool {
-  require 0 <= band < @by_band.size and 0 <= count <= @by_band[band].size
-
-  y = grid.top(band) + row
-  y < grid.top(band + 1) and raster.after_chosen(false, @marks, @by_band[band][..count], x, y)
+    and every band, both in @names { has_names(@layer, grid, band, both, inks, strips) }
 }
 
 // Two marks that give the same piece do the same to a dot.
@@ -206,8 +118,8 @@ proof fn same_pieces_draw_alike(
   row: Size,
 ) {
   require is_numbered(inks) and count <= pieces.size
-  require one.is_described_by(pieces, grid, band, inks)
-    and other.is_described_by(pieces, grid, other_band, inks)
+  require is_described_by(one, pieces, grid, band, inks)
+    and is_described_by(other, pieces, grid, other_band, inks)
   claim one.is_black(grid, band, count, x, row) == other.is_black(grid, other_band, count, x, row)
   decreases count
 
