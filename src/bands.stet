@@ -1,16 +1,15 @@
 // Cuts pages into bands, estimates the work in each, and finds those that can be shared.
 part proofs/bands
 
+import ./catalog { BandNames, Catalog, Form, is_named }
 import ./costs { Costs }
-import ./dots
 import ./grid { Grid }
-import ./image_rows { ImageRow }
 import ./job { Page }
 import ./layer {
   Layer, are_alike_in, cost_in, cost_of, has_row_in, only_touching_marks_cost,
   only_touching_marks_matter, others_may_differ, touching,
 }
-import ./page { Band, Ink, Length, Mark, Paper, Replacements, max_dots, replaced }
+import ./page { Mark, Paper, Replacements, replaced }
 import ./raster { Selection }
 
 // Names the dots of a form's band. Bands that have the same strip look the same.
@@ -52,33 +51,17 @@ spec fn keeps_rows(marks: [Mark], filled: Replacements, paper: Paper) -> Bool {
 
 const no_replacements = Replacements()
 
-type Form { layer: Layer, names: List<BandNames?> }
-
-// A band's two names. `cut` goes by just the rows of each image that are in the band, and `uncut`
-// by the whole image and where it began, so that fewer bands share it.
-data BandNames { cut: Strip, uncut: Strip }
-
-spec fn is_named(names: BandNames?, strip: Strip) -> Bool {
-  names is some(both) and (both.cut == strip or both.uncut == strip)
-}
-
-// All that decides what one mark draws in a band, wherever that band is on the paper.
-data Piece { look: Look, x: Int, width: Int, top: Int, bottom: Int, pattern_row: Int }
-type Look = ink(Size) | image_rows(scale: Length, rows: List<ImageRow>)
-
 // A job's forms.
 pub type Library {
   pub readonly grid: Grid,
   pub readonly costs: Costs,
   forms: List<Form> = [],
-  inks: Map<Ink, Size> = Map(),
-  strips: Map<List<Piece>, Strip> = Map(),
+  catalog: Catalog = Catalog.new(),
 }
   claim every form in @forms {
     form.layer.is_indexed(@grid) and form.layer.is_priced(@grid, @costs)
   }
-  claim is_numbered(@inks) and is_numbered(@strips)
-  claim every form in @forms { form.has_true_names(@grid, @inks, @strips) }
+  claim every form in @forms { @catalog.has_named(form, @grid) }
 
 pub spec fn Library.form_count(self) -> Size { @forms.size }
 
@@ -145,7 +128,7 @@ pub proof fn Library.strips_are_alike(self, buffer: [u8], strip: Strip, sheet: S
         }
       }
     } by {
-      @shows_both(buffer, strip, form, other_band, @forms[index], band)
+      @catalog.shows_both(@grid, buffer, strip, form, other_band, @forms[index], band)
     }
   }
 
@@ -182,66 +165,7 @@ pub fn Library.add_form(edit self, take marks: List<Mark>) {
   }
 
   layer = Layer.new(marks, @grid, @costs)
-  inks = number_inks(edit @inks, layer.marks)
-  var names = List<BandNames?>()
-  spec before = @strips
-  for band, chosen in layer.by_band {
-    invariant is_numbered(@strips) and has_grown(@strips, before) and names.size == band
-    invariant every done, both in names { has_names(layer, @grid, done, both, @inks, @strips) }
-
-    if chosen.is_empty() {
-      names.push(none)
-      continue
-    }
-
-    pieces = chosen.map(index => piece(layer.marks[index], inks[index], @grid.band(band)))
-    uncut = @strips.get_or_insert(pieces, @strips.size)
-    cut = if chosen.any(index => layer.marks[index].ink is :image(_, _)) {
-      cut_pieces = chosen.map(index => cut_piece(layer.marks[index], inks[index], @grid.band(band)))
-      @strips.get_or_insert(cut_pieces, @strips.size)
-    } else {
-      uncut
-    }
-
-    names.push(BandNames { cut, uncut })
-  }
-
-  @forms.push(Form { layer, names })
-}
-
-// Returns the number of each mark's ink, and gives new numbers to those that have none.
-fn number_inks(edit numbers: Map<Ink, Size>, marks: [Mark]) -> List<Size> {
-  proved require is_numbered(numbers)
-  claim is_numbered(numbers) and has_grown(numbers, old numbers)
-  claim result.size == marks.size
-    and every index, mark in marks { numbers.get(mark.ink) == result[index] }
-
-  marks.map(mark => numbers.get_or_insert(mark.ink, numbers.size))
-}
-
-fn piece(mark: Mark, ink: Size, band: Band) -> Piece {
-  claim result.look == :ink(ink) and result.describes(mark, band.top, band.top + band.rows)
-
-  top = mark.y - band.top
-  bottom = min(mark.bottom() - band.top, band.rows)
-  whole = Piece { look: :ink(ink), x: mark.x, width: mark.width, top, bottom, pattern_row: 0 }
-  match mark.ink {
-    // It doesn't matter how far above the band a fill began, but a gray's pattern has to line up.
-    :fill(0) | :fill(16) => Piece { ..whole, top: max(top, 0) }
-    :fill(_) => Piece { ..whole, top: max(top, 0), pattern_row: band.top % raster.pattern_rows }
-    :text(_, _) | :image(_, _) => whole
-  }
-}
-
-// Like `piece`, but as if an image had been cut into one for each band.
-fn cut_piece(mark: Mark, ink: Size, band: Band) -> Piece {
-  claim result.look is :image_rows(_, _) or result.look == :ink(ink)
-  claim result.describes(mark, band.top, band.top + band.rows)
-
-  uncut = piece(mark, ink, band)
-  :image(scale, picture) = mark.ink else return uncut
-  look = Look.image_rows(scale, image_rows.cut(picture, scale, uncut.top, uncut.bottom))
-  Piece { ..uncut, look, top: max(uncut.top, 0) }
+  @forms.push(@catalog.name_bands(layer, @grid))
 }
 
 pub fn Library.lay_out(self, take page: Page) -> Sheet {

@@ -1,5 +1,5 @@
 import random
-import ./page { Digit, Image }
+import ./page { Digit, Image, Ink }
 import ./reference
 
 const prices = Costs { mark_time: 10, wipe_rate: 100, fill_rate: 4, text_rate: 2, image_rate: 1 }
