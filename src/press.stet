@@ -1,7 +1,7 @@
 // Takes each notice through layout, planning and the simulated printer.
-import ./bands { Library, Sheet }
 import ./costs { Costs }
 import ./job { Notice, Page }
+import ./library { Library, Sheet }
 import ./machine { Machine, Plan, Time, max_time }
 import ./memory
 import ./page { Mark }

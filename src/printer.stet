@@ -3,8 +3,9 @@
 // they go by, and doesn't ask for the deadlines that the planner used, so one slip can't fool both.
 part proofs/printer
 
-import ./bands { Library, Sheet, Strip, Work }
+import ./bands { Strip, Work }
 import ./grid { Grid }
+import ./library { Library, Sheet }
 import ./machine { Draw, Machine, Plan }
 import ./page { Mark }
 import ./safety { Held, Status }

@@ -1,4 +1,5 @@
 import random
+import ./bands { Source }
 import ./page { Digit, Image, Ink }
 import ./reference
 
