@@ -25,80 +25,41 @@ pub fn Library.lay_out(self, take page: Page) -> Sheet {
   }
 
   Page { form, filled, marks } = take page
+  if not filled.all((index, text) => @can_replace(form, index, text)) {
+    panic("a filled-in text has to be on the paper, in the rows of the one that it replaces")
+  }
+
   own = Layer.new(marks, @grid, @costs)
   wipe = @costs.wipe(@grid.paper, @grid.band_rows)
-  var bands = List.filled_by(@grid.band_count(), band => {
-    (names, form_cost) = @form_band(form, band)
-    if not own.by_band[band].is_empty() {
-      Work { source: :own, cost: wipe + form_cost + own.costs[band] }
-    } else if names is some(both) {
-      Work { source: :form(both.cut), cost: wipe + form_cost }
-    } else {
-      Work { source: :blank, cost: 0 }
-    }
+  bands = List.filled_by(@grid.band_count(), band => {
+    under = @form_work(form, filled, band)
+    source = if own.by_band[band].is_empty() { under.source } else { :own }
+    Work { source, cost: if source is :blank { 0 } else { wipe + under.cost + own.costs[band] } }
   })
-
-  if not filled.is_empty() {
-    @add_filled(edit bands, form else panic("only a form is filled in"), filled, own)
-  }
-
-  prove every band in 0..bands.size {
-    if not is_filled_in(filled, @grid, band) {
-      cost_in(replaced(@marks_of(form), filled), @grid, @costs, band)
-        == cost_in(@marks_of(form), @grid, @costs, band)
-    }
-  } by {
-    filling_leaves_band(@marks_of(form), filled, @grid, band)
-  }
 
   Sheet { bands, form, filled, own }
 }
 
-// Returns the same sheet, but with an image's bands only shared where the whole image is repeated.
-pub fn Library.uncut(self, take sheet: Sheet) -> Sheet {
-  proved require @has_laid_out(sheet)
-  claim @has_laid_out(result) and identical(result, Sheet { ..old sheet, bands: result.bands })
-  claim every band, work in result.bands { work.cost == (old sheet).bands[band].cost }
-
-  form = sheet.form else return sheet
-  for band, names in @forms[form].names {
-    if sheet.bands[band].source is :form(_) and names is some(both) {
-      sheet.bands[band].source = :form(both.uncut)
-    }
-  }
-
-  sheet
+fn Library.can_replace(self, form: Size?, index: Size, text: Mark) -> Bool {
+  form is some(number)
+    and text.has_rows_of(@forms[number].layer.marks[index])
+    and @grid.paper.holds(text)
 }
 
-fn Library.form_band(self, form: Size?, band: Size) -> (BandNames?, Int) {
-  index = form else return (none, 0)
-  (@forms[index].names[band], @forms[index].layer.costs[band])
-}
+// The form's part of a band once it's filled in, without the wipe.
+fn Library.form_work(self, form: Size?, filled: Replacements, band: Size) -> Work {
+  proved require keeps_rows(@marks_of(form), filled, @grid.paper) and band < @grid.band_count()
+  claim result.cost == cost_in(replaced(@marks_of(form), filled), @grid, @costs, band)
 
-// Makes each band that a filled-in text touches the sheet's own, at its new cost.
-fn Library.add_filled(self, edit bands: [Work], form: Size, filled: Replacements, own: Layer) {
-  require form < @forms.size and bands.size == own.costs.size == @grid.band_count()
-  require filled.all((index, mark) => mark.has_rows_of(@forms[form].layer.marks[index]))
-  require filled.all((_, mark) => @grid.paper.holds(mark))
-  claim every band, work in bands {
-    if is_filled_in(filled, @grid, band) {
-      work.source is :own
-        and work.cost
-          == @costs.stated_wipe(@grid.paper, @grid.band_rows)
-            + cost_in(replaced(@marks_of(form), filled), @grid, @costs, band)
-            + own.costs[band]
-    } else {
-      work == (old bands)[band]
-    }
+  index = form else return Work { source: :blank, cost: 0 }
+  Form { layer, names } = @forms[index]
+  if filled.any((_, text) => text.touches(@grid.band(band))) {
+    return Work { source: :own, cost: @filled_cost(form, filled, band) }
   }
 
-  wipe = @costs.wipe(@grid.paper, @grid.band_rows)
-  for band in 0..bands.size {
-    if filled.any((_, mark) => mark.touches(@grid.band(band))) {
-      cost = wipe + @filled_cost(form, filled, band) + own.costs[band]
-      bands[band] = Work { source: :own, cost }
-    }
-  }
+  proof filling_leaves_band(layer.marks, filled, @grid, band)
+  source: Source = if names[band] is some(both) { :form(both.cut) } else { :blank }
+  Work { source, cost: layer.costs[band] }
 }
 
 fn Library.filled_cost(self, form: Size?, filled: Replacements, band: Size) -> Int {
@@ -116,4 +77,20 @@ fn Library.filled_cost(self, form: Size?, filled: Replacements, band: Size) -> I
   }
 
   cost
+}
+
+// Returns the same sheet, but with an image's bands only shared where the whole image is repeated.
+pub fn Library.uncut(self, take sheet: Sheet) -> Sheet {
+  proved require @has_laid_out(sheet)
+  claim @has_laid_out(result) and identical(result, Sheet { ..old sheet, bands: result.bands })
+  claim every band, work in result.bands { work.cost == (old sheet).bands[band].cost }
+
+  form = sheet.form else return sheet
+  for band, names in @forms[form].names {
+    if sheet.bands[band].source is :form(_) and names is some(both) {
+      sheet.bands[band].source = :form(both.uncut)
+    }
+  }
+
+  sheet
 }

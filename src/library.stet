@@ -2,7 +2,7 @@
 // sheet's bands.
 part layout, drawing, proofs/library
 
-import ./bands { Strip, Work }
+import ./bands { Source, Strip, Work }
 import ./catalog { BandNames, Catalog, Form, is_named }
 import ./costs { Costs }
 import ./grid { Grid }
