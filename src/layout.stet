@@ -85,12 +85,20 @@ pub fn Library.uncut(self, take sheet: Sheet) -> Sheet {
   claim @has_laid_out(result) and identical(result, Sheet { ..old sheet, bands: result.bands })
   claim every band, work in result.bands { work.cost == (old sheet).bands[band].cost }
 
-  form = sheet.form else return sheet
+  sheet.bands = @uncut_bands(sheet)
+  sheet
+}
+
+pub fn Library.uncut_bands(self, sheet: Sheet) -> List<Work> {
+  proved require @has_laid_out(sheet)
+
+  var bands = sheet.bands
+  form = sheet.form else return bands
   for band, names in @forms[form].names {
-    if sheet.bands[band].source is :form(_) and names is some(both) {
-      sheet.bands[band].source = :form(both.uncut)
+    if bands[band].source is :form(_) and names is some(both) {
+      bands[band].source = :form(both.uncut)
     }
   }
 
-  sheet
+  bands
 }

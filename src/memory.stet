@@ -34,32 +34,16 @@ pub fn is_feasible(machine: Machine, bands: [Work], kept: Set<Strip>) -> Bool {
 
 pub fn fits(machine: Machine, bands: [Work]) -> Bool { strips_to_keep(machine, bands) is not none }
 
-fn either_fits(machine: Machine, bands: [Work], other: [Work]) -> Bool {
-  claim result == (fits(machine, bands) or fits(machine, other))
-
-  fits(machine, bands) or (other != bands and fits(machine, other))
-}
-
-// Returns how many buffers a page needs, given two ways to share its bands that both don't fit.
-pub fn buffers_needed(machine: Machine, bands: [Work], other: [Work]) -> Size {
-  proved require not fits(machine, bands) and not fits(machine, other)
-  proved require machine.buffers < bands.size
-
-  // The page fits in the number that's reported, and doesn't fit in one fewer. That it fits with a
-  // buffer for each band is a claim of `strips_to_keep`.
-  claim result > machine.buffers
-    and (result == bands.size or either_fits(Machine { ..machine, buffers: result }, bands, other))
-    and not either_fits(Machine { ..machine, buffers: result - 1 }, bands, other)
+// Returns how many buffers a page needs, given that the machine has too few. `fits_in` says whether
+// the page fits in a machine that has more.
+pub fn fewest_buffers(machine: Machine, band_count: Size, fits_in: fn(Machine) -> Bool) -> Size {
+  proved require machine.buffers < band_count
 
   // With a buffer for each band, the whole page is drawn before it starts.
-  var too_few = machine.buffers, enough = bands.size
+  var too_few = machine.buffers, enough = band_count
   while enough - too_few > 1 {
     buffers = (too_few + enough) / 2
-    if either_fits(Machine { ..machine, buffers }, bands, other) {
-      enough = buffers
-    } else {
-      too_few = buffers
-    }
+    if fits_in(Machine { ..machine, buffers }) { enough = buffers } else { too_few = buffers }
   }
 
   enough

@@ -8,7 +8,11 @@ fn form(strip: Size, cost: Int) -> Work { Work { source: :form(strip), cost } }
 fn needed(bands: [Work]) -> Size {
   grid = Grid { paper: Paper { width: 8, height: bands.size }, band_rows: 1 }
   machine = Machine { grid, buffers: 1, row_time: 10, gap: 0 }
-  if fits(machine, bands) { 1 } else { buffers_needed(machine, bands, bands) }
+  if fits(machine, bands) {
+    1
+  } else {
+    fewest_buffers(machine, bands.size, larger => fits(larger, bands))
+  }
 }
 
 expect needed([own(99)]) == 1

@@ -103,8 +103,9 @@ fn random_page(edit rng: random.Rng) -> List<Work> {
 test "a page is never held back if the planner could print it" (seed: u32) {
   var rng = random.new(seed)
   bands = random_page(edit rng)
-  if memory.fits(machine_of(bands.size, 1), bands) { return }
-  needed = memory.buffers_needed(machine_of(bands.size, 1), bands, bands)
+  smallest = machine_of(bands.size, 1)
+  if memory.fits(smallest, bands) { return }
+  needed = memory.fewest_buffers(smallest, bands.size, larger => memory.fits(larger, bands))
   for buffers in 1..needed {
     planner = Planner.new(machine_of(bands.size, buffers))
     expect planner.best_plan(bands, workload.savings(bands)) is none

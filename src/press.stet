@@ -1,5 +1,6 @@
 // Takes each notice through layout, planning and the simulated printer.
 import ./costs { Costs }
+import ./fitting { fit }
 import ./job { Notice, Page }
 import ./library { Library, Sheet }
 import ./machine { Machine, Plan, Time, max_time }
@@ -130,33 +131,6 @@ pub fn Press.print<E>(edit self, take notice: Notice, emit: fn([u8], Bool) fails
   printed = @print_sheets(planned, emit)
   @is_in_notice = false
   :printed(printed)
-}
-
-type Fit = fits(Sheet) | needs(Size)
-
-// Lays a page out so that it fits, or says how many buffers it needs. Cutting its form's images
-// into bands nearly always helps. But the costliest strips that come back are kept first, so
-// finding more of those can crowd out the ones that the page has to keep. It's then left uncut.
-fn fit(library: Library, machine: Machine, take page: Page) -> Fit {
-  claim match result {
-    :fits(sheet) =>
-      sheet.is_of(old page) and library.has_laid_out(sheet) and memory.fits(machine, sheet.bands)
-    :needs(buffers) => {
-      cut = library.lay_out(old page)
-      uncut = library.uncut(cut)
-      not memory.fits(machine, cut.bands)
-        and not memory.fits(machine, uncut.bands)
-        and buffers == memory.buffers_needed(machine, cut.bands, uncut.bands)
-    }
-  }
-
-  sheet = library.lay_out(page)
-  if memory.fits(machine, sheet.bands) { return :fits(sheet) }
-
-  cut_bands = copy sheet.bands
-  uncut = library.uncut(sheet)
-  if uncut.bands != cut_bands and memory.fits(machine, uncut.bands) { return :fits(uncut) }
-  :needs(memory.buffers_needed(machine, cut_bands, uncut.bands))
 }
 
 // How the printer should be before one of the sheets, or after them all.
