@@ -5,9 +5,9 @@ import ./ahead
 import ./bands { Strip, Work }
 import ./machine { Draw, Machine, Plan }
 import ./memory
-import ./safety { Held, Status }
+import ./safety { BufferState, Status }
 import ./workload { Saving, Tasks }
-import ./timing { Step }
+import ./timing { FreeTime, Step }
 
 // A form's strip isn't worth a buffer once this many sheets have gone by without it.
 const max_idle_sheets = 32
@@ -35,8 +35,8 @@ pub type Planner {
 }
   claim @buffers.size == @machine.buffers
 
-spec fn Buffer.held(self) -> Held {
-  Held {
+spec fn Buffer.state(self) -> BufferState {
+  BufferState {
     free_at: @free_at,
     strip: if @stored is some(stored) { some(stored.saving.strip) } else { none },
   }
@@ -46,7 +46,7 @@ spec fn Buffer.held(self) -> Held {
 pub spec fn Planner.status(self) -> Status {
   claim result.buffers.size == @machine.buffers and result.paper_ready <= Int.max_value()
 
-  buffers = @buffers.map(buffer => buffer.held())
+  buffers = @buffers.map(buffer => buffer.state())
   Status { paper_ready: @paper_ready, processor_free: @processor_free, buffers }
 }
 
@@ -163,7 +163,7 @@ fn Planner.propose(self, bands: [Work], kept: Set<Strip>, stored_in: Map<Strip, 
 
   steps = List<Step>.filled_by(order.size, turn => {
     task = tasks.list[order[turn]]
-    buffer_free: timing.Release = if turn < ring.size {
+    buffer_free: FreeTime = if turn < ring.size {
       :at(@buffers[ring[turn]].free_at)
     } else {
       :after_start(tasks.releases[turn - ring.size].delay)
@@ -296,7 +296,7 @@ fn Planner.commit(edit self, bands: [Work], savings: Map<Strip, Saving>, plan: P
   // Each buffer is left with the last band that was printed from it.
   for band, feed in plan.feeds {
     invariant every index, buffer in @buffers {
-      buffer.held() == safety.held_after(@machine, before, bands, plan, index, band)
+      buffer.state() == safety.buffer_after(@machine, before, bands, plan, index, band)
     }
 
     index = feed else continue

@@ -8,7 +8,7 @@ import ./grid { Grid }
 import ./library { Library, Sheet }
 import ./machine { Draw, Machine, Plan }
 import ./page { Mark }
-import ./safety { Held, Status }
+import ./safety { BufferState, Status }
 
 pub table Spoiled | message: LogLine {
   paper_not_ready | "a sheet started too soon after the one before"
@@ -56,7 +56,7 @@ pub spec fn Printer.is_at(self, status: Status) -> Bool {
     and 0 <= @sheet_count <= @paper_ready
     and status.buffers.size == @buffers.size
     and every index, buffer in @buffers {
-      status.buffers[index] == buffer.held() and buffer.drawn_at <= @paper_ready
+      status.buffers[index] == buffer.state() and buffer.drawn_at <= @paper_ready
     }
 }
 

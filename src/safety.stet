@@ -3,14 +3,14 @@ import ./bands { Strip, Work }
 import ./machine { Draw, Machine, Plan }
 
 // When the printer has finished with a buffer, and the form's strip that it's left with, if any.
-pub spec data Held { free_at: Int, strip: Strip? }
+pub spec data BufferState { free_at: Int, strip: Strip? }
 
 // How the sheets so far have left the printer.
-pub spec data Status { paper_ready: Int, processor_free: Int, buffers: List<Held> }
+pub spec data Status { paper_ready: Int, processor_free: Int, buffers: List<BufferState> }
 
 // How the printer is before the first sheet.
 pub spec fn idle(machine: Machine) -> Status {
-  buffers = range_list(0, machine.buffers).map(_ => Held { free_at: 0, strip: none })
+  buffers = range_list(0, machine.buffers).map(_ => BufferState { free_at: 0, strip: none })
   Status { paper_ready: 0, processor_free: 0, buffers }
 }
 
@@ -67,27 +67,27 @@ pub spec fn is_supplied(
   if any draw in plan.draws { draw.band == band } { return true }
   buffer < status.buffers.size
     and bands[band].source is :form(strip)
-    and held_after(machine, status, bands, plan, buffer, band).strip == strip
+    and buffer_after(machine, status, bands, plan, buffer, band).strip == strip
 }
 
 // A buffer, once the first `count` bands have been printed.
-pub spec fn held_after(
+pub spec fn buffer_after(
   machine: Machine,
   status: Status,
   bands: [Work],
   plan: Plan,
   buffer: Int,
   count: Int,
-) -> Held {
+) -> BufferState {
   require 0 <= buffer < status.buffers.size and 0 <= count <= bands.size
   require plan.feeds.size == bands.size
 
   if count == 0 { return status.buffers[buffer] }
   if plan.feeds[count - 1] is some(feed) and feed == buffer {
     strip = if bands[count - 1].source is :form(shared) { some(shared) } else { none }
-    Held { free_at: plan.start + machine.time_past(count), strip }
+    BufferState { free_at: plan.start + machine.time_past(count), strip }
   } else {
-    held_after(machine, status, bands, plan, buffer, count - 1)
+    buffer_after(machine, status, bands, plan, buffer, count - 1)
   }
 }
 
@@ -97,8 +97,9 @@ pub spec fn status_after(machine: Machine, status: Status, bands: [Work], plan: 
   Status {
     paper_ready: plan.start + machine.time_past(machine.grid.band_count()) + machine.gap,
     processor_free: drawn_by(status, bands, plan, plan.draws.size),
-    buffers: range_list(0, status.buffers.size)
-      .map(buffer => { held_after(machine, status, bands, plan, buffer, bands.size) }),
+    buffers: range_list(0, status.buffers.size).map(buffer => {
+      buffer_after(machine, status, bands, plan, buffer, bands.size)
+    }),
   }
 }
 
@@ -130,7 +131,7 @@ pub proof fn draw_waits_for_buffer(
   require plan.feeds.size == bands.size
     and is_safe_draw(machine, status, bands, plan, draw)
     and count <= draw.band
-  claim draw.begin >= held_after(machine, status, bands, plan, draw.buffer, count).free_at
+  claim draw.begin >= buffer_after(machine, status, bands, plan, draw.buffer, count).free_at
   decreases count
 
   if count > 0 {

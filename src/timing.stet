@@ -2,16 +2,16 @@
 // one band at a time, and doesn't leave a band half done.
 
 // When a buffer becomes free. One that this sheet prints from first is free only once it's moving.
-pub type Release = at(Int) | after_start(Int)
+pub type FreeTime = at(Int) | after_start(Int)
 
 // One band to draw. It's `due` this long after the sheet starts.
-pub data Step { cost: Int, due: Int, buffer_free: Release }
+pub data Step { cost: Int, due: Int, buffer_free: FreeTime }
 
 // When the sheet starts, and when the drawing of each step begins.
 pub data Timetable { start: Int, begins: List<Int> }
 
-spec fn time_of(release: Release, start: Int) -> Int {
-  match release {
+spec fn time_of(free: FreeTime, start: Int) -> Int {
+  match free {
     :at(time) => time
     :after_start(delay) => start + delay
   }

@@ -37,7 +37,7 @@ pub spec fn Tasks.serves(self, task: Int, band: Int) -> Bool {
   0 <= band < @feeds.size and @feeds[band] is :task(index) and index == task
 }
 
-// Each of the first `count` bands is blank, or comes from a task or a buffer that has its dots.
+// Each band that has a feed so far is blank, or comes from a task or a buffer that has its dots.
 pub spec fn Tasks.feeds_bands(self, bands: [Work], reused: Map<Strip, Size>) -> Bool {
   @feeds.size <= bands.size and every band, feed in @feeds {
     match feed {

@@ -165,12 +165,12 @@ proof fn Proposal.draw_is_safe(self, turn: Int) {
 proof fn Proposal.keeps_strip(self, buffer: Size, strip: Strip, from: Int, to: Int) {
   require buffer < @status.buffers.size and 0 <= from <= to <= @bands.size
   require @plan.feeds.size == @bands.size
-  require safety.held_after(@machine, @status, @bands, @plan, buffer, from).strip == strip
+  require safety.buffer_after(@machine, @status, @bands, @plan, buffer, from).strip == strip
   require every band in from..to {
     if @plan.feeds[band] == buffer { @bands[band].source == :form(strip) }
   }
 
-  claim safety.held_after(@machine, @status, @bands, @plan, buffer, to).strip == strip
+  claim safety.buffer_after(@machine, @status, @bands, @plan, buffer, to).strip == strip
   decreases to
 
   if from < to { @keeps_strip(buffer, strip, from, to - 1) }

@@ -29,8 +29,11 @@ proof fn has_the_band(library: Library, sheet: Sheet, band: Size, buffer: [u8], 
   }
 }
 
-spec fn Buffer.held(self) -> Held {
-  Held { free_at: @read_until, strip: if @label is :form(strip) { some(strip) } else { none } }
+spec fn Buffer.state(self) -> BufferState {
+  BufferState {
+    free_at: @read_until,
+    strip: if @label is :form(strip) { some(strip) } else { none },
+  }
 }
 
 // The printer has followed a safe plan as far as this band, and has made this many of its draws.
@@ -50,10 +53,11 @@ spec fn Printer.is_partway(
     and (every turn in made..plan.draws.size { plan.draws[turn].band >= band })
     and (every turn in 0..made { @keeps_draw(bands, plan, band, plan.draws[turn]) })
     and every index, buffer in @buffers {
-      held = safety.held_after(@machine, status, bands, plan, index, band)
-      buffer.read_until == held.free_at
+      expected = safety.buffer_after(@machine, status, bands, plan, index, band)
+      buffer.read_until == expected.free_at
         and (is_waiting(plan, band, made, index)
-          or (buffer.held() == held and buffer.drawn_at <= plan.start + @machine.time_past(band)))
+          or (buffer.state() == expected
+            and buffer.drawn_at <= plan.start + @machine.time_past(band)))
     }
 }
 
