@@ -80,21 +80,8 @@ fn Planner.best_plan(self, bands: [Work], savings: Map<Strip, Saving>) -> Plan? 
   proved require bands.size == @machine.grid.band_count()
   claim if result is some(plan) { safety.is_safe(@machine, @status(), bands, plan) }
 
-  var candidates = Map<Strip, Saving>(), stored_in = Map<Strip, Size>()
-  idle_cost = @idle_cost(savings)
-  for index, buffer in @buffers {
-    stored = buffer.stored else continue
-    if @sheet_count - stored.last_sheet >= max_idle_sheets { continue }
-    if savings.has(stored.saving.strip) or not @has_paused_too_long(stored, idle_cost) {
-      candidates[stored.saving.strip] = stored.saving
-      stored_in[stored.saving.strip] = index
-    }
-  }
-
-  // The sort is stable, so a new strip doesn't push out a stored one that's worth as much.
-  for strip, saving in savings { candidates[strip] = saving }
-  ranked = candidates.values().sorted_by(saving => -saving.worth())
-
+  stored_in = @strips_worth_keeping(savings)
+  ranked = @rank_strips(stored_in, savings)
   var best: Plan? = none, best_score = Int.max_value()
   most = min(ranked.size, @buffers.size)
   stride = max(most.ceil_div(max_trials), 1)
@@ -116,6 +103,32 @@ fn Planner.best_plan(self, bands: [Work], savings: Map<Strip, Saving>) -> Plan? 
   best
 }
 
+// Returns the buffer of each stored strip that isn't given up for being idle.
+fn Planner.strips_worth_keeping(self, savings: Map<Strip, Saving>) -> Map<Strip, Size> {
+  var stored_in = Map<Strip, Size>()
+  idle_cost = @idle_cost(savings)
+  for index, buffer in @buffers {
+    stored = buffer.stored else continue
+    if @has_been_idle_too_long(stored) { continue }
+    if savings.has(stored.saving.strip) or not @has_paused_too_long(stored, idle_cost) {
+      stored_in[stored.saving.strip] = index
+    }
+  }
+
+  stored_in
+}
+
+fn Planner.has_been_idle_too_long(self, stored: Stored) -> Bool {
+  @sheet_count - stored.last_sheet >= max_idle_sheets
+}
+
+// Each pause may be shorter than drawing the idle strips again, but they add up. Every pause
+// counts, since a small ring can delay the next sheet without delaying this one.
+fn Planner.has_paused_too_long(self, stored: Stored, idle_cost: Int) -> Bool {
+  @pauses.count - stored.pauses.count >= min_idle_pauses
+    and @pauses.time - stored.pauses.time >= idle_cost
+}
+
 // What it would cost to draw again all the stored strips that this sheet doesn't use.
 fn Planner.idle_cost(self, savings: Map<Strip, Saving>) -> Int {
   @buffers.sum(buffer => match buffer.stored {
@@ -124,11 +137,20 @@ fn Planner.idle_cost(self, savings: Map<Strip, Saving>) -> Int {
   })
 }
 
-// Each pause may be shorter than drawing the idle strips again, but they add up. Every pause
-// counts, since a small ring can delay the next sheet without delaying this one.
-fn Planner.has_paused_too_long(self, stored: Stored, idle_cost: Int) -> Bool {
-  @pauses.count - stored.pauses.count >= min_idle_pauses
-    and @pauses.time - stored.pauses.time >= idle_cost
+// Returns the stored strips and this sheet's, with those that save the most first.
+fn Planner.rank_strips(
+  self,
+  stored_in: Map<Strip, Size>,
+  savings: Map<Strip, Saving>,
+) -> List<Saving> {
+  var candidates = Map<Strip, Saving>()
+  for strip, index in stored_in {
+    if @buffers[index].stored is some(stored) { candidates[strip] = stored.saving }
+  }
+
+  // The sort is stable, so a new strip doesn't push out a stored one that's worth as much.
+  for strip, saving in savings { candidates[strip] = saving }
+  candidates.values().sorted_by(saving => -saving.worth())
 }
 
 // The costliest strips may not be the ones that this page has to keep in order to fit.
