@@ -90,6 +90,7 @@ pub fn list_tasks(
   claim result.has_true_times(machine, bands) and result.releases_safely(machine)
 
   var tasks = Tasks { list: [], feeds: [], releases: [] }, kept_feeds = Map<Strip, Feed>()
+  tasks.feeds.reserve(bands.size)
   for strip, buffer in reused { kept_feeds[strip] = :buffer(buffer) }
   for band, work in bands {
     invariant tasks.feeds.size == band and tasks.feeds_bands(bands, reused)
@@ -110,16 +111,16 @@ pub fn list_tasks(
       tasks.releases.last() is some(release) and tasks.serves(release.task, band - 1)
     }
 
-    task = Task { band, cost: work.cost, due: machine.due(band) }
     feed: Feed = match work.source {
       :blank => :blank
-      :form(strip) if kept.has(strip) => kept_feeds.get_or_insert_by(strip, () => tasks.add(task))
+      :form(strip) if kept.has(strip) =>
+        kept_feeds.get_or_insert_by(strip, () => tasks.add(machine, band, work))
       else => if continues_run(bands, band) {
         tasks.releases[tasks.releases.size - 1].delay = machine.printed(band)
         tasks.feeds[band - 1]
       } else {
         tasks.releases.push(Release { task: tasks.list.size, delay: machine.printed(band) })
-        tasks.add(task)
+        tasks.add(machine, band, work)
       }
     }
 
@@ -129,8 +130,8 @@ pub fn list_tasks(
   tasks
 }
 
-fn Tasks.add(edit self, task: Task) -> Feed {
-  @list.push(task)
+fn Tasks.add(edit self, machine: Machine, band: Size, work: Work) -> Feed {
+  @list.push(Task { band, cost: work.cost, due: machine.due(band) })
   :task(@list.size - 1)
 }
 
