@@ -1,19 +1,17 @@
 #!/usr/bin/env python3
 # Prints random jobs that have fields, and compares each with the same job typed out in full, in which
 # every page has a form to itself.
-import os
-import random
 import re
-import subprocess
 from collections import Counter
 from pathlib import Path
+
+from common import run, try_seeds
 
 WIDTH, HEIGHT, BAND_ROWS = 200, 48, 5
 PAPER = f"paper {WIDTH} {HEIGHT}"
 FIELD = re.compile(r"\{(id|page|pages)\}")
 WORDS = ["{id}", "{page}", "{pages}", "{", "}", "{ID}", "{pag", "e}", "é €"]
 IDS = ["A", "B7", "A-1000", "{page}", "{pages}", "page"]
-BAND = re.compile(r" +band (\d+): (\w+), .*, (?:shared|drawn (.+) to (.+))")
 seen = Counter()
 
 
@@ -47,19 +45,10 @@ def random_marks(rng, most):
         yield rng.choice([text, text, f"fill 0 {y} {WIDTH} 17 {rng.randint(0, 16)}", f"image 150 {y} 4 f9 5a"])
 
 
-# Returns the report, the saved sheets, and each sheet's bands with their kinds and times to draw.
-def run(lines):
+# Returns the report and the saved sheets.
+def print_job(lines):
     options = f"--plan --buffers 12 --band-rows {BAND_ROWS} --text-rate 3 --out sheets --held held"
-    job = "".join(line + "\n" for line in lines)
-    done = subprocess.run([os.environ["PROGRAM"], *options.split()], input=job, capture_output=True, encoding="utf-8")
-    assert done.returncode == ("Held back" in done.stdout) and not done.stderr, done.stderr
-    plans = []
-    for line in done.stdout.replace(".", "").splitlines():
-        if re.search(r"/\d+$", line):
-            plans.append({})
-        elif match := BAND.fullmatch(line):
-            plans[-1][int(match[1])] = (match[2], match[3] and int(match[4]) - int(match[3]))
-    return done.stdout, Path("sheets").read_bytes(), plans
+    return run("".join(line + "\n" for line in lines), options), Path("sheets").read_bytes()
 
 
 def try_random_job(rng):
@@ -87,7 +76,7 @@ def try_random_job(rng):
         job.append("end")
 
         if overhangs:
-            held.append(f"  held  {name}: line {min(overhangs)}: this mark doesn't fit on the paper")
+            held.append((name, min(overhangs), "this mark doesn't fit on the paper"))
             kept += job[first:]
             seen["held at " + job[min(overhangs) - 1].split()[0]] += 1
             continue
@@ -101,28 +90,27 @@ def try_random_job(rng):
         typed += [*notice, "end"]
         typed_on_pages.append("end")
 
-    report, sheets, plans = run(job)
-    assert re.findall(r"  held .*", report) == held
+    report, sheets = print_job(job)
+    assert report.mistakes == held and not report.shortages
     assert Path("held").read_text(encoding="utf-8").splitlines() == kept, "--held has the fields as written"
 
-    _, typed_sheets, typed_plans = run(by_character(typed))
+    typed_report, typed_sheets = print_job(by_character(typed))
     assert sheets == typed_sheets, "a filled-in text looks different"
 
     # With no forms, no band is shared, so this run gives the cost of every one.
-    _, _, costs = run(line.replace("{", "(") for line in typed_on_pages)
-    for sheet, plan in enumerate(plans):
-        assert plan.keys() == typed_plans[sheet].keys()
-        for band, (kind, cost) in plan.items():
-            assert kind == ("own" if band in field_bands[sheet] else typed_plans[sheet][band][0])
-            assert cost == costs[sheet][band][1] or (cost is None and kind == "form")
-            seen["band with a form's field"] += kind != typed_plans[sheet][band][0]
-            seen["shared band on a sheet with fields"] += cost is None and bool(field_bands[sheet])
+    unshared_report, _ = print_job(line.replace("{", "(") for line in typed_on_pages)
+    for at, sheet in enumerate(report.sheets):
+        assert sheet.bands.keys() == typed_report.sheets[at].bands.keys()
+        for number, band in sheet.bands.items():
+            typed_kind, unshared = typed_report.sheets[at].bands[number].kind, unshared_report.sheets[at].bands[number]
+            assert band.kind == ("own" if number in field_bands[at] else typed_kind)
+            if band.begin is None:
+                assert band.kind == "form"
+                seen["shared band on a sheet with fields"] += bool(field_bands[at])
+            else:
+                assert band.end - band.begin == unshared.end - unshared.begin
+            seen["band with a form's field"] += band.kind != typed_kind
 
 
-for seed in range(200):
-    try:
-        try_random_job(random.Random(seed))
-    except AssertionError as error:
-        raise AssertionError(f"seed {seed}") from error
-
+try_seeds(200, try_random_job)
 assert len(seen) == 4 and min(seen.values()) > 50, seen

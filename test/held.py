@@ -1,12 +1,11 @@
 #!/usr/bin/env python3
 # Builds random jobs out of known pieces, some with mistakes, and follows each notice through a first
 # run and a run of what --held saved.
-import os
-import random
 import re
-import subprocess
 from collections import Counter, namedtuple
 from pathlib import Path
+
+from common import run, try_seeds
 
 # `mistake` is the place of the piece's first bad line, counted from 0, or None.
 Piece = namedtuple("Piece", "notice source pages mistake", defaults=[0, None])
@@ -73,15 +72,12 @@ def source(pieces):
 
 
 # Returns the report, and the sheets of each notice that was printed.
-def run(job, buffers, *options):
-    command = [os.environ["PROGRAM"], *f"--plan -b {buffers} --band-rows 4 --row-time 6 --out sheets".split(), *options]
-    done = subprocess.run(command, input=job, capture_output=True)
-    report, sheets, printed = done.stdout.decode(), Path("sheets").read_bytes(), {}
-    assert done.returncode == ("Held back" in report) and not done.stderr, done.stderr
-    names = re.findall(r"  (n\d)/\d\n", report)
-    assert len(sheets) == len(names) * SHEET_BYTES
-    for at, name in enumerate(names):
-        printed.setdefault(name, []).append(sheets[at * SHEET_BYTES :][:SHEET_BYTES])
+def print_job(job, buffers, options=""):
+    report = run(job, f"--plan -b {buffers} --band-rows 4 --row-time 6 --out sheets {options}")
+    sheets, printed = Path("sheets").read_bytes(), {}
+    assert len(sheets) == len(report.sheets) * SHEET_BYTES
+    for at, sheet in enumerate(report.sheets):
+        printed.setdefault(sheet.notice, []).append(sheets[at * SHEET_BYTES :][:SHEET_BYTES])
     return report, printed
 
 
@@ -89,34 +85,30 @@ def try_random_job(rng):
     job, buffers = random_job(rng), rng.randint(1, 5)
     parts = [piece for piece in job if isinstance(piece, Piece)]
     faulty = [part for part in parts if part.mistake is not None]
-    report, printed = run(source(job), buffers, "--held", "held")
-    assert run(source(job), buffers) == (report, printed), "--held changes the report or the sheets"
+    report, printed = print_job(source(job), buffers, "--held held")
+    plain_report, plain_printed = print_job(source(job), buffers)
+    assert (plain_report.text, plain_printed) == (report.text, printed), "--held changes the report or the sheets"
 
     saved = Path("held").read_bytes()
     assert saved == source(part for part in parts if part.notice not in printed), "saved or printed, and not both"
     assert all(len(printed[part.notice]) == part.pages for part in parts if part.notice in printed)
 
-    lines = [(part.notice, str(source(job[: job.index(part)]).count(b"\n") + 1 + part.mistake)) for part in faulty]
-    assert re.findall(r"held  (\w+): line (\d+):", report) == lines
+    lines = [(part.notice, source(job[: job.index(part)]).count(b"\n") + 1 + part.mistake) for part in faulty]
+    assert [(mistake.notice, mistake.line) for mistake in report.mistakes] == lines
 
     def without_mistakes(text):
         return re.sub(r"(?m)^(  held  \w+: line |Held back ).*\n", "", text)
 
-    clean_report, clean_printed = run(source(piece for piece in job if piece not in faulty), buffers)
-    assert (without_mistakes(report), printed) == (without_mistakes(clean_report), clean_printed), "a mistake spread"
+    clean_report, clean_printed = print_job(source(piece for piece in job if piece not in faulty), buffers)
+    assert (without_mistakes(report.text), printed) == (without_mistakes(clean_report.text), clean_printed), "a mistake spread"
 
-    advice = re.search(r"With (\d+) buffers, (\d+) of", report)
-    _, again = run(saved, advice[1] if advice else buffers, "--held", "held")
-    assert len(again) == (int(advice[2]) if advice else 0) and not again.keys() & printed.keys()
-    assert printed | again == run(source(job), 10)[1], "a saved notice prints other dots"
+    enough, would_print = report.advice or (buffers, 0)
+    _, again = print_job(saved, enough, "--held held")
+    assert len(again) == would_print and not again.keys() & printed.keys()
+    assert printed | again == print_job(source(job), 10)[1], "a saved notice prints other dots"
     assert Path("held").read_bytes() == source(part for part in parts if not part.notice or part in faulty)
     seen.update(printed=len(printed), printed_later=len(again), faulty=len(faulty))
 
 
-for seed in range(150):
-    try:
-        try_random_job(random.Random(seed))
-    except AssertionError as error:
-        raise AssertionError(f"seed {seed}") from error
-
+try_seeds(150, try_random_job)
 assert min(seen.values()) > 100, seen

@@ -1,11 +1,10 @@
 #!/usr/bin/env python3
 # Prints the example job at full size in several ways, and then small random jobs. It compares each
 # saved sheet with a whole-page rendering that's made here from the job's text.
-import os
-import random
-import re
-import subprocess
+from collections import Counter
 from pathlib import Path
+
+from common import run, try_seeds
 
 project = Path(__file__).resolve().parent.parent
 example = (project / "examples/notices.job").read_text()
@@ -17,6 +16,7 @@ GLYPHS = {
 } | {"\xa0": ["....."] * 9}
 CHARACTERS = [chr(code) for code in [*range(33, 127), *range(0xC0, 0x100)] if chr(code) not in "×÷"] + [*"£§€\xa0"] * 4
 THRESHOLDS = [[0, 8, 2, 10], [12, 4, 14, 6], [3, 11, 1, 9], [15, 7, 13, 5]]
+seen = Counter()
 
 
 def glyph_row(character, row):
@@ -72,10 +72,7 @@ def render(job):
 
 # Returns the notices that were held back.
 def check(job, notices, options):
-    command = [os.environ["PROGRAM"], *options.split(), "--out", "sheets.pbm"]
-    done = subprocess.run(command, input=job, capture_output=True, encoding="utf-8")
-    held = set(re.findall(r"held  (\S+):", done.stdout))
-    assert done.returncode == bool(held), (options, done.stderr)
+    held = run(job, f"{options} --out sheets.pbm").held
     printed = b"".join(sheets for name, sheets in notices.items() if name not in held)
     assert Path("sheets.pbm").read_bytes() == printed, (options, job)
     return held
@@ -112,6 +109,12 @@ def random_job(rng):
     return rng.choice(["\n", "\r\n"]).join(lines)
 
 
+def try_random_job(rng):
+    job = random_job(rng)
+    options = f"-b {rng.randint(1, 8)} --band-rows {rng.randint(1, 20)} --row-time 6"
+    seen["held notice"] += len(check(job, render(job), options))
+
+
 notices = render(example)
 for options, held in [
     ("", {"A-1004"}),
@@ -122,10 +125,5 @@ for options, held in [
 ]:
     assert check(example, notices, options) == held, options
 
-held_count = 0
-for seed in range(200):
-    rng = random.Random(seed)
-    job = random_job(rng)
-    held_count += len(check(job, render(job), f"-b {rng.randint(1, 8)} --band-rows {rng.randint(1, 20)} --row-time 6"))
-
-assert 100 < held_count < 600, held_count
+try_seeds(200, try_random_job)
+assert 100 < seen["held notice"] < 600, seen

@@ -1,20 +1,11 @@
 #!/usr/bin/env python3
 # Runs random jobs with random settings through the built program, and audits what --plan reports.
 # The costs and deadlines are worked out here from the job's text, the options and README.md.
-import os
-import random
-import re
-import subprocess
 from collections import Counter
 
-SHEET = re.compile(r" *(\d+) +([\d.]+) +([\d.]+|-) +(\d+) +(\d+) +(\d+)  (\w+)/(\d+)")
-BAND = re.compile(r" +band (\d+): (\w+), buffer (\d+), due ([\d.]+), (?:shared|drawn (.+) to (.+))")
-HELD = re.compile(r"  held  (\w+): page (\d+) needs (\d+) buffers")
+from common import run, try_seeds
+
 seen = Counter()
-
-
-def micros(milliseconds):
-    return int(milliseconds.replace(".", ""))
 
 
 def ceil_div(a, b):
@@ -45,38 +36,24 @@ def costs_in(marks, top, bottom, options):
             yield options["mark-time"] + ceil_div(rows * wide, options[f"{kind}-rate"])
 
 
-def run(job, options):
-    words = [word for name, value in options.items() for word in (f"--{name}", str(value))]
-    done = subprocess.run([os.environ["PROGRAM"], "--plan", *words], input=job, capture_output=True, text=True)
-    assert done.returncode == ("Held back" in done.stdout) and not done.stderr, done.stderr
-    return done.stdout.splitlines()
-
-
+# Returns the number of buffers that each held notice needs.
 def audit(report, options, width, height, notices):
-    sheets, held = [], {}
-    for line in report[1:]:
-        if match := SHEET.fullmatch(line):
-            sheets.append((match.groups(), {}))
-        elif match := BAND.fullmatch(line):
-            sheets[-1][1][int(match[1])] = match.groups()[1:]
-        elif match := HELD.fullmatch(line):
-            held[match[1]] = max(held.get(match[1], 0), int(match[3]))
-        else:
-            assert line.startswith(("Printed ", "Held back ", "With ")), line
+    held = {}
+    for name, _, buffers in report.shortages:
+        held[name] = max(held.get(name, 0), buffers)
+    assert not report.mistakes
+    assert report.advice == ((max(held.values()), len(held)) if held else None)
 
-    advice = [f"With {max(held.values())} buffers, {len(held)} of them would print."] if held else []
-    assert [line for line in report if line.startswith("With ")] == advice
-
-    whole = [(name, str(page + 1)) for name in notices if name not in held for page in range(len(notices[name]))]
-    assert [columns[6:] for columns, _ in sheets] == whole, "a notice is printed whole and in order, or held"
+    whole = [(name, page + 1) for name in notices if name not in held for page in range(len(notices[name]))]
+    printed = [(sheet.notice, sheet.page) for sheet in report.sheets]
+    assert printed == whole, "a notice is printed whole and in order, or held"
 
     band_rows, row_time = options["band-rows"], options["row-time"]
     paper_ready, draws, read_until, kind_in = None, [], {}, {}
-    for (_, start, pause, *_, name, page), bands in sheets:
-        start = micros(start)
-        assert pause == "-" if paper_ready is None else start == paper_ready + micros(pause)
+    for start, pause, name, page, bands in report.sheets:
+        assert pause is None if paper_ready is None else start == paper_ready + pause
         paper_ready = start + height * row_time + options["gap"]
-        form, own = notices[name][int(page) - 1]
+        form, own = notices[name][page - 1]
         for band, top in enumerate(range(0, height, band_rows)):
             bottom = min(top + band_rows, height)
             costs = list(costs_in(form + own, top, bottom, options))
@@ -85,14 +62,13 @@ def audit(report, options, width, height, notices):
                 continue
             kind, buffer, due, begin, end = bands[band]
             assert kind == ("own" if any(costs_in(own, top, bottom, options)) else "form")
-            assert int(buffer) < options["buffers"] and micros(due) == start + top * row_time
-            if begin:
-                begin, end = micros(begin), micros(end)
+            assert buffer < options["buffers"] and due == start + top * row_time
+            if begin is not None:
                 assert end - begin == ceil_div(width * band_rows, options["wipe-rate"]) + sum(costs)
                 assert end <= start + top * row_time, "a band is late"
                 assert begin >= read_until.get(buffer, 0), "a buffer is drawn in too soon"
                 draws.append((begin, end))
-                seen["short band with no time to spare"] += bottom - top < band_rows and end == micros(due)
+                seen["short band with no time to spare"] += bottom - top < band_rows and end == due
             else:
                 assert kind == kind_in[buffer] == "form", "a notice's own band is printed again"
                 seen["shared band"] += 1
@@ -122,7 +98,8 @@ def try_random_job(rng):
 
     def held_with(buffers):
         given = options | {"buffers": buffers}
-        return audit(run("\n".join(lines), given), given, width, height, notices)
+        words = " ".join(f"--{name} {value}" for name, value in given.items())
+        return audit(run("\n".join(lines), f"--plan {words}"), given, width, height, notices)
 
     held = held_with(options["buffers"])
     assert not held or not held_with(max(held.values())), "the summary's advice prints them all"
@@ -131,10 +108,5 @@ def try_random_job(rng):
         seen["held notice"] += 1
 
 
-for seed in range(300):
-    try:
-        try_random_job(random.Random(seed))
-    except AssertionError as error:
-        raise AssertionError(f"seed {seed}") from error
-
+try_seeds(300, try_random_job)
 assert len(seen) == 3 and min(seen.values()) > 30, seen
