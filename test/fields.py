@@ -6,6 +6,7 @@ from collections import Counter
 from pathlib import Path
 
 from common import run, try_seeds
+from marks import random_fill, random_image
 
 WIDTH, HEIGHT, BAND_ROWS = 200, 48, 5
 PAPER = f"paper {WIDTH} {HEIGHT}"
@@ -36,13 +37,14 @@ def by_character(lines):
             yield line
 
 
-def random_marks(rng, most):
+def mark_lines(rng, most):
     for _ in range(rng.randint(0, most)):
         y, scale = rng.randint(0, HEIGHT - 18), rng.randint(1, 2)
         rest = f"{y} {scale} {''.join(rng.choices(WORDS, k=rng.randint(1, 3)))}"
         room = room_after(FIELD.sub("?", f"text 0 {rest}"))
         text = f"text {max(room - rng.choice([0, 5, 6, 12, 40, 70, 100, 200]), 0)} {rest}"
-        yield rng.choice([text, text, f"fill 0 {y} {WIDTH} 17 {rng.randint(0, 16)}", f"image 150 {y} 4 f9 5a"])
+        fill, image = random_fill(rng, WIDTH, 17).at(0, y), random_image(rng, 4, 2).at(150, y)
+        yield rng.choice([text, text, fill.line(), image.line()])
 
 
 # Returns the report and the saved sheets.
@@ -56,7 +58,7 @@ def try_random_job(rng):
     forms, held, field_bands = {"": []}, [], []
     for number in range(6):
         if number == 0 or rng.random() < 0.3:
-            forms[f"f{number}"] = list(random_marks(rng, 5))
+            forms[f"f{number}"] = list(mark_lines(rng, 5))
             for lines in job, kept:
                 lines += [f"form f{number}", *forms[f"f{number}"], "end"]
 
@@ -64,7 +66,7 @@ def try_random_job(rng):
         pages, overhangs = [], []
         job.append(f"notice {name}")
         for page in range(1, count + 1):
-            form, own = rng.choice(list(forms)), list(random_marks(rng, 2 if count < 9 else 1))
+            form, own = rng.choice(list(forms)), list(mark_lines(rng, 2 if count < 9 else 1))
             written = forms[form] + own
             values = {"id": name, "page": str(page), "pages": str(count)}
             filled = [FIELD.sub(lambda match: values[match[1]], line) for line in written]
@@ -112,5 +114,5 @@ def try_random_job(rng):
             seen["band with a form's field"] += band.kind != typed_kind
 
 
-try_seeds(200, try_random_job)
-assert len(seen) == 4 and min(seen.values()) > 50, seen
+try_seeds(400, try_random_job)
+assert len(seen) == 4 and min(seen.values()) > 100, seen

@@ -6,6 +6,7 @@ from collections import Counter, namedtuple
 from pathlib import Path
 
 from common import run, try_seeds
+from marks import random_fill, random_image
 
 # `mistake` is the place of the piece's first bad line, counted from 0, or None.
 Piece = namedtuple("Piece", "notice source pages mistake", defaults=[0, None])
@@ -17,10 +18,11 @@ STRAY_ENDS = [b" end", b"end\t", b"end of May"]
 seen = Counter()
 
 
-def marks(rng):
+def mark_lines(rng):
     for _ in range(rng.randint(0, 3)):
         y = rng.randint(0, 31)
-        yield rng.choice([f"fill 3 {y} 50 9 {rng.randint(0, 16)}", f"text 1 {y} 1 \xa0Zoë €{y}", f"image 0 {y} 4 f9 5a"]).encode()
+        fill, image = random_fill(rng, 50, 9).at(3, y), random_image(rng, 4, 2).at(0, y)
+        yield rng.choice([fill.line(), f"text 1 {y} 1 \xa0Zoë €{y}", image.line()]).encode()
 
 
 def with_noise(rng, lines):
@@ -41,7 +43,7 @@ def goes_on(lines):
 def random_notice(rng, name, forms):
     lines, pages, mistake = [f"notice {name}".encode()], rng.randint(1, 3), None
     for _ in range(pages):
-        lines += [b"page " + rng.choice(forms), *marks(rng)]
+        lines += [b"page " + rng.choice(forms), *mark_lines(rng)]
     lines = with_noise(rng, [*lines, b"end"])
     if rng.random() < 0.3:
         for _ in range(rng.randint(0, 2)):
@@ -62,7 +64,7 @@ def random_job(rng):
         pieces.append(joined(rng, rng.sample(NOISE, rng.randint(0, 2))))
         if rng.random() < 0.4:
             forms.append(b"f%d" % number)
-            pieces.append(Piece(None, joined(rng, with_noise(rng, [b"form " + forms[-1], *marks(rng), b"end"]))))
+            pieces.append(Piece(None, joined(rng, with_noise(rng, [b"form " + forms[-1], *mark_lines(rng), b"end"]))))
         pieces.append(random_notice(rng, f"n{number}", forms))
     return [*pieces, Piece(None, b"form later\nend")]
 
@@ -110,5 +112,5 @@ def try_random_job(rng):
     seen.update(printed=len(printed), printed_later=len(again), faulty=len(faulty))
 
 
-try_seeds(150, try_random_job)
-assert min(seen.values()) > 100, seen
+try_seeds(300, try_random_job)
+assert min(seen.values()) > 200, seen

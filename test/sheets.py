@@ -5,6 +5,7 @@ from collections import Counter
 from pathlib import Path
 
 from common import run, try_seeds
+from marks import random_marks
 
 project = Path(__file__).resolve().parent.parent
 example = (project / "examples/notices.job").read_text()
@@ -14,7 +15,6 @@ GLYPHS = {
     for top in range(0, len(font), 10)
     for place, name in enumerate(font[top][2::6])
 } | {"\xa0": ["....."] * 9}
-CHARACTERS = [chr(code) for code in [*range(33, 127), *range(0xC0, 0x100)] if chr(code) not in "×÷"] + [*"£§€\xa0"] * 4
 THRESHOLDS = [[0, 8, 2, 10], [12, 4, 14, 6], [3, 11, 1, 9], [15, 7, 13, 5]]
 seen = Counter()
 
@@ -78,20 +78,8 @@ def check(job, notices, options):
     return held
 
 
-def random_marks(rng, width, height):
-    for _ in range(rng.randint(0, 4)):
-        kind, scale, cells = rng.choice(["fill", "text", "image"]), rng.choice([1, 2, 3, 11, 12]), rng.randint(1, 3)
-        if kind == "fill":
-            wide, high = rng.randint(1, width), rng.randint(1, height)
-            rest = f"{wide} {high} {rng.choice(['', rng.randint(0, 16)])}"
-        elif kind == "text":
-            wide, high = (6 * cells - 1) * scale, 9 * scale
-            rest = f"{scale} " + "".join(rng.choice(CHARACTERS) for _ in range(cells))
-        else:
-            wide, high = 4 * cells * scale, 2 * scale
-            rest = f"{scale} {rng.getrandbits(4 * cells):0{cells}x} {rng.getrandbits(4 * cells):0{cells}X}"
-        if wide <= width and high <= height:
-            yield f"{kind} {rng.choice([width - wide, rng.randint(0, width - wide)])} {rng.randint(0, height - high)} {rest}"
+def mark_lines(rng, width, height):
+    return [mark.line() for mark in random_marks(rng, rng.randint(0, 4), width, height, scales=[1, 2, 3, 11, 12])]
 
 
 # New forms arrive between notices, while the buffers still have strips of the earlier ones.
@@ -101,10 +89,10 @@ def random_job(rng):
     for number in range(6):
         if rng.random() < 0.5:
             forms.append(f"f{9 - number}")
-            lines += [f"form {forms[-1]}", *random_marks(rng, width, height), "end"]
+            lines += [f"form {forms[-1]}", *mark_lines(rng, width, height), "end"]
         lines.append(f"notice n{number}")
         for _ in range(rng.randint(1, 3)):
-            lines += [f"page {rng.choice(forms)}", *list(random_marks(rng, width, height))[:2]]
+            lines += [f"page {rng.choice(forms)}", *mark_lines(rng, width, height)[:2]]
         lines.append("end")
     return rng.choice(["\n", "\r\n"]).join(lines)
 
@@ -125,5 +113,5 @@ for options, held in [
 ]:
     assert check(example, notices, options) == held, options
 
-try_seeds(200, try_random_job)
-assert 100 < seen["held notice"] < 600, seen
+try_seeds(400, try_random_job)
+assert 200 < seen["held notice"] < 1200, seen

@@ -4,6 +4,7 @@
 from collections import Counter
 
 from common import run, try_seeds
+from marks import random_marks
 
 seen = Counter()
 
@@ -12,28 +13,11 @@ def ceil_div(a, b):
     return -(-a // b)
 
 
-# A mark is its line in the job, its kind, its top, its width and its height.
-def random_marks(rng, count, height):
-    marks = []
-    for _ in range(count):
-        kind, scale, cells = rng.choice(["fill", "text", "image"]), rng.randint(1, 2), rng.randint(1, 4)
-        if kind == "fill":
-            wide, high = rng.randint(1, 50), rng.randint(1, rng.choice([3, height]))
-            rest = f"{wide} {high} {rng.choice([0, 5, 16])}"
-        elif kind == "text":
-            wide, high, rest = (6 * cells - 1) * scale, 9 * scale, f"{scale} {'W' * cells}"
-        else:
-            wide, high, rest = 4 * cells * scale, 2 * scale, f"{scale} {'f' * cells} {'1' * cells}"
-        top = rng.choice([height - high, rng.randint(0, height - high)])
-        marks.append((f"{kind} {rng.randint(0, 9)} {top} {rest}", kind, top, wide, high))
-    return marks
-
-
 def costs_in(marks, top, bottom, options):
-    for _, kind, y, wide, high in marks:
-        rows = min(y + high, bottom) - max(y, top)
+    for mark in marks:
+        rows = min(mark.y + mark.height, bottom) - max(mark.y, top)
         if rows > 0:
-            yield options["mark-time"] + ceil_div(rows * wide, options[f"{kind}-rate"])
+            yield options["mark-time"] + ceil_div(rows * mark.width, options[f"{mark.kind}-rate"])
 
 
 # Returns the number of buffers that each held notice needs.
@@ -84,15 +68,15 @@ def try_random_job(rng):
     options = {"buffers": rng.randint(1, 7), "band-rows": rng.randint(2, 16), "gap": rng.choice([0, 9, 50_000])}
     options |= {"row-time": rng.choice([1, 3, 10, 40]), "mark-time": rng.choice([0, 2, 30])}
     options |= {f"{kind}-rate": rng.choice([1, 6, 40, 5000]) for kind in ["wipe", "fill", "text", "image"]}
-    forms = [random_marks(rng, rng.randint(0, 4), height) for _ in range(2)]
+    forms = [random_marks(rng, rng.randint(0, 4), width, height, scales=[1, 2]) for _ in range(2)]
     lines, notices = [f"paper {width} {height}"], {}
     for index, marks in enumerate(forms):
-        lines += [f"form f{index}", *(mark[0] for mark in marks), "end"]
+        lines += [f"form f{index}", *(mark.line() for mark in marks), "end"]
     for name in "abcde":
         lines.append(f"notice {name}")
         for _ in range(rng.randint(1, 3)):
-            index, own = rng.randrange(2), random_marks(rng, rng.randint(0, 2), height)
-            lines += [f"page f{index}", *(mark[0] for mark in own)]
+            index, own = rng.randrange(2), random_marks(rng, rng.randint(0, 2), width, height, scales=[1, 2])
+            lines += [f"page f{index}", *(mark.line() for mark in own)]
             notices.setdefault(name, []).append((forms[index], own))
         lines.append("end")
 
@@ -108,5 +92,5 @@ def try_random_job(rng):
         seen["held notice"] += 1
 
 
-try_seeds(300, try_random_job)
-assert len(seen) == 3 and min(seen.values()) > 30, seen
+try_seeds(600, try_random_job)
+assert len(seen) == 3 and min(seen.values()) > 60, seen
