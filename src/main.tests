@@ -26,6 +26,13 @@ fn with_tool(scene: fn()) {
   scenarios.run(main, autostart: false, files: [("job", two_notices)], scene)
 }
 
+// Runs one command on a new machine, with the job on standard input.
+fn run_job(input: Str, options: Str = "") -> CommandResult {
+  var result = CommandResult {}
+  with_tool(() => result = run_command(options, input: input))
+  result
+}
+
 test "the report has each sheet's start" with scenarios {
   stdout = """
      sheet      start ms    pause ms  drawn  shared  blank  page
@@ -263,9 +270,7 @@ test "names with accents are printed, and each letter costs one character" with 
     Printed 1 notice on 1 sheet in 8.782 ms, with 0 pauses.
 
     """
-  with_tool(() => {
-    expect run_command("", input: input) == CommandResult { stdout }
-  })
+  expect run_job(input) == CommandResult { stdout }
 }
 
 test "each notice with a mistake is held in its turn, and the job goes on" with scenarios {
@@ -309,9 +314,7 @@ test "each notice with a mistake is held in its turn, and the job goes on" with 
     Held back 4 notices.
 
     """
-  with_tool(() => {
-    expect run_command("", input: input) == CommandResult { exit_code: 1, stdout }
-  })
+  expect run_job(input) == CommandResult { exit_code: 1, stdout }
 }
 
 test "a notice that begins inside one with a mistake stops the job" with scenarios {
@@ -319,9 +322,7 @@ test "a notice that begins inside one with a mistake stops the job" with scenari
     + "notice B\npage\nfill nonsense\nnotice C\npage\nend\n"
   stdout = "{report.heading}     1         0.084           -      1       0      1  A/1\n"
   stderr = "bandplan: line 9: the form or notice before this has no end\n"
-  with_tool(() => {
-    expect run_command("", input: input) == CommandResult { exit_code: 2, stdout, stderr }
-  })
+  expect run_job(input) == CommandResult { exit_code: 2, stdout, stderr }
 }
 
 const day_job = """
@@ -535,9 +536,7 @@ test "a page's text with fields costs what it would if it were typed out" with s
     Printed 1 notice on 2 sheets in 46.598 ms, with 0 pauses.
 
     """
-  with_tool(() => {
-    expect run_command("", input: input) == CommandResult { stdout }
-  })
+  expect run_job(input) == CommandResult { stdout }
 }
 
 test "a form's text with fields costs what it would if it were typed out" with scenarios {
@@ -560,9 +559,7 @@ test "a form's text with fields costs what it would if it were typed out" with s
     Printed 1 notice on 3 sheets in 84.822 ms, with 0 pauses.
 
     """
-  with_tool(() => {
-    expect run_command("", input: input) == CommandResult { stdout }
-  })
+  expect run_job(input) == CommandResult { stdout }
 }
 
 test "other braces are printed, and so is an id that looks like a field" with scenarios {
@@ -579,9 +576,7 @@ test "other braces are printed, and so is an id that looks like a field" with sc
     Printed 1 notice on 1 sheet in 8.423 ms, with 0 pauses.
 
     """
-  with_tool(() => {
-    expect run_command("", input: input) == CommandResult { stdout }
-  })
+  expect run_job(input) == CommandResult { stdout }
 }
 
 test "an id that would overhang holds its notice, and --held keeps the fields" with scenarios {
@@ -641,9 +636,7 @@ test "a count of pages that would overhang holds its notice" with scenarios {
     Held back 1 notice.
 
     """
-  with_tool(() => {
-    expect run_command("", input: input) == CommandResult { exit_code: 1, stdout }
-  })
+  expect run_job(input) == CommandResult { exit_code: 1, stdout }
 }
 
 test "an overhang is found at the notice's end, unless one character is too many" with scenarios {
@@ -668,9 +661,7 @@ test "an overhang is found at the notice's end, unless one character is too many
     Held back 2 notices.
 
     """
-  with_tool(() => {
-    expect run_command("", input: input) == CommandResult { exit_code: 1, stdout }
-  })
+  expect run_job(input) == CommandResult { exit_code: 1, stdout }
 }
 
 test "a form's field with no room for one character stops the job" with scenarios {
@@ -685,10 +676,7 @@ test "a form's field with no room for one character stops the job" with scenario
     end
     """
   stderr = "bandplan: line 4: this mark doesn't fit on the paper\n"
-  with_tool(() => {
-    expect run_command("", input: input)
-      == CommandResult { exit_code: 2, stdout: report.heading, stderr }
-  })
+  expect run_job(input) == CommandResult { exit_code: 2, stdout: report.heading, stderr }
 }
 
 test "a form feed or a carriage return around a text's words holds its notice" with scenarios {
@@ -706,9 +694,7 @@ test "a form feed or a carriage return around a text's words holds its notice" w
     Held back 3 notices.
 
     """
-  with_tool(() => {
-    expect run_command("", input: input) == CommandResult { exit_code: 1, stdout }
-  })
+  expect run_job(input) == CommandResult { exit_code: 1, stdout }
 }
 
 test "a notice with an end in its middle is held and saved whole" with scenarios {
@@ -777,18 +763,13 @@ test "a notice is printed before the line after it stops the job" with scenarios
 
     """
   stderr = "bandplan: line 10: expected paper, form, notice, page, fill, text, image or end\n"
-  with_tool(() => {
-    expect run_command("", input: input) == CommandResult { exit_code: 2, stdout, stderr }
-  })
+  expect run_job(input) == CommandResult { exit_code: 2, stdout, stderr }
 }
 
 test "a notice that's cut short after an end in its middle isn't printed" with scenarios {
   input = "paper 600 256\nnotice A\npage\ntext 0 0 4 Ann\nend\npage\n"
   stderr = "bandplan: line 6: the job stops in the middle of a form or a notice\n"
-  with_tool(() => {
-    expect run_command("", input: input)
-      == CommandResult { exit_code: 2, stdout: report.heading, stderr }
-  })
+  expect run_job(input) == CommandResult { exit_code: 2, stdout: report.heading, stderr }
 }
 
 // A job that takes several reads, in which every other notice is held.
@@ -845,10 +826,8 @@ test "a form's bar code is drawn in one band, and shared by the rest" with scena
     Printed 1 notice on 1 sheet in 236.319 ms, with 0 pauses.
 
     """
-  with_tool(() => {
-    expect run_command("", input: input) == CommandResult { stdout }
-    expect run_command("--buffers 1", input: input) == CommandResult { stdout }
-  })
+  expect run_job(input) == CommandResult { stdout }
+  expect run_job(input, "--buffers 1") == CommandResult { stdout }
 }
 
 test "an image's bands are shared if all of their rows are the same" with scenarios {
@@ -860,9 +839,7 @@ test "an image's bands are shared if all of their rows are the same" with scenar
     Printed 1 notice on 1 sheet in 0.537 ms, with 0 pauses.
 
     """
-  with_tool(() => {
-    expect run_command("--band-rows 4", input: input) == CommandResult { stdout }
-  })
+  expect run_job(input, "--band-rows 4") == CommandResult { stdout }
 }
 
 test "an image's band isn't shared if it has a field in it" with scenarios {
@@ -875,9 +852,7 @@ test "an image's band isn't shared if it has a field in it" with scenarios {
     Printed 2 notices on 2 sheets in 69.381 ms, with 0 pauses.
 
     """
-  with_tool(() => {
-    expect run_command("--buffers 2", input: input) == CommandResult { stdout }
-  })
+  expect run_job(input, "--buffers 2") == CommandResult { stdout }
 }
 
 // The top image's first band comes back, and is the costliest. But keeping it would take one of the
@@ -922,10 +897,7 @@ test "--plan shows a heavy band drawn ahead, and the pause for it" with scenario
     Printed 1 notice on 2 sheets in 164.206 ms, with 1 pause (27.465 ms).
 
     """
-  with_tool(() => {
-    expect run_command("--plan --buffers 3 --image-rate 1", input: input)
-      == CommandResult { stdout }
-  })
+  expect run_job(input, "--plan --buffers 3 --image-rate 1") == CommandResult { stdout }
 }
 
 test "every setting shows in the plan" with scenarios {
@@ -943,9 +915,7 @@ test "every setting shows in the plan" with scenarios {
     Printed 1 notice on 2 sheets in 2.718 ms, with 0 pauses.
 
     """
-  with_tool(() => {
-    expect run_command(options, input: input) == CommandResult { stdout }
-  })
+  expect run_job(input, options) == CommandResult { stdout }
 }
 
 test "two forms that take turns are each drawn once" with scenarios {
@@ -976,9 +946,7 @@ test "two forms that take turns are each drawn once" with scenarios {
     Printed 2 notices on 4 sheets in 129.381 ms, with 0 pauses.
 
     """
-  with_tool(() => {
-    expect run_command("", input: input) == CommandResult { stdout }
-  })
+  expect run_job(input) == CommandResult { stdout }
 }
 
 test "each page that doesn't fit is listed" with scenarios {
@@ -992,9 +960,7 @@ test "each page that doesn't fit is listed" with scenarios {
     With 3 buffers, 1 of them would print.
 
     """
-  with_tool(() => {
-    expect run_command("--buffers 1", input: input) == CommandResult { exit_code: 1, stdout }
-  })
+  expect run_job(input, "--buffers 1") == CommandResult { exit_code: 1, stdout }
 }
 
 const blank_job = "paper 600 256\nnotice A\npage\nend\n"
@@ -1019,7 +985,5 @@ test "nothing is printed or saved if --out can't be begun" with scenarios {
 test "a page with too many bands is refused before the report begins" with scenarios {
   input = "paper 9 4097\nnotice A\npage\nend\n"
   stderr = "bandplan: a page can't have more than 4096 bands, so raise --band-rows\n"
-  with_tool(() => {
-    expect run_command("--band-rows 1", input: input) == CommandResult { exit_code: 2, stderr }
-  })
+  expect run_job(input, "--band-rows 1") == CommandResult { exit_code: 2, stderr }
 }

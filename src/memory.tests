@@ -1,8 +1,6 @@
+import ./bands { form, own }
 import ./grid { Grid }
 import ./page { Paper }
-
-fn own(cost: Int) -> Work { Work { source: :own, cost } }
-fn form(strip: Size, cost: Int) -> Work { Work { source: :form(strip), cost } }
 
 // Each band takes 10 to print.
 fn needed(bands: [Work]) -> Size {

@@ -1,11 +1,7 @@
 import random
+import ./bands { blank, form, own }
 import ./grid { Grid }
 import ./page { Paper }
-
-const blank = Work { source: :blank, cost: 0 }
-
-fn own(cost: Int) -> Work { Work { source: :own, cost } }
-fn form(strip: Size, cost: Int) -> Work { Work { source: :form(strip), cost } }
 
 // Each band takes 10 to print, and the gap between sheets is 5.
 fn machine_of(band_count: Int, buffers: Size) -> Machine {
