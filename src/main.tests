@@ -1,12 +1,13 @@
-// These tests run the real main on a simulated machine.
-import sim
-import server/scenarios { CommandResult, read_file, read_file_bytes, run_command, start_command }
+// Runs the real main on a simulated machine. The options are tested here, and each other subject
+// has a file in end_to_end/, which uses these helpers.
+import server/scenarios { CommandResult, read_file, run_command }
 
 // The paper has four bands, which each take 1 ms to print. A band's wipe takes 0.1 ms, and each
 // dot of a fill takes 1 us more.
-const small = "--band-rows 1 --row-time 1000 --gap 500 --wipe-rate 1 --mark-time 0 --fill-rate 1"
+pub const small =
+  "--band-rows 1 --row-time 1000 --gap 500 --wipe-rate 1 --mark-time 0 --fill-rate 1"
 
-const two_notices = """
+pub const two_notices = """
   paper 100 4
   form frame
     fill 0 0 50 2
@@ -22,15 +23,27 @@ const two_notices = """
   end
   """
 
-fn with_tool(scene: fn()) {
+pub const blank_job = "paper 600 256\nnotice A\npage\nend\n"
+
+pub const tiny_job = "paper 9 2\nnotice a\npage\nfill 0 0 9 1\npage\nfill 8 1 1 1\nend\n"
+
+pub const tiny_sheets = concat(["P4\n9 2\n", [0xff, 0x80, 0, 0], "P4\n9 2\n", [0, 0, 0, 0x80]])
+
+pub fn with_tool(scene: fn()) {
   scenarios.run(main, autostart: false, files: [("job", two_notices)], scene)
 }
 
 // Runs one command on a new machine, with the job on standard input.
-fn run_job(input: Str, options: Str = "") -> CommandResult {
+pub fn run_job(input: Str, options: Str = "") -> CommandResult {
   var result = CommandResult {}
   with_tool(() => result = run_command(options, input: input))
   result
+}
+
+pub fn refusal(arguments: Str, input: Str = "") -> Text {
+  result = run_command(arguments, input: input)
+  expect result.exit_code == 2
+  result.stderr
 }
 
 test "the report has each sheet's start" with scenarios {
@@ -119,109 +132,6 @@ test "each stated cost decides the start, far below its default and far above" w
   )
 }
 
-const tiny_job = "paper 9 2\nnotice a\npage\nfill 0 0 9 1\npage\nfill 8 1 1 1\nend\n"
-const tiny_sheets = concat(["P4\n9 2\n", [0xff, 0x80, 0, 0], "P4\n9 2\n", [0, 0, 0, 0x80]])
-
-test "--out saves each sheet as a picture" with scenarios {
-  with_tool(() => {
-    expect run_command("{small} --out sheets", input: tiny_job).exit_code == 0
-    expect read_file_bytes("sheets") == tiny_sheets
-  })
-}
-
-test "--out has the sheets that were printed before a mistake in the job" with scenarios {
-  with_tool(() => {
-    expect run_command("--out sheets", input: "{tiny_job}notice b\npage\noops").exit_code == 2
-    expect read_file_bytes("sheets") == tiny_sheets
-  })
-}
-
-test "--out doesn't destroy a file for nothing" with scenarios {
-  with_tool(() => {
-    expect refusal("--out job job") == "bandplan: --out is the job itself\n"
-    expect refusal("--out job missing").contains("no such file")
-    expect read_file("job") == two_notices
-    expect run_command("--out nowhere/sheets job").exit_code == 3
-  })
-}
-
-// These sheets are too large to wait in memory, so a write can fail between them.
-const large_notices = two_notices.replace("paper 100 4", "paper 8000 100")
-const large_sheet_bytes = "P4\n8000 100\n".size + 100_000
-
-test "--out has all of a notice's sheets or none, whatever befalls the disk" with scenarios {
-  with_tool(() => {
-    scenarios.write_file("sheets", "an earlier job's sheets")
-    scenarios.write_file("job", large_notices.replace("end\nnotice second\n", ""))
-    scenarios.check_all_or_nothing("--band-rows 25 --out sheets job")
-  })
-}
-
-test "--out has the whole notices that were printed, whichever read or write fails" with scenarios {
-  with_tool(() => {
-    scenarios.write_file("job", large_notices)
-    var result = CommandResult {}
-    simulate(only: [:error], () => result = run_command("--band-rows 25 --out sheets job"))
-    size = read_file_bytes("sheets")?.size else 0
-    (saved, reported) = (size / large_sheet_bytes, result.stdout.count("/"))
-    expect size % large_sheet_bytes == 0 and [0, 1, 3].has(saved)
-
-    // A notice is printed before it's reported, so this many are printed if the report breaks off.
-    printed = if result.stdout.is_empty() { 0 } else if reported == 0 { 1 } else { 3 }
-    if result.stderr.contains("the sheets weren't saved") {
-      expect result.exit_code == 3 and saved == 0
-    } else if result.stderr.contains("the sheets may not have been saved") {
-      expect result.exit_code == 3 and [0, reported, printed].has(saved)
-
-      // If the job had stopped early as well, that's said too.
-      has_stopped = not result.stdout.contains("Printed")
-      expect has_stopped == ["\"job\"", "the report"].any(words => result.stderr.contains(words))
-    } else if result.stderr.contains("the report is incomplete") {
-      expect result.exit_code == 3 and saved == printed
-      expect result.stderr.contains("printed {saved} sheet")
-    } else {
-      expect saved == reported and result.exit_code == if result.stderr.is_empty() { 0 } else { 2 }
-    }
-  })
-}
-
-test "the job is only blamed for its own failures, and --out for its own" with scenarios {
-  with_tool(() => {
-    scenarios.write_file("sheets", "an earlier job's sheets")
-    var result = CommandResult {}
-    simulate(only: [:error], () => result = run_command("--out sheets job"))
-    if result.stderr.contains("\"sheets\"") {
-      expect result.exit_code == 3
-    } else if result.stderr.contains("\"job\"") {
-      expect result.exit_code == 2 and not result.stderr.contains("sheets")
-    }
-  })
-}
-
-test "a save that fails at its last sync doesn't deny that it replaced the file" with scenarios {
-  with_tool(() => {
-    var result = CommandResult {}
-    simulate(only: [:error], () => { result = run_command("--out sheets", input: tiny_job) })
-
-    if read_file_bytes("sheets") == tiny_sheets { expect not result.stderr.contains("weren't") }
-  })
-}
-
-test "a save that fails doesn't hide a mistake in the job" with scenarios {
-  with_tool(() => {
-    scenarios.main_host().edit_disk(disk => disk.free_bytes = 0)
-    result = run_command("--out sheets", input: "{tiny_job}oops")
-    expect result.exit_code == 3 and result.stderr.contains("the disk is full")
-    expect result.stderr.contains("line 8")
-  })
-}
-
-fn refusal(arguments: Str, input: Str = "") -> Text {
-  result = run_command(arguments, input: input)
-  expect result.exit_code == 2
-  result.stderr
-}
-
 test "a job or an option that can't be used" with scenarios {
   with_tool(() => {
     expect refusal("missing") == "bandplan: \"missing\": no such file or folder\n"
@@ -239,25 +149,6 @@ test "a notice that's cut short isn't printed" with scenarios {
     result = run_command(small, input: two_notices.trim_suffix("end"))
     expect result.exit_code == 2 and result.stderr.contains("stops in the middle")
     expect result.stdout.contains("first/1") and not result.stdout.contains("second")
-  })
-}
-
-test "a report that nobody reads stops the job" with scenarios {
-  with_tool(() => {
-    process = start_command("job")
-    process.close_output()
-    expect process.wait_for_exit(1m) == 3
-  })
-}
-
-test "a report that breaks off says how many sheets were printed" with scenarios {
-  with_tool(() => {
-    process = start_command("")
-    process.type_text("paper 9 9\n")
-    scenarios.wait_for(1m, () => not process.stdout().is_empty())
-    process.close_output()
-    process.type_text("notice a\npage\npage\nend\nnotice b\n")
-    expect process.wait_for_exit(1m) == 3 and process.stderr().contains("printed 2 sheets")
   })
 }
 
@@ -323,200 +214,6 @@ test "a notice that begins inside one with a mistake stops the job" with scenari
   stdout = "{report.heading}     1         0.084           -      1       0      1  A/1\n"
   stderr = "bandplan: line 9: the form or notice before this has no end\n"
   expect run_job(input) == CommandResult { exit_code: 2, stdout, stderr }
-}
-
-const day_job = """
-  paper 600 512
-  # January's run
-  form head
-  text 0 0 4 Revenue
-  end
-
-  notice A
-  page head
-  end
-  notice B
-  # a picture
-  page
-  image 0 0 128 f f f
-  end
-  notice C
-  page
-  image 0 0 128 f f f
-  page haed
-  end
-  notice D
-  page head
-  fill 0 128 600 10
-  end
-
-  """
-
-test "--held saves a job to run again, and is replaced when nothing is held" with scenarios {
-  first = """
-     sheet      start ms    pause ms  drawn  shared  blank  page
-         1         0.119           -      1       0      3  A/1
-      held  B: page 1 needs 3 buffers
-      held  C: line 18: no form with this name has been defined
-      held  D: page 1 needs 2 buffers
-    Printed 1 notice on 1 sheet in 16.503 ms, with 0 pauses.
-    Held back 3 notices.
-    With 3 buffers, 2 of them would print.
-
-    """
-  second = """
-     sheet      start ms    pause ms  drawn  shared  blank  page
-         1        11.647           -      3       0      1  B/1
-      held  C: line 13: no form with this name has been defined
-         2        58.031       0.000      2       0      2  D/1
-    Printed 2 notices on 2 sheets in 74.415 ms, with 0 pauses.
-    Held back 1 notice.
-
-    """
-  third = """
-     sheet      start ms    pause ms  drawn  shared  blank  page
-         1         0.119           -      1       0      3  A/1
-    Printed 1 notice on 1 sheet in 16.503 ms, with 0 pauses.
-
-    """
-  fourth = "{report.heading}Printed 0 notices on 0 sheets in 0.000 ms, with 0 pauses.\n"
-  forms = "paper 600 512\nform head\ntext 0 0 4 Revenue\nend\n"
-  with_tool(() => {
-    scenarios.write_file("day.job", day_job)
-    expect run_command("--buffers 1 --held held.job day.job")
-      == CommandResult { exit_code: 1, stdout: first }
-    expect run_command("--buffers 3 held.job") == CommandResult { exit_code: 1, stdout: second }
-    expect run_command("--held held.job", input: "{forms}notice A\npage head\nend\n")
-      == CommandResult { stdout: third }
-    expect read_file("held.job") == forms
-    expect run_command("held.job") == CommandResult { stdout: fourth }
-  })
-}
-
-test "--held has each line byte for byte, and none from outside a form or a notice" with scenarios {
-  paper = "\u{feff} paper 9  9\r\n"
-  first = concat(["notice a\r\n\n\t# ", [0xff], "\npage f\r\r\nend \n"])
-  form = "form f\n\r\n# inside\nend\r\n"
-  last = "notice c\nend c"
-  input = concat([paper, "# outside\n", first, "\n", form, "notice b\n#\npage f\nend\n#\n", last])
-  with_tool(() => {
-    expect run_command("--held held", input: input).exit_code == 1
-    expect read_file_bytes("held") == concat([paper, first, form, last])
-  })
-}
-
-test "--held has what was finished when the job stops, if any notice was" with scenarios {
-  start = "paper 9 9\nform f\nend\n"
-  stop = each("oops", "form g\nfill 0 0 1 1", "notice z\npage", "notice z\noops\nform g\nend")
-  with_tool(() => {
-    scenarios.write_file("held", "yesterday's")
-    expect run_command("--held held", input: "{start}{stop}").exit_code == 2
-    expect read_file("held") == "yesterday's"
-
-    finished = "{start}notice a\nend\nform h\nend\n"
-    expect run_command("--held held", input: "{finished}{stop}").exit_code == 2
-    expect read_file("held") == finished
-
-    expect run_command("--held held", input: "{start}notice a\npage\nend\n{stop}").exit_code == 2
-    expect read_file("held") == start
-  })
-}
-
-test "--held is replaced by a job with no notices" with scenarios {
-  with_tool(() => {
-    scenarios.write_file("held", "yesterday's")
-    expect run_command("--held held", input: "\u{feff}# Nothing\npaper 9 9\n\n").exit_code == 0
-    expect read_file("held") == "paper 9 9\n"
-  })
-}
-
-test "nothing is printed if --held can't be begun" with scenarios {
-  with_tool(() => {
-    scenarios.write_file("sheets", "yesterday's")
-    result = run_command("--out sheets --held nowhere/held job")
-    expect result.exit_code == 3 and result.stdout == "" and read_file("sheets") == "yesterday's"
-    expect result.stderr.starts_with("bandplan: the held notices weren't saved: ")
-  })
-}
-
-// The smaller size fails as the file is finished, and the larger while the job is running.
-test "--out has the printed sheets when --held fills the disk" with scenarios {
-  faulty = "notice b\n#{"x".repeat(each(2000, 300_000))}\nend\n"
-  with_tool(() => {
-    scenarios.write_file("held", "yesterday's")
-    scenarios.main_host().edit_disk(disk => disk.free_bytes = 1000)
-    result = run_command("--out sheets --held held", input: "{tiny_job}{faulty}")
-    expect result.exit_code == 3 and result.stderr.starts_with("bandplan: the held notices ")
-    expect read_file_bytes("sheets") == tiny_sheets and read_file("held") == "yesterday's"
-  })
-}
-
-test "--out is emptied by a whole job that prints nothing, even if --held fails" with scenarios {
-  with_tool(() => {
-    scenarios.write_file("sheets", "yesterday's")
-    scenarios.main_host().edit_disk(disk => disk.free_bytes = 0)
-    expect run_command("--out sheets --held held", input: "paper 9 9\nnotice a\nend").exit_code == 3
-    expect read_file("sheets") == ""
-  })
-}
-
-test "--held can't be the job, or the same file as --out" with scenarios {
-  input = "paper 600 256\nnotice A\npage\nend\n"
-  with_tool(() => {
-    expect run_command("--out new --held ./new", input: input)
-      == CommandResult { exit_code: 2, stderr: "bandplan: --held is the same file as --out\n" }
-    expect refusal("--held ./job job") == "bandplan: --held is the job itself\n"
-    expect refusal("--out job --held job job").contains("--held")
-    expect read_file("new") is none and read_file("job") == two_notices
-  })
-}
-
-test "--held is replaced in one step, whatever befalls the disk" with scenarios {
-  with_tool(() => {
-    scenarios.write_file("held", "yesterday's")
-    scenarios.write_file(
-      "job",
-      two_notices.replace("frame\n  fill 0 0 50", "frame\n{long_comment}fill 0 0 50"),
-    )
-    scenarios.check_all_or_nothing("--held held job")
-    expect read_file("held")?.contains(long_comment) == true
-  })
-}
-
-// This is too large to wait in memory, so it's written while the job is running.
-const long_comment = "#{"x".repeat(100_000)}\n"
-
-test "each file has what was finished, or the error says so, whichever call fails" with scenarios {
-  (paper, good, faulty) = ("paper 8 1\n", "notice a\npage\nend\n", "notice b\n{long_comment}end\n")
-  sheet = "P4\n8 1\n\u{0}"
-  with_tool(() => {
-    for name in ["sheets", "held"] { scenarios.write_file(name, "old") }
-    scenarios.write_file("job", "{paper}{good}{faulty}{good}")
-    var result = CommandResult {}
-    simulate(only: [:error], () => result = run_command("--out sheets --held held job"))
-    (stdout, stderr) = (result.stdout, result.stderr)
-
-    // A notice is finished before it's reported, so there's one more if the report breaks off.
-    reported = stdout.count("a/1") + stdout.count("held  b")
-    is_cut = stderr.contains("the report is incomplete") and not stdout.is_empty()
-    finished = min(reported + Int(is_cut), 3)
-    expected = [
-      ("sheets", "the sheets", ["old", sheet, sheet, "{sheet}{sheet}"][finished]),
-      ("held", "the held notices", ["old", paper, "{paper}{faulty}", "{paper}{faulty}"][finished]),
-    ]
-    for (name, words, contents) in expected {
-      found = read_file(name)
-      if stderr.contains("{words} weren't saved") {
-        expect result.exit_code == 3 and found == "old"
-      } else if stderr.contains("{words} may not have been saved") {
-        expect result.exit_code == 3 and (found == "old" or found == contents)
-      } else {
-        expect found == contents
-      }
-    }
-
-    if stderr.is_empty() { expect result.exit_code == 1 and finished == 3 }
-  })
 }
 
 test "a page's text with fields costs what it would if it were typed out" with scenarios {
@@ -772,51 +469,6 @@ test "a notice that's cut short after an end in its middle isn't printed" with s
   expect run_job(input) == CommandResult { exit_code: 2, stdout: report.heading, stderr }
 }
 
-// A job that takes several reads, in which every other notice is held.
-fn letters(name: Str, count: Int) -> Text {
-  var text = "paper 48 9\n"
-  for number in 0..count {
-    text.add("notice {name}{number}\npage\n#{"x".repeat(3000)}\n")
-    text.add("text 0 {number % 2} 1 {name}\nend\n")
-  }
-
-  text
-}
-
-test "whenever the job is written to, what's printed and saved is of one version" with scenarios {
-  first = letters("A", 6)
-  second = each(letters("B", 6), letters("B", 2), letters("A", 7))
-  operation = each(1..=60)
-  command = "--out sheets --held held"
-  with_tool(() => {
-    scenarios.write_file("job", first)
-    (result, write) = sim.pause_at_file_operation(
-      operation,
-      1m,
-      () => run_command("{command} job"),
-      _ => scenarios.write_file("job", second),
-    )
-
-    if operation == 60 { expect write is none }  // So no operation was left out.
-    saved = (read_file_bytes("sheets"), read_file_bytes("held"))
-    count = result.stdout.count("/1\n") + result.stdout.count("  held  ")
-    if result.exit_code == 2 {
-      expect result.stderr == "bandplan: the job changed while it was being read\n"
-      if count == 0 {
-        expect saved == (none, none)
-        return
-      }
-
-      expect run_command(command, input: letters("A", count)).stdout.starts_with(result.stdout)
-    } else {
-      version = letters(if result.stdout.contains("A0") { "A" } else { "B" }, count)
-      expect [first, second].has(version) and run_command(command, input: version) == result
-    }
-
-    expect saved == (read_file_bytes("sheets"), read_file_bytes("held"))
-  })
-}
-
 test "a form's bar code is drawn in one band, and shared by the rest" with scenarios {
   input = "paper 4960 7016\nform f\nimage 400 1280 128{" a5c3a5c3".repeat(16)}\nend\n"
     + "notice N\npage f\nend\n"
@@ -961,25 +613,6 @@ test "each page that doesn't fit is listed" with scenarios {
 
     """
   expect run_job(input, "--buffers 1") == CommandResult { exit_code: 1, stdout }
-}
-
-const blank_job = "paper 600 256\nnotice A\npage\nend\n"
-
-test "--out can't be the job under another name" with scenarios {
-  with_tool(() => {
-    scenarios.write_file("job", blank_job)
-    expect run_command("--out ./job job")
-      == CommandResult { exit_code: 2, stderr: "bandplan: --out is the job itself\n" }
-    expect read_file("job") == blank_job
-  })
-}
-
-test "nothing is printed or saved if --out can't be begun" with scenarios {
-  with_tool(() => {
-    result = run_command("--out nowhere/sheets.pbm --held held.job", input: blank_job)
-    expect result.exit_code == 3 and result.stdout == "" and read_file("held.job") is none
-    expect result.stderr.starts_with("bandplan: the sheets weren't saved: ")
-  })
 }
 
 test "a page with too many bands is refused before the report begins" with scenarios {
