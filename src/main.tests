@@ -1,6 +1,6 @@
 // Runs the real main on a simulated machine. The options are tested here, and each other subject
 // has a file in end_to_end/, which uses these helpers.
-import server/scenarios { CommandResult, read_file, run_command }
+import server/scenarios { CommandResult, run_command }
 
 // The paper has four bands, which each take 1 ms to print. A band's wipe takes 0.1 ms, and each
 // dot of a fill takes 1 us more.
@@ -144,14 +144,6 @@ test "a job or an option that can't be used" with scenarios {
   })
 }
 
-test "a notice that's cut short isn't printed" with scenarios {
-  with_tool(() => {
-    result = run_command(small, input: two_notices.trim_suffix("end"))
-    expect result.exit_code == 2 and result.stderr.contains("stops in the middle")
-    expect result.stdout.contains("first/1") and not result.stdout.contains("second")
-  })
-}
-
 test "names with accents are printed, and each letter costs one character" with scenarios {
   input = "paper 600 256\nnotice A\npage\ntext 10 0 10 Müller Zoë\n"
     + "text 0 128 10 \u{a0}\u{a0}€12 £§\nend\n"
@@ -162,311 +154,6 @@ test "names with accents are printed, and each letter costs one character" with 
 
     """
   expect run_job(input) == CommandResult { stdout }
-}
-
-test "each notice with a mistake is held in its turn, and the job goes on" with scenarios {
-  input = """
-    paper 600 256
-    notice A
-    page
-    text 0 0 4 Ann
-    end
-    notice B
-    page
-    text 11 0 10 Müller Zoë
-    fill nonsense
-    end
-    notice C
-    page
-    text 0 0 4 Cy
-    page
-    text 0 0 4 Łukasz Şahin
-    end
-    notice D
-    end
-    notice E
-    page
-    txet 0 0 4 Eve
-    end
-    notice F
-    page
-    text 0 0 4 François
-    end
-    """
-  stdout = """
-     sheet      start ms    pause ms  drawn  shared  blank  page
-         1         0.084           -      1       0      1  A/1
-      held  B: line 8: this mark doesn't fit on the paper
-      held  C: line 15: the font doesn't have U+0141
-      held  D: line 18: a notice needs at least one page
-      held  E: line 21: expected paper, form, notice, page, fill, text, image or end
-         2        38.276       0.000      1       0      1  F/1
-    Printed 2 notices on 2 sheets in 46.468 ms, with 0 pauses.
-    Held back 4 notices.
-
-    """
-  expect run_job(input) == CommandResult { exit_code: 1, stdout }
-}
-
-test "a notice that begins inside one with a mistake stops the job" with scenarios {
-  input = "paper 600 256\nnotice A\npage\ntext 0 0 4 Ann\nend\n"
-    + "notice B\npage\nfill nonsense\nnotice C\npage\nend\n"
-  stdout = "{report.heading}     1         0.084           -      1       0      1  A/1\n"
-  stderr = "bandplan: line 9: the form or notice before this has no end\n"
-  expect run_job(input) == CommandResult { exit_code: 2, stdout, stderr }
-}
-
-test "a page's text with fields costs what it would if it were typed out" with scenarios {
-  input = """
-    paper 600 256
-    notice A-1001
-    page
-    text 0 0 4 \{id} page \{page} of \{pages}
-    page
-    text 0 0 4 \{id} page \{page} of \{pages}
-    end
-    """
-  stdout = """
-     sheet      start ms    pause ms  drawn  shared  blank  page
-         1         0.214           -      1       0      1  A-1001/1
-         2        38.406       0.000      1       0      1  A-1001/2
-    Printed 1 notice on 2 sheets in 46.598 ms, with 0 pauses.
-
-    """
-  expect run_job(input) == CommandResult { stdout }
-}
-
-test "a form's text with fields costs what it would if it were typed out" with scenarios {
-  input = """
-    paper 600 256
-    form foot
-    text 0 0 5 \{id} page \{page} of \{pages}
-    end
-    notice B7
-    page foot
-    page
-    page
-    end
-    """
-  stdout = """
-     sheet      start ms    pause ms  drawn  shared  blank  page
-         1         0.246           -      1       0      1  B7/1
-         2        38.438       0.000      0       0      2  B7/2
-         3        76.630       0.000      0       0      2  B7/3
-    Printed 1 notice on 3 sheets in 84.822 ms, with 0 pauses.
-
-    """
-  expect run_job(input) == CommandResult { stdout }
-}
-
-test "other braces are printed, and so is an id that looks like a field" with scenarios {
-  input = """
-    paper 600 256
-    notice \{page}
-    page
-    text 0 0 4 \{ID} \{\{page}} \{id} \{pag
-    end
-    """
-  stdout = """
-     sheet      start ms    pause ms  drawn  shared  blank  page
-         1         0.231           -      1       0      1  \{page}/1
-    Printed 1 notice on 1 sheet in 8.423 ms, with 0 pauses.
-
-    """
-  expect run_job(input) == CommandResult { stdout }
-}
-
-test "an id that would overhang holds its notice, and --held keeps the fields" with scenarios {
-  input = """
-    paper 600 256
-    form foot
-    text 310 0 10 \{id}
-    end
-    notice A-1000
-    page foot
-    text 310 128 10 \{id}
-    end
-    notice A-999
-    page foot
-    end
-    """
-  first = """
-     sheet      start ms    pause ms  drawn  shared  blank  page
-      held  A-1000: line 6: this mark doesn't fit on the paper
-         1         0.320           -      1       0      1  A-999/1
-    Printed 1 notice on 1 sheet in 8.512 ms, with 0 pauses.
-    Held back 1 notice.
-
-    """
-  second = """
-     sheet      start ms    pause ms  drawn  shared  blank  page
-      held  A-1000: line 6: this mark doesn't fit on the paper
-    Printed 0 notices on 0 sheets in 0.000 ms, with 0 pauses.
-    Held back 1 notice.
-
-    """
-  with_tool(() => {
-    expect run_command("--held held.job", input: input)
-      == CommandResult { exit_code: 1, stdout: first }
-    expect read_file("held.job") == input.cut_text("notice A-999").0
-    expect run_command("held.job") == CommandResult { exit_code: 1, stdout: second }
-  })
-}
-
-test "a count of pages that would overhang holds its notice" with scenarios {
-  first_page = "page\ntext 550 0 10 \{pages}\n"
-  input = "paper 600 256\nnotice Ten\n{first_page}{"page\n".repeat(9)}end\n"
-    + "notice Nine\n{first_page}{"page\n".repeat(8)}end\n"
-  stdout = """
-     sheet      start ms    pause ms  drawn  shared  blank  page
-      held  Ten: line 4: this mark doesn't fit on the paper
-         1         0.104           -      1       0      1  Nine/1
-         2        38.296       0.000      0       0      2  Nine/2
-         3        76.488       0.000      0       0      2  Nine/3
-         4       114.680       0.000      0       0      2  Nine/4
-         5       152.872       0.000      0       0      2  Nine/5
-         6       191.064       0.000      0       0      2  Nine/6
-         7       229.256       0.000      0       0      2  Nine/7
-         8       267.448       0.000      0       0      2  Nine/8
-         9       305.640       0.000      0       0      2  Nine/9
-    Printed 1 notice on 9 sheets in 313.832 ms, with 0 pauses.
-    Held back 1 notice.
-
-    """
-  expect run_job(input) == CommandResult { exit_code: 1, stdout }
-}
-
-test "an overhang is found at the notice's end, unless one character is too many" with scenarios {
-  input = """
-    paper 600 256
-    notice AB
-    page
-    text 550 0 10 \{id}
-    page nosuch
-    end
-    notice CD
-    page
-    text 551 0 10 \{id}
-    page nosuch
-    end
-    """
-  stdout = """
-     sheet      start ms    pause ms  drawn  shared  blank  page
-      held  AB: line 5: no form with this name has been defined
-      held  CD: line 9: this mark doesn't fit on the paper
-    Printed 0 notices on 0 sheets in 0.000 ms, with 0 pauses.
-    Held back 2 notices.
-
-    """
-  expect run_job(input) == CommandResult { exit_code: 1, stdout }
-}
-
-test "a form's field with no room for one character stops the job" with scenarios {
-  input = """
-    paper 600 256
-    form foot
-    text 550 0 10 \{page}
-    text 551 128 10 \{page}
-    end
-    notice A
-    page
-    end
-    """
-  stderr = "bandplan: line 4: this mark doesn't fit on the paper\n"
-  expect run_job(input) == CommandResult { exit_code: 2, stdout: report.heading, stderr }
-}
-
-test "a form feed or a carriage return around a text's words holds its notice" with scenarios {
-  input = "paper 600 256\nnotice A\npage\ntext 0 0 4 Ann\u{c}\nend\n"
-    + "notice B\npage\ntext 0 0 4 \u{c}Ann\nend\n"
-    + "notice C\npage\ntext 0 0 4 \rAnn\nend\n"
-    + "notice D\npage\ntext 0 0 4  \tAnn\t \r\nend\n"
-  stdout = """
-     sheet      start ms    pause ms  drawn  shared  blank  page
-      held  A: line 4: the font doesn't have U+000C
-      held  B: line 8: the font doesn't have U+000C
-      held  C: line 12: the font doesn't have U+000D
-         1         0.084           -      1       0      1  D/1
-    Printed 1 notice on 1 sheet in 8.276 ms, with 0 pauses.
-    Held back 3 notices.
-
-    """
-  expect run_job(input) == CommandResult { exit_code: 1, stdout }
-}
-
-test "a notice with an end in its middle is held and saved whole" with scenarios {
-  input = """
-    paper 600 256
-    notice A
-    page
-    text 0 0 4 \{page} of \{pages}
-    end
-
-    # the back
-    page
-    end
-    notice B
-    page
-    text 0 0 4 Pay by the
-    end of May
-    text 0 128 4 Bob
-    end
-    notice C
-    page
-    text 0 0 4 Ann
-    end
-    # between notices
-    notice D
-    page
-    end
-    end
-
-    """
-  first = """
-     sheet      start ms    pause ms  drawn  shared  blank  page
-      held  A: line 5: this end is in the middle of the notice
-      held  B: line 13: there's more on this line than expected
-         1         0.084           -      1       0      1  C/1
-      held  D: line 23: this end is in the middle of the notice
-    Printed 1 notice on 1 sheet in 8.276 ms, with 0 pauses.
-    Held back 3 notices.
-
-    """
-  second = """
-     sheet      start ms    pause ms  drawn  shared  blank  page
-      held  A: line 5: this end is in the middle of the notice
-      held  B: line 13: there's more on this line than expected
-      held  D: line 18: this end is in the middle of the notice
-    Printed 0 notices on 0 sheets in 0.000 ms, with 0 pauses.
-    Held back 3 notices.
-
-    """
-  with_tool(() => {
-    expect run_command("--held held.job", input: input)
-      == CommandResult { exit_code: 1, stdout: first }
-    expect read_file("held.job")
-      == input.replace("notice C\npage\ntext 0 0 4 Ann\nend\n# between notices\n", "")
-    expect run_command("held.job") == CommandResult { exit_code: 1, stdout: second }
-  })
-}
-
-test "a notice is printed before the line after it stops the job" with scenarios {
-  input = "paper 600 256\nnotice Z\nend\npage\nend\n"
-    + "notice A\npage\ntext 0 0 4 Ann\nend\nnotcie B\npage\nend\n"
-  stdout = """
-     sheet      start ms    pause ms  drawn  shared  blank  page
-      held  Z: line 3: a notice needs at least one page
-         1         0.084           -      1       0      1  A/1
-
-    """
-  stderr = "bandplan: line 10: expected paper, form, notice, page, fill, text, image or end\n"
-  expect run_job(input) == CommandResult { exit_code: 2, stdout, stderr }
-}
-
-test "a notice that's cut short after an end in its middle isn't printed" with scenarios {
-  input = "paper 600 256\nnotice A\npage\ntext 0 0 4 Ann\nend\npage\n"
-  stderr = "bandplan: line 6: the job stops in the middle of a form or a notice\n"
-  expect run_job(input) == CommandResult { exit_code: 2, stdout: report.heading, stderr }
 }
 
 test "a form's bar code is drawn in one band, and shared by the rest" with scenarios {
