@@ -23,7 +23,7 @@ None.
 These are the ones that neither SPEC.md nor README.md gives.
 
 ### Reading a job
-- Notice ids and form names are one word of printable ASCII. Form names have to be unique, and ids don't.
+- Notice ids and form names are one word of printable ASCII. Form names have to be unique.
 - Only spaces and tabs separate words, or an image's rows. A form feed, or a carriage return that isn't
   part of a CR LF, is a mistake anywhere but in a comment.
 - A mark that overhangs the paper is a mistake, and isn't cut to fit.
@@ -38,7 +38,7 @@ These are the ones that neither SPEC.md nor README.md gives.
 ### Fields
 - A form's text that has fields keeps its place among the form's marks, so a later fill hides it. It has
   to fit even then.
-- A band with a field in it is never shared, even if two sheets fill it in alike. `--plan` calls it `own`.
+- `--plan` calls a band with a field in it `own`, even if two sheets fill it in alike.
 - There's no way to print `{id}`, `{page}` or `{pages}` as it's spelled in one text, except from an id.
 
 ### Planning and the report
@@ -70,9 +70,7 @@ These are the ones that neither SPEC.md nor README.md gives.
 - "Weren't saved" means that the file is untouched. After "may not have been saved", it has either its old
   contents or all the new ones.
 - Neither can be the job, the other, where the report or the errors go, or a pipe. Either may be /dev/null,
-  whatever else goes there. Neither can tell which file is behind a pipe, so `cat job | bandplan --out job`
-  does replace the job.
+  whatever else goes there.
 - The lines that `--held` saves keep their endings, and the `paper` line keeps a byte-order mark.
-- A signal ends the program at once, and leaves both as they were. A hidden file, `.NAME.*.saving~`, stays
-  beside each until the next save. Don't recover from those: they can lack held notices, and stop partway
-  through a printed one.
+- After a signal, a hidden file, `.NAME.*.saving~`, stays beside each until the next save. Don't recover
+  from those: they can lack held notices, and stop partway through a printed one.

@@ -1,8 +1,26 @@
 # bandplan
-Feeds a fast printer from a small ring of band buffers. A band is a horizontal strip of the page,
-and a sheet is spoiled if one arrives late. bandplan reads a job of notices, estimates the work in
-each band, plans the drawing, and runs that plan on a simulated printer. It reports when each sheet
-starts, where the paper pauses, and which pages need more memory.
+bandplan is for printing long runs of tax notices on a fast printer that has only a few band buffers. A
+band is a horizontal strip of the page. Moving paper can't wait, so a sheet is spoiled if one of its bands
+arrives late. bandplan reads a job of notices, estimates the work in each band, plans the drawing, and runs
+that plan on a simulated printer. It reports when each sheet starts, where the paper pauses, and which pages
+need more memory.
+
+## Running a job
+A job is a text file. This one has a form, which is a letterhead, and one notice that's printed on it:
+
+    paper 4960 7016
+    form letter
+      text 400 300 18 Revenue Office
+      fill 400 500 4160 12
+    end
+    notice A-1001
+    page letter
+      text 400 1160 10 Ann Okafor
+      image 4000 6000 32 f9 81 a5 ff
+    end
+
+examples/notices.job is a larger one, with four notices of two pages each. To build the program and print
+that job, run these from the project's top folder:
 
     $ stet build -o tmp/bandplan
     $ tmp/bandplan examples/notices.job
@@ -19,7 +37,8 @@ starts, where the paper pauses, and which pages need more memory.
     With 16 buffers, 1 of them would print.
 
 `drawn`, `shared` and `blank` count a sheet's bands. A pause is a wait beyond the usual gap between
-sheets. With 16 buffers the last notice prints too, after a pause to draw its picture:
+sheets. A notice that's held back isn't printed at all. The printer has 12 buffers by default, and with 16
+the last notice prints too, after a pause to draw its picture:
 
     $ tmp/bandplan --buffers 16 --plan --out tmp/sheets.pbm examples/notices.job
 
@@ -34,32 +53,10 @@ can't be the job, `--out`, or where the report or the errors go.
     $ tmp/bandplan --held tmp/held.job examples/notices.job
     $ tmp/bandplan --buffers 16 tmp/held.job
 
-If the job's file is written to before it has all been read, the job stops between notices with exit 2,
-and says that it changed. What's printed and saved was all read before the change. That goes for a file
-on standard input too. Renaming another file over the job, or deleting it, is harmless. A change is
-noticed by the file's size and modification time, so these can't be:
-- One that keeps both: a write of the same size whose time is put back, or that's made through a memory
-  mapping, or in the same tick of the disk's clock as the last (a few milliseconds, or 2 s on FAT).
-- One that's under way when the run starts, until it next alters the size or the time.
-- One that a network disk hasn't reported yet.
-- Any change to a file behind a pipe, as in `cat job | bandplan`.
-
-It exits with 0 if every notice was printed, 1 if some were held back, 2 for a mistake in the options
+bandplan exits with 0 if every notice was printed, 1 if some were held back, 2 for a mistake in the options
 or one that stops the job, and 3 if the report, the sheets or the held notices couldn't be written.
 
-## A job
-
-    paper 4960 7016
-    form letter
-      text 400 300 18 Revenue Office
-      fill 400 500 4160 12
-    end
-    notice A-1001
-    page letter
-      text 400 1160 10 Ann Okafor
-      image 4000 6000 32 f9 81 a5 ff
-    end
-
+## Writing a job
 Sizes are in dots, from the top left corner. Blank lines, and those that begin with `#`, are skipped.
 
 | Line | Meaning |
@@ -98,8 +95,6 @@ In a notice, a line whose first word is `end` doesn't end it if the next line's 
       held  A: line 5: this end is in the middle of the notice
 
 So a notice waits for the next line, or the job's end, before it prints. A form ends at its first `end`.
-The rule looks no further than that line. If a stray `end` is followed by any other word, such as `pgae`,
-or the job is cut off just there, what came before it is taken for the whole notice, and may print.
 
 ## Costs and planning
 One processor draws one band at a time. A band costs a wipe of the buffer, and for each mark that
@@ -126,12 +121,45 @@ A million two-page A4 notices take about a minute. Only the forms and one notice
 many are held back. Each page of that notice takes about 60 bytes for each band, besides its marks and
 its form's texts that have fields.
 
-## What's proved, and what isn't
+## Limits
+**The planner doesn't always find the best plan.**
+- More buffers can make a job slower. About one random job in a hundred was over 1% slower with more, and the
+  worst that was found was 15% slower.
+- "Needs N buffers" can be more than one above a plan made by hand. For example, the planner doesn't use a
+  blank stretch of the page to draw heavy bands out of their turn.
+- A field over a form's picture makes every sheet draw that part of the picture again.
+
+**Some damage to a job goes unnoticed.**
+- A job that's cut off inside a text, with more notices after it, can join two notices. After
+  `text 0 0 1 Annnotice B`, B's pages print as part of the notice before.
+- If a stray `end` is followed by a misspelled word, such as `pgae`, or the job is cut off just there, what
+  came before it is taken for the whole notice, and may print.
+- A notice that's in the job twice is printed twice, since ids needn't be unique.
+- A later fill can hide part of an id, and the notice isn't held for that.
+
+**Check the exit code before you use the saved files.**
+- If `--out` can't be saved, `--held` may still be replaced, so a notice can be in neither file.
+- If the job stops before it finishes a notice, an earlier run's `--held` file is still there.
+- A signal ends the program at once, and saves neither file, though the report shows sheets as printed.
+- bandplan can't tell which file is behind a pipe. So `cat job | bandplan --held job` replaces the job, as
+  does `--out job`, and the notices that it never reached are lost.
+
+**Don't change a job's file during a run.** If it's written to before it has all been read, the job stops
+between notices with exit 2, and says that it changed. What's printed and saved was all read before the
+change. That goes for a file on standard input too. Renaming another file over the job, or deleting it, is
+harmless. bandplan goes by the file's size and modification time, so it misses some changes:
+- It misses a write of the same size whose time is put back, or that's made through a memory mapping, or in
+  the same tick of the disk's clock as the last (a few milliseconds, or 2 s on FAT).
+- It misses a change that's under way when the run starts, until that next alters the size or the time.
+- It misses a change that a network disk hasn't reported yet.
+- It misses any change to a file behind a pipe, as in `cat job | bandplan`.
+
+## What's proved
 Most of the proofs begin with a notice as it was read, and end where the simulated printer hands over a
 band's rows. Reading the job and writing the files are only tested. So it isn't proved that what was read
 is one taxpayer's whole notice, from one version of the job.
 
-Proved, for every job and all settings:
+These are proved for every job and all settings:
 - **The stated costs are used.** The printer gets each setting unchanged, and a band that isn't blank
   is charged just what "Costs and planning" says.
 - **No sheet is spoiled.** Every band is drawn by the time the paper reaches its first row, one at a
@@ -145,7 +173,7 @@ Proved, for every job and all settings:
 - **An id or a page number is never cut off at the paper's edge.** The proved part is that filling in a
   text keeps its place and the whole of each value, and holds the notice just when the text would
   overhang. Finding the fields, working out their values, putting each text on its page and blaming the
-  earliest line are only tested. A later fill can still hide part of an id.
+  earliest line are only tested.
 - **A notice is printed whole and in order, or not at all.** A held notice sends nothing to the
   printer. Any other is planned in full before the paper moves, and nothing can panic from its first
   band to its last. A failure to write `--out`, a lack of memory or a signal can still stop it.
@@ -158,13 +186,13 @@ Proved, for every job and all settings:
   `paper`, `form` or `notice` line there stops the job. Once a mistake is found, the notice stays
   held for it, and leaves the planner and the printer just as they were. Finding mistakes is only tested.
 - **A notice that goes on after an `end` is held.** The reader closes a notice just when the rule in
-  "A job" says, so what follows a stray `end` that the rule misses is outside the notice. Finding a line's
-  first word, and giving the reader each line, are only tested.
+  "Writing a job" says, so what follows a stray `end` that the rule misses is outside the notice.
+  Finding a line's first word, and giving the reader each line, are only tested.
 - **No sheet is printed that would end more than 2,000 years into the job.** A notice is only refused
   on that ground if one of its planned sheets would, and before any of it is printed.
 - **A sheet's timetable starts as early as the planner's choices allow.** Those are the order of drawing,
   and when each buffer counts as free. They're only tested, and can cause pauses that a better plan would
-  avoid (see REVIEWS.md).
+  avoid.
 
 The proofs rest on a few definitions, which are the part to read: `src/dots.stet` says which dots are
 black, `src/safety.stet` what a safe plan is, `Costs.stated` and `Costs.stated_wipe` what drawing costs,
@@ -176,27 +204,47 @@ are checked at run time, as is that each mark fits its box and the paper, and th
 the rows of the one that it replaces. A fault there would stop the job between notices, and `--out`
 would save nothing.
 
-Only tested:
-- Reading the options, the job and the font, and which form a page's name refers to.
-- That a job which changes is stopped, with nothing of the new version printed or saved. A simulation
-  writes to it before each file operation, and `test/changed.py` changes real files in several ways.
-- That each form and notice that's read is dealt with, once, and that each band goes to `--out`.
-- The `--held` file. On random jobs, `test/held.py` checks that it has just the unprinted notices, byte
-  for byte, that they print the same dots when run again, and that taking out the notices with
-  mistakes changes no other's dots or times. After a failing read or write, it has what was finished,
-  or the error says otherwise. It can't be the job, the report or `--out`, under any name.
-- Fields, from the job to the paper. On random jobs, `test/fields.py` compares the dots, the costs and
-  the shared bands with those of the job typed out, and checks the held lines and the `--held` file.
-  Jobs with no fields were compared by hand with the program from before fields, for reports and speed.
-- That an image's bands with the same dots are found, on random images, scales and heights of band.
-- That no two characters look the same, but for the two spaces. Legibility was judged by eye.
-- The report and the `--out` file. `test/timetable.py` audits the reports of random jobs against the
-  costs above, and `test/sheets.py` compares the saved sheets of the example and of random jobs with
-  its own rendering. Failing reads and writes, kills and power cuts leave no part of a notice in
-  `--out`, and the errors say what was printed and saved. `--out` can't be the job or the report.
-- That a page prints with no number of buffers below N - 1 either, and with every number above N.
-  That every page of a held notice that doesn't fit is listed. That the planner's own search finds no
-  plan for a held page, on pages of up to 55 bands.
-- That the plans are good ones: the choice of bands to draw ahead matches a search of every choice on
-  small pages, and bands are shared and kept on examples. Random sheets that can keep up alone stop
-  pausing for an idle form when the rule above says, and `test/pauses.py` times some A4 jobs.
+## What's only tested
+- **Reading.** Tests cover the options, the job's lines, the font, and which form a page's name refers to.
+  They also check that each form and notice that's read is dealt with once.
+- **A job that changes.** A simulation writes to the job before each file operation, and `test/changed.py`
+  changes real files in several ways. The job has to stop, with nothing of the new version printed or saved.
+- **The report.** `test/timetable.py` audits the reports of random jobs against the costs above.
+- **The `--out` file.** `test/sheets.py` compares the saved sheets of the example and of random jobs with
+  its own rendering. In simulations, failing reads and writes, kills and power cuts leave no part of a
+  notice in the file, and the errors say what was printed and saved.
+- **The `--held` file.** On random jobs, `test/held.py` checks that it has just the unprinted notices, byte
+  for byte, that they print the same dots when run again, and that taking out the notices with mistakes
+  changes no other's dots or times. After a failing read or write, it has what was finished, or the error
+  says otherwise.
+- **Files that clash.** `test/clashes.py` checks that neither saved file can be the job, the report or the
+  other one, under any name.
+- **Fields.** On random jobs, `test/fields.py` compares the dots, the costs and the shared bands with those
+  of the job typed out, and checks the held lines and the `--held` file.
+- **The font.** A test checks that no two characters look the same, but for the two spaces. Legibility was
+  judged by eye.
+- **The buffers that a page needs.** Random pages print with no number of buffers below N, and still print
+  with N + 1. Every page of a held notice that doesn't fit is listed. On pages of up to 55 bands, the
+  planner's own search finds no plan for one that's held.
+- **Sharing.** An image's bands with the same dots are found, on random images, scales and heights of band.
+  Examples show that other bands are shared and kept.
+- **How good the plans are.** On small pages, the choice of bands to draw ahead matches a search of every
+  choice. Random sheets that can keep up alone stop pausing for an idle form when the rule above says, and
+  `test/pauses.py` times some A4 jobs.
+
+To run the proofs and the tests, use `stet prove --thorough` and `stet test --thorough --scripts`.
+
+## The code
+`src/main.stet` reads the options and runs the job, and `press` takes each notice from layout to the paper.
+
+| Stage | Modules in src/ |
+|-|-|
+| Reading | `input` gives the job's bytes to `reader`, which makes the parts in `job` with `words`, `marks` and `draft` |
+| Layout | `library` keeps the forms, `catalog` finds their identical bands, and `layout` prices a page's bands |
+| Fitting | `fitting` and `memory` decide whether a page fits in the buffers |
+| Planning | `planner` chooses what to keep, `workload` what to draw, `ahead` in what order, and `timing` when |
+| Printing | `printer` follows the plan, and fills its buffers with `drawing` and `raster` |
+| Output | `report` words the report, `saving` replaces the two files, and `clashes` checks their names |
+
+A module's tests are beside it, and its longer proofs are in src/proofs/. The tests in src/end_to_end/ run
+the whole command on a simulated machine, and the scripts in test/ run the built program.
