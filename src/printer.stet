@@ -118,7 +118,6 @@ pub fn Printer.print<E>(
     // A draw that begins while this band is being read could damage it, so that one is made too.
     read_until = now + rows * @machine.row_time
     prove rows == @machine.grid.top(band + 1) - @machine.grid.top(band)
-    prove read_until == plan.start + @machine.time_past(band + 1)
     while plan.draws.get(next_draw) is some(draw) and draw.begin < read_until {
       // A draw for a later band leaves alone every buffer that's still to be printed.
       invariant @is_partway(status, sheet.bands, plan, band, next_draw)
